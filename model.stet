@@ -5,3 +5,6 @@
 pub data Position { source: Size, line: Int, column: Int }
 
 Position is Ordered
+
+// Includes both of its ends.
+pub data NumberRange { first: Int, last: Int, position: Position }

@@ -11,12 +11,28 @@ pub type TokenKind = word | number | quoted | unclosed | symbol | end
 
 pub data Token { kind: TokenKind, text: Str, position: Position, starts_line: Bool }
 
+// Names the token for a message. A terminal may show that, so no control character is repeated.
+pub fn Token.described(self) -> Text {
+  match @kind {
+    :word | :number => "`{@text}`"
+    :quoted => "a quoted text"
+    :unclosed => "a quote that isn't closed on its line"
+    :end => "the end of the text"
+    :symbol if @text[0] is '!'..='~' => "`{@text}`"
+    :symbol => "the character U+{Int(@text.char_list()[0]).hex(4).upper_ascii()}"
+  }
+}
+
 // The last token is always the `end`. The maps hold comments by the index of a token: the lines
 // directly above it, and the one that follows it on its line.
 pub data Tokens { items: List<Token>, above: Map<Int, List<Str>>, beside: Map<Int, Str> }
 
 const word_bytes = ascii_set_where(c => c is 'a'..='z' | 'A'..='Z' | '0'..='9' | '_')
 const line_breaks = ascii_set("\r\n")
+
+pub fn is_word(text: Str) -> Bool {
+  not text.is_empty() and not text[0].is_digit() and text.skip(0, word_bytes) == text.size
+}
 
 pub fn split(source: Size, text: Str) -> Tokens {
   var tokens = Tokens { items: [], above: Map(), beside: Map() }

@@ -26,16 +26,16 @@ fn digits_and_radix(text: Str) -> (Str, Int) {
   if unsigned.strip_prefix("0x") is some(body) { (body, 16) } else { (unsigned, 10) }
 }
 
-// `offset` counts the characters between the opening quote and the backslash, including the quote.
+// `offset` counts the characters that come before the backslash.
 pub data BadEscape { offset: Int }
 
-// Returns what a quoted token stands for.
-pub fn unquote(token: Str) -> Text fails BadEscape {
-  var text = "", rest = token[1..token.size - 1]
+// Returns what the text between a pair of quotes stands for.
+pub fn unescape(contents: Str) -> Text fails BadEscape {
+  var text = "", rest = contents
   while rest.find('\\') is some(at) {
     text.add(rest[..at])
     (char, size) = escape(rest[at + 1..])
-      else fail BadEscape { offset: token[..token.size - 1 - rest.size + at].char_count() }
+      else fail BadEscape { offset: contents.char_count() - rest[at..].char_count() }
 
     text.push_char(char)
     rest = rest[at + 1 + size..]

@@ -11,10 +11,10 @@ test "an integer reads back in either radix" (number: i32) {
   expect integer("0x{Int(number).abs().hex(1)}") == i128(number).abs()
 }
 
-expect unquote(`""`) == ""
-expect unquote(`"é\"\\\n\r\t\u{1F600}!"`) == "é\"\\\n\r\t\u{1F600}!"
+expect unescape("") == ""
+expect unescape(`é\"\\\n\r\t\u{1F600}!`) == "é\"\\\n\r\t\u{1F600}!"
 
 test "an escape that means nothing is refused at its backslash" {
   escape = each(`\q`, `\é`, `\u41`, `\u{}`, `\u{41`, `\u{d800}`, `\u{110000}`)
-  expect unquote("\"é\\n{escape}\"") fails BadEscape { offset: 4 }
+  expect unescape("é\\n{escape}") fails BadEscape { offset: 3 }
 }

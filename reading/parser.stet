@@ -1,64 +1,128 @@
 // Reads the declarations of a text, by recursive descent. README.md has the grammar.
 
+part recovery
+
 import ../mistakes { Mistake }
 import ../model { NumberRange, Position }
 import ./literals
-import ./syntax { Declaration, File, Kind, Member, Name, NamePath, Tree, TypeName }
+import ./syntax { Declaration, File, Kind, Member, MemberNumber, Name, NamePath, Tree, TypeName }
 import ./tokens { Token, Tokens }
 
 // Each level of nesting takes stack, here and in any generator that walks the model.
 const max_nesting = 100
 
-// `at` is the index of the next token, and never passes the end token.
-type Parser { tokens: Tokens, at: Size = 0, tree: Tree, mistakes: List<Mistake> = [] }
+type Parser {
+  tokens: Tokens,
+  // The index of the next token, which never passes the end token.
+  at: Size = 0,
+  tree: Tree,
+  mistakes: List<Mistake> = [],
+  // How many more braces the text opens than it closes, less those that have been reported.
+  unclosed_braces: Int,
+  // Where the last skip stopped, if it found no semicolon. It may have passed a closing brace.
+  unsure_at: Size? = none,
+}
 
 // Adds a text's File and declarations to the tree, and returns its mistakes.
 pub fn read_source(edit tree: Tree, text: Str) -> List<Mistake> {
   from text
 
-  var parser = Parser {
-    tokens: tokens.split(tree.files.size, text),
-    tree: replace(edit tree, Tree {}),
-  }
-
-  parser.tree.files.push(File {})
-  parser.file() catch problem {
-    match problem {
-      Mistake(mistake) => parser.mistakes.push(mistake)
-      TooDeep(_) => parser.mistakes.push(too_deep(parser.peek().position))
-    }
-  }
-
+  found = tokens.split(tree.files.size, text)
+  unclosed_braces =
+    found.items.count(token => token.text == "\{") - found.items.count(token => token.text == "}")
+  tree.files.push(File {})
+  var parser = Parser { tokens: found, tree: replace(edit tree, Tree {}), unclosed_braces }
+  parser.file()
   tree = take parser.tree
   parser.mistakes
 }
 
-fn too_deep(position: Position) -> Mistake {
-  Mistake { kind: :too_deep, position, message: "this is nested more than {max_nesting} deep" }
-}
-
 fn Parser.file(edit self) {
-  if @eat("namespace") { @namespace() }
+  var last_declaration: Size? = none
   while @peek().kind is not :end {
-    if not @eat(";") { @declaration(none) }
+    if @eat(";") { continue }
+    start = @at
+    if @starts_namespace() {
+      @namespace() catch mistake {
+        @mistakes.push(mistake)
+        @skip_namespace(start)
+      }
+    } else if @starts_declaration(start) or @is_keyword(start) {
+      id = @tree.declarations.size
+      @declaration(none) catch problem {
+        @mistakes.push(match problem {
+          Mistake(mistake) => mistake
+          TooDeep(_) => too_deep(@peek().position)
+        })
+
+        @skip_item(start, none)
+      }
+
+      if id < @tree.declarations.size { last_declaration = id }
+    } else {
+      @mistakes.push(@expected("`record`, `enum` or `variant`"))
+
+      // A number here is probably a member of the last declaration, whose `}` came too early.
+      @skip_to_declaration(if @peek().kind is :number { last_declaration } else { none })
+    }
   }
 }
 
+// A first line such as `package a.b;` is taken for a misspelled namespace.
+fn Parser.starts_namespace(self) -> Bool {
+  @peek().text == "namespace"
+    or (@at == 0
+      and @is_word(0)
+      and not @is_keyword(0)
+      and @is_word(1)
+      and @text_at(2) is ";" | ".")
+}
+
 fn Parser.namespace(edit self) {
+  if @at > 0 {
+    fail syntax_mistake(@peek().position, "a text has one namespace, which comes first")
+  }
+
+  @skip("namespace")
   parts = @dotted_names("a namespace's name")
   if parts.get(max_nesting) is some(part) { fail too_deep(part.position) }
   @end_item()
   @tree.files[@peek().position.source].namespace = parts
 }
 
+// Fails only if it has no name to declare. It recovers from the mistakes that come after that.
 fn Parser.declaration(edit self, parent: Size?) {
   max_depth max_nesting
 
-  kind = Kind.from_name(@peek().text) else fail @expected("`record`, `enum` or `variant`")
+  start = @at
+  kind = Kind.from_name(@peek().text)
+  if kind is none { @mistakes.push(@expected("`record`, `enum` or `variant`")) }
   @at += 1
   id = @tree.declarations.size
   name = @name("a name")
-  @tree.declarations.push(Declaration { kind, name, parent })
+  @tree.declarations.push(Declaration { kind, name, parent, has_broken_head: kind is none })
+  @head(id) catch mistake {
+    @mistakes.push(mistake)
+    if not @skip_to_body(id) { return }
+  }
+
+  while not @eat("}") {
+    if @eat(";") { continue }
+    if @ends_unclosed(start, id) { return }
+    item_start = @at
+    @item(id) catch problem {
+      @mistakes.push(match problem {
+        Mistake(mistake) => mistake
+        TooDeep(_) => too_deep(@peek().position)
+      })
+
+      @skip_item(item_start, id)
+    }
+  }
+}
+
+// Reads from a declaration's name to its opening brace.
+fn Parser.head(edit self, id: Size) {
   if @eat("<") {
     loop {
       parameter = @name("a type parameter")
@@ -68,71 +132,98 @@ fn Parser.declaration(edit self, parent: Size?) {
   }
 
   @skip("\{")
-  while not @eat("}") {
-    if @eat(";") { continue }
-    if @peek().kind is :number {
-      @member(id)
-    } else if @eat("reserved") {
-      @reserved(id)
-    } else if Kind.from_name(@peek().text) is not none {
-      @declaration(id)
-    } else {
-      fail @expected("a field's or a case's number, or `}`")
-    }
+}
+
+fn Parser.item(edit self, id: Size) {
+  if @peek().kind is :number or @starts_unnumbered_member(@at) {
+    @member(id)
+  } else if @eat("reserved") {
+    @reserved(id)
+  } else if @starts_declaration(@at) or @is_keyword(@at) {
+    @declaration(id)
+  } else {
+    fail @expected("a field's or a case's number")
   }
 }
 
 fn Parser.member(edit self, id: Size) {
-  number_position = @peek().position
-  var member = Member { number: @member_number(), number_position, name: @name("a name") }
-  kind = @tree.declarations[id].kind
-  if kind is :record or (kind is :variant and @peek().text == ":") {
-    @skip(":")
-    member.type_name = @type_name()
+  position = @peek().position
+  var number: MemberNumber? = none
+  if @peek().kind is :number {
+    if @member_number() is some(value) { number = MemberNumber { value, position } }
+  } else {
+    @mistakes.push(syntax_mistake(position, "`{@peek().text}` needs a number before it"))
   }
 
-  @end_item()
+  var member = Member { number, name: @name("a name") }
+  @member_parts(edit member, @tree.declarations[id].kind) catch problem {
+    member.is_broken = true
+    @tree.declarations[id].members.push(member)
+    fail problem
+  }
+
   @tree.declarations[id].members.push(member)
+}
+
+fn Parser.member_parts(edit self, edit member: Member, kind: Kind?) {
+  var type_name: TypeName? = none
+  if kind is some(:record) or (kind is not some(:enum) and @peek().text == ":") {
+    @skip(":")
+    type_name = @type_name()
+  }
+
+  // The type is only kept once it's known to end here, since `list<u8>` may be mistyped as
+  // `list u8`.
+  @end_item()
+  member.type_name = type_name
 }
 
 fn Parser.reserved(edit self, id: Size) {
   loop {
+    position = @peek().position
     if @peek().kind is :quoted {
-      token = @next()
-      name = Name { text: token.text[1..token.text.size - 1], position: token.position }
-      if not tokens.is_word(name.text) {
-        fail syntax_mistake(name.position, "no field or case could have this name")
-      }
-
-      @tree.declarations[id].reserved_names.push(name)
-    } else {
-      position = @peek().position
-      first = @member_number()
-      last = if not @eat("to") {
-        first
-      } else if @eat("max") {
-        Int.max_value()
+      quoted = @next().text
+      name = Name { text: quoted[1..quoted.size - 1], position }
+      if tokens.is_word(name.text) {
+        @tree.declarations[id].reserved_names.push(name)
       } else {
-        @member_number()
+        @mistakes.push(syntax_mistake(position, "no field or case could have this name"))
       }
-
-      @tree.declarations[id].reserved.push(NumberRange { first, last, position })
+    } else if @reserved_range() is some(range) {
+      @tree.declarations[id].reserved.push(range)
     }
 
     if not @eat(",") { return @end_item() }
   }
 }
 
-fn Parser.member_number(edit self) -> Int {
-  token = @peek()
-  if token.kind is not :number { fail @expected("a number") }
-  wide = literals.integer(token.text) else -1
-  if not 0 <= wide <= Int.max_value() {
-    fail syntax_mistake(token.position, "expected a whole number from 0 to {Int.max_value()}")
+fn Parser.reserved_range(edit self) -> NumberRange? {
+  position = @peek().position
+  first = @member_number()
+  last: Int? = if not @eat("to") {
+    first
+  } else if @eat("max") {
+    Int.max_value()
+  } else {
+    @member_number()
   }
 
-  @at += 1
-  Int(wide)
+  NumberRange { first: try first, last: try last, position }
+}
+
+// Reports a number that can't be a member's, and returns none for it.
+fn Parser.member_number(edit self) -> Int? {
+  if @peek().kind is not :number { fail @expected("a number") }
+  token = @next()
+  if literals.integer(token.text) is some(number) and 0 <= number <= Int.max_value() {
+    return Int(number)
+  }
+
+  hint = if token.text.contains("..") { ", or a range such as `1 to 5`" } else { "" }
+  @mistakes.push(
+    syntax_mistake(token.position, "expected a whole number from 0 to {Int.max_value()}{hint}")
+  )
+  none
 }
 
 fn Parser.type_name(edit self) -> TypeName {
@@ -178,7 +269,8 @@ fn Parser.ends_list(edit self, closer: Str) -> Bool {
 
 // The last item in a pair of braces needs no semicolon.
 fn Parser.end_item(edit self) {
-  if @peek().text != "}" { @skip(";") }
+  if @eat(";") or @peek().text == "}" { return }
+  if not @mend_semicolon() { fail @expected("`;`") }
 }
 
 fn Parser.peek(self) -> Token { @tokens.items[@at] }
@@ -204,4 +296,8 @@ fn Parser.expected(self, wanted: Str) -> Mistake {
 
 fn syntax_mistake(position: Position, take message: Text) -> Mistake {
   Mistake { kind: :syntax, position, message }
+}
+
+fn too_deep(position: Position) -> Mistake {
+  Mistake { kind: :too_deep, position, message: "this is nested more than {max_nesting} deep" }
 }

@@ -28,7 +28,7 @@ test "declarations are listed in the order they were written, with their parents
   expect page.reserved.map(range => (range.first, range.last))
     == [(2, 2), (5, 7), (100, Int.max_value())]
   expect page.reserved_names.map(name => name.text) == ["old"]
-  expect state.members.map(member => (member.number, member.name.text))
+  expect state.members.map(member => (member.number?.value else -1, member.name.text))
     == [(0, "open"), (16, "closed")]
   expect shape.members.map(member => member.type_name is none) == [true, false]
 
@@ -63,4 +63,101 @@ test "nesting is accepted to 100 levels, and refused beyond" {
   var tree = Tree {}
   kinds = read_source(edit tree, text).map(mistake => mistake.kind)
   expect if depth == 100 { kinds.is_empty() } else { kinds == [:too_deep] }
+}
+
+test "each broken item is reported, and the others are still read" {
+  text = """
+    record A \{
+      1 a i32;
+      2 b: list<u8;
+      3 c: i32
+      d: text;
+      5 e: i32
+      6 f: i32,
+      reserved 7..9, 10;
+      # it's not a comment
+      11 g: i32;
+    }
+    struct B \{ 1 a: ; }
+    enum C \{ 0 x: i32; y; 2 z }
+    """
+
+  expect mistakes_in(text) == [
+    "2:7 expected `:`, but found `i32`",
+    "3:15 expected `,` or `>`, but found `;`",
+    "4:11 expected `;` after `i32`",
+    "5:3 `d` needs a number before it",
+    "6:11 expected `;` after `i32`",
+    "7:11 expected `;`, but found `,`",
+    "8:12 expected a whole number from 0 to 9223372036854775807, or a range such as `1 to 5`",
+    "9:3 expected a field's or a case's number, but found `#`",
+    "12:1 expected `record`, `enum` or `variant`, but found `struct`",
+    "12:17 expected a type, but found `;`",
+    "13:13 expected `;`, but found `:`",
+    "13:20 `y` needs a number before it",
+  ]
+
+  var tree = Tree {}
+  _ = read_source(edit tree, text)
+  expect tree.declarations.map(found => found.members.map(member => member.name.text).join(""))
+    == ["abcdefg", "a", "xyz"]
+}
+
+test "a missing brace doesn't nest the rest of the text" {
+  text = "record A \{\n  record Inner \{}\nrecord B \{\n}"
+  expect mistakes_in(text) == ["1:8 `A` has no closing `}`"]
+  var tree = Tree {}
+  _ = read_source(edit tree, text)
+  expect tree.declarations.map(found => found.parent else -1) == [-1, 0, -1]
+}
+
+test "indentation means nothing in a text whose braces match" {
+  expect tree_of("record A \{\nrecord B \{\n}\n}").declarations[1].parent == 0
+}
+
+test "one slip is one mistake" {
+  text = each(
+    "record A \{ record B \{ 1 a",
+    "record A<T \{ 1 a: T; }",
+    "record A\n  1 a: i32;\n}",
+    "record A;\nrecord B \{}",
+    "record \{ 1 a: i32; 2 b: i32; }",
+    "record A \{ oneof \{ 1 a: i32; 2 b: i32; } 3 c: i32; }",
+    "record A \{ 1 a: i32; } 2 b: i32; 3 c: i32; }",
+    "record A \{ 1 a: \"text; }\nrecord B \{}",
+    "/* a record of\n   some words */\nrecord B \{}",
+    "package a.b;\nrecord B \{}",
+    "namespace a..b;\nrecord B \{}",
+    "record B \{}\nnamespace a;",
+  )
+
+  expect mistakes_in(text).size == 1
+}
+
+table Piece | text: Str {
+  record    | "record"
+  enum      | "enum"
+  space     | "namespace"
+  reserved  | "reserved"
+  name      | "a"
+  number    | "1"
+  open      | "\{"
+  close     | "}"
+  less      | "<"
+  more      | ">"
+  colon     | ":"
+  comma     | ","
+  semicolon | ";"
+  equals    | "="
+  quote     | "\""
+  line      | "\n"
+}
+
+test "any run of tokens is read to its end, and a loss is always reported" (pieces: List<Piece>) {
+  text = pieces.map(piece => piece.text).join(" ")
+  var tree = Tree {}
+  if read_source(edit tree, text).is_empty() {
+    expect tree.lost_names.is_empty() and not tree.files[0].has_broken_namespace
+    expect not tree.declarations.any(found => found.has_gaps or found.has_broken_head)
+  }
 }

@@ -1,4 +1,7 @@
 // What the texts say, before any name is looked up. It borrows from them.
+//
+// A text with syntax mistakes has a tree too, which records what was lost. The later checks use
+// that to keep quiet about whatever may only follow from the loss.
 
 import ../model { NumberRange, Position }
 
@@ -14,13 +17,21 @@ pub fn NamePath.written(self) -> Text {
 pub data TypeName { path: NamePath, arguments: List<TypeName>, is_optional: Bool }
 
 // A field or a case. All of them are written alike, and the declaration's kind says which parts one
-// may have.
-pub data Member { number: Int, number_position: Position, name: Name, type_name: TypeName? = none }
+// may have. A broken member had a syntax mistake, and holds the parts that came before it.
+pub data Member {
+  number: MemberNumber?,
+  name: Name,
+  type_name: TypeName? = none,
+  is_broken: Bool = false,
+}
+
+pub data MemberNumber { value: Int, position: Position }
 
 pub type Kind = record | enum | variant
 
 pub data Declaration {
-  kind: Kind,
+  // This is none if the keyword was misspelled.
+  kind: Kind?,
   name: Name,
   // An index into the Tree's declarations.
   parent: Size?,
@@ -28,9 +39,19 @@ pub data Declaration {
   members: List<Member> = [],
   reserved: List<NumberRange> = [],
   reserved_names: List<Name> = [],
+  // If so, its kind or its parameters aren't known, so no use of it can be judged.
+  has_broken_head: Bool = false,
+  // Whether any of its body was skipped after a syntax mistake, and the words that were.
+  has_gaps: Bool = false,
+  skipped_words: Set<Text> = Set(),
 }
 
-pub data File { namespace: List<Name> = [] }
+pub data File { namespace: List<Name> = [], has_broken_namespace: Bool = false }
 
 // Holds a File for each source, and the declarations of all of them in the order they were written.
-pub data Tree { files: List<File> = [], declarations: List<Declaration> = [] }
+// `lost_names` has the words that skipped text may have been meant to declare.
+pub data Tree {
+  files: List<File> = [],
+  declarations: List<Declaration> = [],
+  lost_names: Set<Text> = Set(),
+}

@@ -1,0 +1,162 @@
+// Finds where to go on after a syntax mistake. These guesses only affect a text that's refused.
+
+part of parser
+
+fn Parser.text_at(self, at: Int) -> Str { @tokens.items.get(at)?.text else "" }
+
+fn Parser.is_word(self, at: Int) -> Bool { @tokens.items.get(at)?.kind is some(:word) }
+
+fn Parser.is_keyword(self, at: Int) -> Bool { Kind.from_name(@text_at(at)) is not none }
+
+// This includes one whose keyword is misspelled, as in `struct Point {`.
+fn Parser.starts_declaration(self, at: Int) -> Bool {
+  @is_word(at) and @is_word(at + 1) and (@is_keyword(at) or @text_at(at + 2) is "\{" | "<")
+}
+
+fn Parser.starts_unnumbered_member(self, at: Int) -> Bool {
+  @is_word(at) and @text_at(at + 1) is ":" | ";" | "," | "}" and @text_at(at) != "reserved"
+}
+
+fn Parser.starts_item(self, at: Size) -> Bool {
+  (@tokens.items[at].kind is :number and @is_word(at + 1) and @text_at(at + 1) != "to")
+    or (@text_at(at) == "reserved" and @tokens.items[at + 1].kind is :number | :quoted)
+    or @starts_declaration(at)
+}
+
+// If an item lacks only its semicolon, reports that and returns true, so that the item is kept.
+fn Parser.mend_semicolon(edit self) -> Bool {
+  if @peek().text == ","
+      and (@starts_item(@at + 1)
+        or @starts_unnumbered_member(@at + 1)
+        or @text_at(@at + 1) == "}") {
+    @mistakes.push(@expected("`;`"))
+    @at += 1
+    return true
+  }
+
+  starts_field = @peek().starts_line and @is_word(@at) and @text_at(@at + 1) == ":"
+  if not (starts_field or @starts_item(@at)) { return false }
+  last = @tokens.items[@at - 1]
+  position = Position { ..last.position, column: last.position.column + last.text.char_count() }
+  @mistakes.push(syntax_mistake(position, "expected `;` after {last.described()}"))
+  true
+}
+
+// Says whether the body of the declaration at `start` is over without its `}`, and reports that.
+// Indentation is only consulted if the text lacks a brace. It then keeps the rest of the text from
+// being read as nested in this declaration.
+fn Parser.ends_unclosed(edit self, start: Size, id: Size) -> Bool {
+  token = @peek()
+  is_outdented = token.starts_line and token.position.column <= @tokens.items[start].position.column
+  if token.kind is not :end
+      and not (@unclosed_braces > 0 and is_outdented and @starts_declaration(@at)) {
+    return false
+  }
+
+  if @unsure_at != @at {
+    name = @tree.declarations[id].name
+    @mistakes.push(syntax_mistake(name.position, "`{name.text}` has no closing `}`"))
+  }
+
+  if @peek().kind is :end { @tree.declarations[id].has_gaps = true }
+  @unclosed_braces -= 1
+  true
+}
+
+// Skips the rest of a declaration's head, and returns whether a body follows.
+fn Parser.skip_to_body(edit self, id: Size) -> Bool {
+  @tree.declarations[id].has_broken_head = true
+  @tree.declarations[id].has_gaps = true
+  while @peek().kind is not :end and @peek().text is not "}" | ";" {
+    if @eat("\{") { return true }
+    if @starts_item(@at) {
+      if not @starts_declaration(@at) {
+        @unclosed_braces += 1
+        return true
+      }
+
+      if @peek().starts_line { return false }
+    }
+
+    @lose_word()
+  }
+
+  false
+}
+
+// Skips the rest of the item that began at `start`, in the body of `owner`. It looks at the item
+// from its start, to know which braces are open.
+fn Parser.skip_item(edit self, start: Size, owner: Size?) {
+  resume_at = max(@at, start + 1)
+  var blocks = 0, values = 0, found_end = false
+  @at = start
+  while @peek().kind is not :end and not found_end {
+    starts_next = @starts_item(@at) or (values == 0 and @starts_unnumbered_member(@at))
+    if blocks == 0 and @at >= resume_at and @peek().starts_line and starts_next { break }
+    match @peek().text {
+      "\{" if values > 0 or @text_at(@at - 1) is "=" | "(" | "[" | "," => values += 1
+      "\{" => blocks += 1
+      "}" if values > 0 => values -= 1
+      "}" if blocks == 0 => break
+      "}" => {
+        blocks -= 1
+        found_end = blocks == 0
+      }
+      // Inside a value's braces, a semicolon may have been meant as a comma.
+      ";" if values == 0 or @starts_item(@at + 1) or @closes_line_of_its_own(@at + 1) => {
+        @unclosed_braces -= values
+        values = 0
+        found_end = blocks == 0
+      }
+      else => {}
+    }
+
+    if @is_word(@at) and (@is_keyword(@at - 1) or @text_at(@at + 1) == "\{") {
+      @tree.lost_names.add(@tokens.items[@at].text)
+    }
+
+    @note_gap(owner)
+    @at += 1
+  }
+
+  if not found_end { @unsure_at = @at }
+}
+
+fn Parser.closes_line_of_its_own(self, at: Size) -> Bool {
+  @text_at(at) == "}" and @tokens.items[at].starts_line and @text_at(at + 1) != ";"
+}
+
+fn Parser.skip_namespace(edit self, start: Size) {
+  @tree.files[@peek().position.source].has_broken_namespace = true
+  @at = start + 1
+  while @peek().kind is not :end and not @starts_declaration(@at) and not @eat(";") { @lose_word() }
+}
+
+// Skips a run of text that's outside any declaration, so that all of it is one mistake.
+fn Parser.skip_to_declaration(edit self, owner: Size?) {
+  loop {
+    @note_gap(owner)
+    @lose_word()
+    if @peek().kind is :end
+        or (@is_keyword(@at) and @is_word(@at + 1) and @text_at(@at + 2) is "\{" | "<") {
+      return
+    }
+
+    if @peek().starts_line and (@starts_declaration(@at) or @starts_namespace()) { return }
+  }
+}
+
+// Skips a token that may have been meant to declare a name.
+fn Parser.lose_word(edit self) {
+  token = @next()
+  if token.kind is :word { @tree.lost_names.add(token.text) }
+}
+
+// Records that the next token is missing from the body of `owner`.
+fn Parser.note_gap(edit self, owner: Size?) {
+  id = owner else return
+  @tree.declarations[id].has_gaps = true
+  if @is_word(@at) {
+    @tree.declarations[id].skipped_words.add(@tokens.items[@at].text)
+  }
+}

@@ -2,7 +2,7 @@
 
 import ./model { Position }
 
-pub type MistakeKind = syntax | too_deep
+pub type MistakeKind = syntax | too_deep | duplicate_name | unknown_name | misused_name
 
 // `related` has the other places that take part, such as the first use of a repeated number.
 pub data Mistake {
@@ -10,4 +10,9 @@ pub data Mistake {
   position: Position,
   message: Text,
   related: List<Position> = [],
+}
+
+// Sets a name off for a message. A long one is cut, since many messages may repeat it.
+pub fn quote(name: Str) -> Text {
+  if name.size <= 200 { "`{name}`" } else { "`{name.first_bytes(200)}…`" }
 }

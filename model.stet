@@ -8,3 +8,8 @@ Position is Ordered
 
 // Includes both of its ends.
 pub data NumberRange { first: Int, last: Int, position: Position }
+
+// An index into a Schema's definitions.
+pub type DefinitionId = Size
+
+pub type Scalar = bool | i8 | i16 | i32 | i64 | u8 | u16 | u32 | u64 | f32 | f64 | text | bytes

@@ -2,7 +2,14 @@
 
 import ./model { Position }
 
-pub type MistakeKind = syntax | too_deep | duplicate_name | unknown_name | misused_name
+pub type MistakeKind =
+  | syntax
+  | too_deep
+  | duplicate_name
+  | unknown_name
+  | misused_name
+  | type_arguments
+  | map_key
 
 // `related` has the other places that take part, such as the first use of a repeated number.
 pub data Mistake {

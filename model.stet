@@ -13,3 +13,35 @@ pub data NumberRange { first: Int, last: Int, position: Position }
 pub type DefinitionId = Size
 
 pub type Scalar = bool | i8 | i16 | i32 | i64 | u8 | u16 | u32 | u64 | f32 | f64 | text | bytes
+
+// A `parameter` is an index into the parameters of the definition that the type is written in. A
+// `named` type has an argument for each parameter of its definition.
+pub type Type =
+  | scalar(Scalar)
+  | list(Type)
+  | map(Type, Type)
+  | optional(Type)
+  | parameter(Size)
+  | named(DefinitionId, List<Type>)
+
+pub data Field { number: Int, name: Text, field_type: Type, position: Position }
+
+// An enum's cases have no payload.
+pub data Case { number: Int, name: Text, payload: Type?, position: Position }
+
+// Fields and cases are in the order they were written.
+pub type Body = record(List<Field>) | enum(List<Case>) | variant(List<Case>)
+
+pub data Definition {
+  name: Text,
+  // The definition that this one is nested in.
+  parent: DefinitionId?,
+  parameters: List<Text>,
+  body: Body,
+  reserved: List<NumberRange>,
+  reserved_names: List<Text>,
+  position: Position,
+}
+
+// `namespace` is dotted, and empty if the text names none.
+pub data File { name: Text, namespace: Text }

@@ -123,7 +123,7 @@ fn Parser.declaration(edit self, parent: Size?) {
 
 // Reads from a declaration's name to its opening brace.
 fn Parser.head(edit self, id: Size) {
-  if @eat("<") {
+  if @tree.declarations[id].kind is not some(:enum) and @eat("<") {
     loop {
       parameter = @name("a type parameter")
       @tree.declarations[id].parameters.push(parameter)

@@ -1,0 +1,138 @@
+import schemanote { Source }
+import ./helpers { fields_of, kinds_in, mistakes_in, schema_of }
+
+test "types are linked across texts" {
+  schema = schemanote.parse([
+    Source {
+      name: "orders",
+      text: `namespace shop.orders; record Order { 1 lines: Page<Line>?; record Line {} }`,
+    },
+    Source {
+      name: "common",
+      text: `namespace shop; record Page<T> { 1 items: map<Key, list<T>>; } enum Key { 0 a }`,
+    },
+  ])
+
+  expect schema.files.map(file => file.namespace) == ["shop.orders", "shop"]
+  expect [0, 1, 2, 3].map(id => schema.full_name(id))
+    == ["shop.orders.Order", "shop.orders.Order.Line", "shop.Page", "shop.Key"]
+  expect fields_of(schema, "shop.orders.Order")[0].field_type
+    == :optional(:named(2, [:named(1, [])]))
+  expect schema.type_text(2, fields_of(schema, "shop.Page")[0].field_type)
+    == "map<shop.Key, list<T>>"
+  expect schema.find(each("shop", "Page", "shop.Page.T", "", "shop..Page")) is none
+}
+
+expect schemanote.parse([]).definitions.is_empty() and schema_of("").definitions.is_empty()
+
+test "a refusal names each mistake's text, in order" {
+  _ = schemanote.parse([
+    Source { name: "one", text: "record A \{\n  1 b: Bee;\n}" },
+    Source { name: "two", text: "record A \{ 1 c i32; }" },
+  ]) catch refused {
+    expect "{refused}".lines() == [
+      "one:2:8: nothing named `Bee` is in scope",
+      "two:1:8: `A` is already declared in this scope (see one:1:8)",
+      "two:1:16: expected `:`, but found `i32`",
+    ]
+
+    return
+  }
+
+  expect false
+}
+
+test "a type takes as many arguments as it has parameters" {
+  expect mistakes_in(`record P<T> { 1 a: P?; 2 b: T<u8>; 3 c: map<u8>; }`) == [
+    "1:20 type_arguments: `P` takes 1 type argument, but was given 0",
+    "1:29 type_arguments: `T` takes 0 type arguments, but was given 1",
+    "1:41 type_arguments: `map` takes 2 type arguments, but was given 1",
+  ]
+}
+
+expect kinds_in(`record A { 1 a: X<Y, list<Z>>; }`)
+  == ["unknown_name", "unknown_name", "unknown_name"]
+
+expect kinds_in(`enum E<T> { 0 a; }`) == ["syntax"]
+expect kinds_in(`record A<T, T> { 1 a: T; }`) == ["duplicate_name"]
+
+test "a map's key is something that every language can compare" {
+  key = each("f32", "f64", "u8?", "list<u8>", "T", "A<u8>")
+  expect kinds_in("record A<T> \{ 1 a: map<{key}, Unknown>; }") == ["map_key", "unknown_name"]
+}
+
+test "a name that a syntax mistake hid isn't reported as unknown" {
+  broken = each(
+    `struct B<T> { record C {} }`,
+    `record B<T { record C {} }`,
+    `record B<> { 1 x: u8; record C {} }`,
+    "record Z \{ 1 z:\n record B \{} }",
+  )
+
+  expect kinds_in("{broken}\nrecord A \{ 1 a: B<u8, u8>; 2 b: B.C; 3 c: Other; }")
+    == ["syntax", "unknown_name"]
+}
+
+test "a broken namespace doesn't make its names unknown, or repeated" {
+  _ = schemanote.parse([
+    Source { name: "a", text: "{each("package a.b;", "namespace a..b;")} record A \{ 1 b: B; }" },
+    Source { name: "b", text: `namespace a.b; record B { 1 a: A?; 2 c: .a.b.A?; }` },
+    Source { name: "c", text: `record A {}` },
+  ]) catch refused {
+    expect refused.mistakes.map(found => found.kind) == [:syntax]
+    return
+  }
+
+  expect false
+}
+
+// With so few names, paths often hide each other.
+type Word = a | b | c
+type Path { first: Word, second: Word?, third: Word? }
+
+fn Path.words(self) -> List<Text> {
+  [some(@first), @second, @third].filter_map(word => some(copy (try word).name))
+}
+
+// Writes a record for the path `prefix` and each of `paths` below it, with a field in `user`.
+fn records(paths: [List<Text>], prefix: [Text], user: [Text], field: Str) -> Text {
+  var text = if prefix == user { copy field } else { "" }
+  for word in Word.all {
+    inner = prefix + [copy word.name]
+    if paths.has(inner) {
+      text.add("record {word.name} \{ {records(paths, inner, user, field)} }")
+    }
+  }
+
+  text
+}
+
+test "a name means what a search of full names finds" (
+  declared: List<Path>,
+  user: Path,
+  used: Path,
+  is_absolute: Bool,
+) {
+  var paths = List<List<Text>>()
+  for path in declared + [user] {
+    for size in 1..=path.words().size { paths.push(path.words()[..size]) }
+  }
+
+  // The meaning comes from the longest prefix of the user's name that has the first word.
+  var scope = if is_absolute { [] } else { user.words() }
+  while not scope.is_empty() and not paths.has(scope + [used.words()[0]]) { _ = scope.pop() }
+  meant = scope + used.words()
+
+  field = "1 x: {if is_absolute { "." } else { "" }}{used.words().join(".")}?;"
+  text = records(paths, [], user.words(), field)
+  if not paths.has(meant) {
+    expect kinds_in(text) == ["unknown_name"]
+    return
+  }
+
+  schema = schema_of(text)
+  :optional(:named(id, _)) =
+    fields_of(schema, user.words().join("."))[0].field_type else panic("it's named")
+  expect schema.full_name(id) == meant.join(".")
+  for other in 0..schema.definitions.size { expect schema.find(schema.full_name(other)) == other }
+}

@@ -10,6 +10,10 @@ pub type MistakeKind =
   | misused_name
   | type_arguments
   | map_key
+  | duplicate_number
+  | reserved_number
+  | reserved_name
+  | backward_range
 
 // `related` has the other places that take part, such as the first use of a repeated number.
 pub data Mistake {

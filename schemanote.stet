@@ -4,6 +4,7 @@
 pub module
 
 import ./assembly
+import ./checks/members
 import ./checks/scopes { Scopes }
 import ./checks/types
 import ./mistakes
@@ -58,6 +59,8 @@ pub fn Refused.place(self, position: Position) -> Text {
 pub fn parse(sources: [Source]) -> Schema fails Refused {
   var tree = Tree {}, found = List<Mistake>()
   for source in sources { found.append(parser.read_source(edit tree, source.text)) }
+
+  for declaration in tree.declarations { members.check(declaration, edit found) }
 
   names = Scopes.new(tree, edit found)
   member_types = types.link_members(tree, names, edit found)

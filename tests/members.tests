@@ -1,0 +1,56 @@
+import ./helpers { kinds_in, mistakes_in, schema_of }
+
+test "repeated and reserved numbers and names are all reported" {
+  expect mistakes_in("""
+    record A \{
+      1 a: u8;
+      0x1 b: u8;
+      7 a: u8;
+      9223372036854775807 old: u8;
+      reserved 5 to 7, 100 to max, 9 to 8, "old";
+    }
+    """)
+    == [
+      "3:3 duplicate_number: the number 1 is already used by `a`",
+      "4:3 reserved_number: the number 7 is reserved",
+      "4:5 duplicate_name: `A` already has a member named `a`",
+      "5:3 reserved_number: the number 9223372036854775807 is reserved",
+      "5:23 reserved_name: the name `old` is reserved",
+      "6:32 backward_range: the range 9 to 8 runs backward",
+    ]
+}
+
+test "enums and variants follow the same rules" {
+  expect kinds_in("{each("enum", "variant")} A \{ 0 a; 0 b; 1 a; 2 c; reserved 2; }")
+    == ["duplicate_number", "duplicate_name", "reserved_number"]
+}
+
+test "a nested declaration has numbers of its own, and ranges may overlap" {
+  schema = schema_of(
+    `record A { reserved 3 to 9, 2 to 4, "x", "x"; 1 a: u8; record B { 1 a: u8; 3 x: u8; } }`
+  )
+  expect schema.definitions[0].reserved.map(range => (range.first, range.last)) == [(3, 9), (2, 4)]
+}
+
+expect kinds_in(`record A { 1 a: u8; 1 b u8; }`) == ["duplicate_number", "syntax"]
+
+type Small = Int where 0 <= it <= 12
+
+test "the mistakes are those that comparing every pair finds" (
+  numbers: List<Small>,
+  ranges: List<(Small, Small)>,
+) {
+  var text = "record A \{", expected = List<Text>()
+  for at, number in numbers {
+    text.add("{number} f{at}: u8;")
+    if numbers[..at].has(number) { expected.push("duplicate_number") }
+    if ranges.any(((first, last)) => first <= number <= last) { expected.push("reserved_number") }
+  }
+
+  for (first, last) in ranges {
+    text.add("reserved {first} to {last};")
+    if first > last { expected.push("backward_range") }
+  }
+
+  expect kinds_in(text + "}") == expected
+}

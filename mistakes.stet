@@ -14,6 +14,8 @@ pub type MistakeKind =
   | reserved_number
   | reserved_name
   | backward_range
+  | no_finite_value
+  | too_complex
 
 // `related` has the other places that take part, such as the first use of a repeated number.
 pub data Mistake {

@@ -4,6 +4,7 @@
 pub module
 
 import ./assembly
+import ./checks/finite
 import ./checks/members
 import ./checks/scopes { Scopes }
 import ./checks/types
@@ -56,7 +57,11 @@ pub fn Refused.place(self, position: Position) -> Text {
 }
 
 // Reads the sources as one schema, in which each can use the others' names.
-pub fn parse(sources: [Source]) -> Schema fails Refused {
+//
+// Whether a generic type has a finite value can take time exponential in its parameters, so
+// `max_steps` limits that work. Each use of a generic type takes a few steps, and nothing else
+// counts.
+pub fn parse(sources: [Source], max_steps: Size = 10_000_000) -> Schema fails Refused {
   var tree = Tree {}, found = List<Mistake>()
   for source in sources { found.append(parser.read_source(edit tree, source.text)) }
 
@@ -64,6 +69,7 @@ pub fn parse(sources: [Source]) -> Schema fails Refused {
 
   names = Scopes.new(tree, edit found)
   member_types = types.link_members(tree, names, edit found)
+  finite.check(tree.declarations, member_types, max_steps, edit found)
   if not found.is_empty() {
     found.sort_by(mistake => mistake.position)
     fail Refused { source_names: sources.map(source => copy source.name), mistakes: found }

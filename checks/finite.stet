@@ -1,0 +1,94 @@
+// Refuses the types that can have no finite value.
+//
+// A type that's only endless because it holds such a type isn't a mistake of its own. So this
+// reports the innermost *knot* of types that hold each other, supposes that it's mended, and goes
+// on.
+
+import graph
+import ../mistakes { Mistake, quote }
+import ../model { DefinitionId, Position, Type }
+import ../reading/syntax { Declaration }
+import ./solver { Solver }
+
+pub fn check(
+  declarations: [Declaration],
+  member_types: [List<Type?>],
+  max_steps: Size,
+  edit mistakes: List<Mistake>,
+) {
+  for declaration in declarations {
+    if declaration.kind is some(:enum | :variant)
+        and declaration.members.is_empty()
+        and not declaration.has_gaps {
+      message = "{quote(declaration.name.text)} has no cases, so it has no value"
+      mistakes.push(Mistake {
+        kind: :no_finite_value,
+        position: declaration.name.position,
+        message,
+      })
+    }
+  }
+
+  var solved = Solver.new(declarations, member_types, max_steps)
+  report_knots(declarations, edit solved, edit mistakes) catch stopped {
+    name = declarations[stopped.id].name
+    message = "finding whether {quote(name.text)} has a finite value takes more than max_steps, which is {max_steps}"
+    mistakes.push(Mistake { kind: :too_complex, position: name.position, message })
+  }
+}
+
+fn report_knots(declarations: [Declaration], edit solved: Solver, edit mistakes: List<Mistake>) {
+  solved.solve()
+
+  // A group only depends on the groups after it.
+  var groups: List<List<DefinitionId>> = [List.filled_by(declarations.size, id => id)]
+  while groups.pop() is some(group) {
+    endless = group.filter(id => not solved.is_finite(id))
+    parts = split_into_knots(declarations, solved, endless)
+    if parts.size != 1 {
+      groups.append(parts.reversed())
+      continue
+    }
+
+    mistakes.push(knot_mistake(declarations, solved, endless.sorted()))
+    for id in endless { solved.assume_finite(id) }
+    solved.solve()
+  }
+}
+
+// Each knot comes after those that it depends on.
+fn split_into_knots(
+  declarations: [Declaration],
+  solved: Solver,
+  endless: [DefinitionId],
+) -> List<List<DefinitionId>> {
+  var nodes = Map<DefinitionId, Int>()
+  for node, id in endless { nodes[id] = node }
+  holds = graph.Graph.of(endless, (edit edges, id) => {
+    for member in 0..declarations[id].members.size {
+      edges.add_all(solved.causes(id, member).filter_map(cause => nodes.get(cause)))
+    }
+  })
+
+  holds.strongly_connected_components().to_lists().map(knot => knot.map(node => endless[node]))
+}
+
+fn knot_mistake(declarations: [Declaration], solved: Solver, knot: [DefinitionId]) -> Mistake {
+  var related = List<Position>()
+  for id in knot {
+    for index, member in declarations[id].members {
+      if not solved.causes(id, index).is_empty() { related.push(member.name.position) }
+    }
+  }
+
+  name = declarations[knot[0]].name
+  reason = match knot.size {
+    1 => "each has to hold another"
+    2 => "it and {quote(declarations[knot[1]].name.text)} have to hold each other"
+    else => "it and {knot.size - 1} other types have to hold each other"
+  }
+
+  message =
+    "{quote(name.text)} has no finite value, since {reason}, with no list or optional between"
+  Mistake { kind: :no_finite_value, position: name.position, message, related }
+}

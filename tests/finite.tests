@@ -1,0 +1,163 @@
+import schemanote { Source }
+import ./helpers { kinds_in, mistakes_in, schema_of }
+
+const generics = """
+  record Box<T> \{ 1 value: T; }
+  record Maybe<T> \{ 1 value: T?; }
+  variant Either<L, R> \{ 1 left: L; 2 right: R; }
+  """
+
+test "recursion is allowed wherever it can stop" {
+  inner = each(
+    "A?",
+    "list<A>",
+    "map<text, A>",
+    "Maybe<A>",
+    "Either<A, u8>",
+    "Box<Box<A?>>",
+    "Box<Maybe<A>>",
+  )
+  expect kinds_in("record A \{ 1 a: {inner}; } {generics}").is_empty()
+}
+
+test "recursion that can't stop is refused, through generic types too" {
+  inner = each("A", "Box<A>", "Either<A, Box<A>>", "Box<Box<A>>")
+  expect mistakes_in("record A \{ 1 a: {inner}; } {generics}") == [
+    "1:8 no_finite_value: `A` has no finite value, since each has to hold another, with no list or optional between",
+  ]
+}
+
+expect kinds_in(`variant Nest<T> { 1 leaf: T; 2 deeper: Nest<list<T>>; }`).is_empty()
+expect kinds_in(`record Grow<T> { 1 deeper: Grow<list<T>>; }`) == ["no_finite_value"]
+
+expect kinds_in(`record A { 1 a: E; 2 b: V; } enum E {} variant V {}`)
+  == ["no_finite_value", "no_finite_value"]
+
+test "a knot is reported once, with its fields, and what only holds it isn't" {
+  _ = schema_of("""
+    record Holder \{ 1 a: A; }
+    variant Choice \{ 1 a: A; 2 again: Choice; }
+    record A \{ 1 b: B; 2 n: u8; }
+    record B \{ 1 a: A; 2 own: Own; }
+    record Own \{ 1 own: Own; }
+    """) catch refused {
+    expect "{refused}".lines() == [
+      "a:3:8: `A` has no finite value, since it and `B` have to hold each other, with no list or optional between (see a:3:14, a:4:14)",
+      "a:5:8: `Own` has no finite value, since each has to hold another, with no list or optional between (see a:5:16)",
+    ]
+
+    return
+  }
+
+  expect false
+}
+
+expect kinds_in(`variant V { 1 v: V; 2 w: Unknown; }`) == ["unknown_name"]
+expect kinds_in(`variant V { 1 v: V; 2 ?; }`) == ["syntax"]
+expect kinds_in(`record R { 1 r: R; 2 ?; }`) == ["no_finite_value", "syntax"]
+
+test "a type that shuffles its many parameters stops at max_steps" {
+  names = List.filled_by(40, at => "P{at}")
+  rotated = (names[1..] + names[..1]).join(", ")
+  swapped = (names[1..2] + names[..1] + names[2..]).join(", ")
+  text = """
+    variant S<{names.join(", ")}> \{ 1 a: S<{rotated}>; 2 b: S<{swapped}>; 3 c: All<{names.join(", ")}>; }
+    record All<{names.join(", ")}> \{ {List.filled_by(40, at => "{at} f{at}: P{at};").join(" ")} }
+    record A \{ 1 s: S<{"A, u8, ".repeat(20)}>; }
+    """
+
+  _ = schemanote.parse([Source { name: "a", text }], max_steps: 5_000) catch refused {
+    expect refused.mistakes.map(found => found.kind) == [:too_complex]
+    return
+  }
+
+  expect false
+}
+
+// A world has four declarations, and the one at index n has n % 3 parameters.
+type Which = Int where 0 <= it <= 3
+type Shape = byte | first | second | optional(Which) | named(Which, List<Shape>)
+type Plan { is_record: Bool, head: Shape, others: List<Shape> }
+
+fn Plan.shapes(self) -> List<Shape> { [@head] + @others.first_items(2) }
+
+fn arguments_for(which: Which, given: [Shape]) -> List<Shape> {
+  List.filled_by(which % 3, at => given.get(at) else { :named(0, []) })
+}
+
+fn written(shape: Shape, parameters: Int) -> Text {
+  match shape {
+    :first if parameters > 0 => "P"
+    :second if parameters > 1 => "Q"
+    :first => "D0"
+    :second => "D3"
+    :byte => "u8"
+    :optional(which) => "{written(:named(which, []), parameters)}?"
+    :named(which, _) if which % 3 == 0 => "D{which}"
+    :named(which, given) =>
+      "D{which}<{arguments_for(which, given).map(inner => written(inner, parameters)).join(", ")}>"
+  }
+}
+
+// Gives each declaration a line, and empties those that are `mended`.
+fn world_text(plans: [Plan], mended: [Int]) -> Text {
+  var text = ""
+  for which, plan in plans {
+    is_record = plan.is_record or mended.has(which)
+    text.add(
+      "{if is_record { "record" } else { "variant" }} D{which}{["", "<P>", "<P, Q>"][which % 3]} \{"
+    )
+    for at, shape in plan.shapes() {
+      if not mended.has(which) { text.add(" {at} m{at}: {written(shape, which % 3)};") }
+    }
+
+    text.add(" }\n")
+  }
+
+  text
+}
+
+// `built` has each declaration that a value has been built for, and which of its arguments had one.
+fn can_build(shape: Shape, arguments: [Bool], built: [(Int, List<Bool>)]) -> Bool {
+  match shape {
+    :first => arguments.get(0) else built.has((0, []))
+    :second => arguments.get(1) else built.has((3, []))
+    :byte | :optional(_) => true
+    :named(which, given) => built.has(
+      (which, arguments_for(which, given).map(inner => can_build(inner, arguments, built)))
+    )
+  }
+}
+
+// Tries every declaration with every kind of argument, for more rounds than there are such pairs.
+fn endless_in(plans: [Plan]) -> List<Int> {
+  var built = List<(Int, List<Bool>)>()
+  for _ in 0..9 {
+    for which, plan in plans {
+      for bits in 0..4 {
+        arguments = List.filled_by(which % 3, at => (bits >> at) % 2 == 1)
+        ready = plan.shapes().count(shape => can_build(shape, arguments, built))
+        if ready >= if plan.is_record { plan.shapes().size } else { 1 } {
+          built.push_unique((which, arguments))
+        }
+      }
+    }
+  }
+
+  [0, 1, 2, 3].filter(which => not built.has((which, List.filled(which % 3, true))))
+}
+
+test "just the endless types are refused, and mending those that are named is enough" (
+  plans: [Plan; 4],
+) {
+  endless = endless_in(plans)
+  _ = schema_of(world_text(plans, [])) catch refused {
+    expect refused.mistakes.all(found => found.kind is :no_finite_value)
+    named = refused.mistakes.flat_map(found => found.related.map(position => position.line - 1))
+    expect not named.is_empty() and named.all(which => endless.has(which))
+    expect kinds_in(world_text(plans, named)).is_empty()
+    return
+  }
+
+  expect endless.is_empty()
+}

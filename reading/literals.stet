@@ -9,6 +9,12 @@ pub fn is_integer(text: Str) -> Bool {
   not body.is_empty() and body.skip(0, if radix == 16 { hex_digits } else { digits }) == body.size
 }
 
+// Says whether the text is written as a decimal number, whatever its size.
+pub fn is_decimal(text: Str) -> Bool {
+  _ = text.parse_float() catch problem { return problem is :too_large }
+  true
+}
+
 // Returns none if the text isn't a whole number, or is too large for an i128.
 pub fn integer(text: Str) -> i128? {
   (body, radix) = digits_and_radix(text)

@@ -1,11 +1,13 @@
 // Reads the declarations of a text, by recursive descent. README.md has the grammar.
 
-part recovery
+part recovery, parser_values
 
 import ../mistakes { Mistake }
 import ../model { NumberRange, Position }
 import ./literals
-import ./syntax { Declaration, File, Kind, Member, MemberNumber, Name, NamePath, Tree, TypeName }
+import ./syntax {
+  Declaration, File, Form, Kind, Literal, Member, MemberNumber, Name, NamePath, Tree, TypeName,
+}
 import ./tokens { Token, Tokens }
 
 // Each level of nesting takes stack, here and in any generator that walks the model.
@@ -174,8 +176,15 @@ fn Parser.member_parts(edit self, edit member: Member, kind: Kind?) {
 
   // The type is only kept once it's known to end here, since `list<u8>` may be mistyped as
   // `list u8`.
-  @end_item()
-  member.type_name = type_name
+  if kind is none | some(:record) and @eat("=") {
+    member.type_name = type_name
+    default = @literal()
+    @end_item()
+    member.default = default
+  } else {
+    @end_item()
+    member.type_name = type_name
+  }
 }
 
 fn Parser.reserved(edit self, id: Size) {

@@ -57,6 +57,7 @@ test "nesting is accepted to 100 levels, and refused beyond" {
   text = each(
     "record A \{".repeat(depth) + "}".repeat(depth),
     "record A \{ 1 a: {"list<".repeat(depth - 1)}i32{">".repeat(depth - 1)}; }",
+    "record A \{ 1 a: u8 = {"[".repeat(depth)}{"]".repeat(depth)}; }",
     "namespace a{".a".repeat(depth - 1)};",
   )
 
@@ -126,6 +127,11 @@ test "one slip is one mistake" {
     "record A \{ 1 a: i32; } 2 b: i32; 3 c: i32; }",
     "record A \{ 1 a: \"text; }\nrecord B \{}",
     "/* a record of\n   some words */\nrecord B \{}",
+    "record A \{ 1 a: P = \{x: 1; y: 2}; 2 b: u8; }",
+    "record A \{\n  1 a: P = \{x: 1;\n  2 b: u8;\n}\nrecord B \{}",
+    "record A \{\n  1 a: P = \{\n    x 1,\n    y: \{z: 2},\n  };\n}",
+    "record A \{\n  1 a: P = [1, 2;\n}",
+    "variant A \{ 1 a: P = \{x: 1}; }",
     "package a.b;\nrecord B \{}",
     "namespace a..b;\nrecord B \{}",
     "record B \{}\nnamespace a;",
@@ -133,6 +139,24 @@ test "one slip is one mistake" {
 
   expect mistakes_in(text).size == 1
 }
+
+test "a default is read without knowing its type" {
+  member =
+    tree_of(`record A { 1 a: B = {x: [-1.5, .c("\n"),], .d: none}; }`).declarations[0].members[0]
+  :braces([(x, list), (d, nothing)]) = (try member.default).form else panic("two entries")
+  expect x.form is :word("x") and d.form is :case(_, none) and nothing.form is :word("none")
+  :brackets([number, case]) = list.form else panic("two items")
+  expect number.form is :number("-1.5")
+  expect case.form is :case(name, some(payload))
+    and name.text == "c"
+    and payload.form == :quoted("\n")
+}
+
+expect mistakes_in(`record A { 1 a: B = [1x, "é\q", 1.2.3, 1e999]; }`) == [
+  "1:22 `1x` isn't a number",
+  `1:28 the escapes are \", \\, \n, \r, \t and \u{…} with a character's code in hex`,
+  "1:33 `1.2.3` isn't a number",
+]
 
 table Piece | text: Str {
   record    | "record"

@@ -16,12 +16,26 @@ pub fn NamePath.written(self) -> Text {
 
 pub data TypeName { path: NamePath, arguments: List<TypeName>, is_optional: Bool }
 
+pub data Literal { form: Form, position: Position }
+
+// What a value looks like. Its type decides what it means, and whether `braces` are a record or a
+// map. A `malformed` number or text has been reported.
+pub type Form =
+  | word(Str)
+  | number(Str)
+  | quoted(Text)
+  | case(Name, Literal?)
+  | brackets(List<Literal>)
+  | braces(List<(Literal, Literal)>)
+  | malformed
+
 // A field or a case. All of them are written alike, and the declaration's kind says which parts one
 // may have. A broken member had a syntax mistake, and holds the parts that came before it.
 pub data Member {
   number: MemberNumber?,
   name: Name,
   type_name: TypeName? = none,
+  default: Literal? = none,
   is_broken: Bool = false,
 }
 

@@ -1,0 +1,80 @@
+// Reads the values of defaults.
+
+part of parser
+
+fn Parser.literal(edit self) -> Literal {
+  max_depth max_nesting
+
+  position = @peek().position
+  form: Form = if @peek().kind is :word {
+    :word(@next().text)
+  } else if @peek().kind is :number {
+    @number_form()
+  } else if @peek().kind is :quoted {
+    @quoted_form()
+  } else if @eat(".") {
+    :case(@name("a case's name"), @argument())
+  } else if @eat("[") {
+    :brackets(@items())
+  } else if @eat("\{") {
+    :braces(@entries())
+  } else {
+    fail @expected("a value")
+  }
+
+  Literal { form, position }
+}
+
+fn Parser.number_form(edit self) -> Form {
+  token = @next()
+  if literals.is_integer(token.text) or literals.is_decimal(token.text) {
+    return :number(token.text)
+  }
+
+  @mistakes.push(syntax_mistake(token.position, "`{token.text}` isn't a number"))
+  :malformed
+}
+
+fn Parser.quoted_form(edit self) -> Form {
+  token = @next()
+  text = literals.unescape(token.text[1..token.text.size - 1]) catch bad {
+    position = Position { ..token.position, column: token.position.column + 1 + bad.offset }
+    @mistakes.push(
+      syntax_mistake(
+        position,
+        `the escapes are \", \\, \n, \r, \t and \u{…} with a character's code in hex`,
+      )
+    )
+    return :malformed
+  }
+
+  :quoted(text)
+}
+
+// Reads a value in parentheses, if there is one.
+fn Parser.argument(edit self) -> Literal? {
+  if not @eat("(") { return none }
+  value = @literal()
+  @skip(")")
+  value
+}
+
+fn Parser.items(edit self) -> List<Literal> {
+  var items = List<Literal>()
+  if @eat("]") { return items }
+  loop {
+    items.push(@literal())
+    if @ends_list("]") { return items }
+  }
+}
+
+fn Parser.entries(edit self) -> List<(Literal, Literal)> {
+  var entries = List<(Literal, Literal)>()
+  if @eat("}") { return entries }
+  loop {
+    key = @literal()
+    @skip(":")
+    entries.push((key, @literal()))
+    if @ends_list("}") { return entries }
+  }
+}

@@ -16,6 +16,7 @@ pub type MistakeKind =
   | backward_range
   | no_finite_value
   | too_complex
+  | bad_value
 
 // `related` has the other places that take part, such as the first use of a repeated number.
 pub data Mistake {

@@ -24,7 +24,24 @@ pub type Type =
   | parameter(Size)
   | named(DefinitionId, List<Type>)
 
-pub data Field { number: Int, name: Text, field_type: Type, position: Position }
+// An optional's value is `absent`, or else a value of its inner type. An f32 is held exactly, as an
+// F64.
+//
+// A `record` lists the fields that were written, in the order of their indexes in its Body. Each of
+// the others has its own default, or else is absent. A `case` has an index in its Body too.
+pub type Value =
+  | absent
+  | bool(Bool)
+  | integer(i128)
+  | float(F64)
+  | text(Text)
+  | bytes(List<u8>)
+  | list(List<Value>)
+  | map(List<(Value, Value)>)
+  | record(DefinitionId, List<(Size, Value)>)
+  | case(DefinitionId, Size, Value?)
+
+pub data Field { number: Int, name: Text, field_type: Type, default: Value?, position: Position }
 
 // An enum's cases have no payload.
 pub data Case { number: Int, name: Text, payload: Type?, position: Position }

@@ -8,6 +8,7 @@ import ./checks/finite
 import ./checks/members
 import ./checks/scopes { Scopes }
 import ./checks/types
+import ./checks/values
 import ./mistakes
 import ./model
 import ./reading/parser
@@ -25,6 +26,7 @@ pub type NumberRange = model.NumberRange
 pub type Position = model.Position
 pub type Scalar = model.Scalar
 pub type Type = model.Type
+pub type Value = model.Value
 
 // `name` is only used to say where something is, so it needn't be a path.
 pub data Source { name: Str, text: Str }
@@ -70,6 +72,7 @@ pub fn parse(sources: [Source], max_steps: Size = 10_000_000) -> Schema fails Re
   names = Scopes.new(tree, edit found)
   member_types = types.link_members(tree, names, edit found)
   finite.check(tree.declarations, member_types, max_steps, edit found)
+  defaults = values.Checker.new(tree.declarations, member_types).defaults(edit found)
   if not found.is_empty() {
     found.sort_by(mistake => mistake.position)
     fail Refused { source_names: sources.map(source => copy source.name), mistakes: found }
@@ -79,7 +82,7 @@ pub fn parse(sources: [Source], max_steps: Size = 10_000_000) -> Schema fails Re
     files: List.filled_by(sources.size, at => assembly.file(sources[at].name, tree.files[at])),
     definitions: List.filled_by(
       tree.declarations.size,
-      id => assembly.definition(tree.declarations[id], member_types[id]),
+      id => assembly.definition(tree.declarations[id], member_types[id], defaults[id]),
     ),
     scopes: names,
   }

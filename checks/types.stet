@@ -1,6 +1,6 @@
 // Links each type that's written to its definition.
 
-import ../mistakes { Mistake, MistakeKind, quote }
+import ../mistakes { Mistake, quote }
 import ../model { DefinitionId, Type }
 import ../reading/syntax { Declaration, Tree, TypeName }
 import ./scopes { Meaning, Scopes }

@@ -39,6 +39,11 @@ pub data Member {
   is_broken: Bool = false,
 }
 
+// Says whether a value of the record has to give this field. A broken one may have had a default.
+pub fn Member.is_required(self) -> Bool {
+  not @is_broken and @default is none and @type_name?.is_optional is some(false)
+}
+
 pub data MemberNumber { value: Int, position: Position }
 
 pub type Kind = record | enum | variant

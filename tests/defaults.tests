@@ -1,0 +1,119 @@
+import schemanote { Value }
+import ./helpers { fields_of, kinds_in, mistakes_in, schema_of }
+
+const others = """
+  record Point \{ 1 x: i32; 2 y: i32; 3 z: i32 = 0; 4 label: text?; }
+  enum Mode \{ 5 none; 6 fast; }
+  variant Result<T> \{ 1 ok: T; 2 failed; }
+  record Pair<A, B> \{ 1 a: A; 2 b: Result<B>; }
+  """
+
+fn text_with(field: Str) -> Text { "{others}\nrecord R<T> \{ 1 f:\n{field}; }" }
+
+fn default_of(field: Str) -> Value {
+  fields_of(schema_of(text_with(field)), "R")[0].default else panic("the field has a default")
+}
+
+// Leaves out the line and the kind, which have to be the field's line and bad_value.
+fn refusals(field: Str) -> List<Text> {
+  mistakes_in(text_with(field)).map(line => line.trim_prefix("6:").replace(" bad_value:", ""))
+}
+
+expect default_of("bool = false") == :bool(false)
+expect default_of(`text = "é\n"`) == :text("é\n")
+
+expect default_of(`bytes = "é"`) == :bytes([0xc3, 0xa9])
+  and default_of("bytes = [0, 0xff]") == :bytes([0, 255])
+
+expect default_of("f64 = 0.1") == :float(0.1) and default_of("f64 = -3") == :float(-3.0)
+expect default_of("f32 = 16777217") == :float(16777216.0)
+expect default_of("list<u8?> = [1, none]") == :list([:integer(1), :absent])
+expect default_of("Mode? = none") == :absent and default_of("Mode? = .none") == :case(1, 0, none)
+expect default_of("T? = none") == :absent and default_of("list<T> = []") == :list([])
+expect default_of(`Point = {y: 2, x: 1}`) == :record(0, [(0, :integer(1)), (1, :integer(2))])
+expect default_of(`map<Mode, bool> = {.fast: true}`) == :map([(:case(1, 1, none), :bool(true))])
+
+expect default_of(`Pair<text, Result<u8>> = {a: "x", b: .ok(.ok(7))}`)
+  == :record(3, [(0, :text("x")), (1, :case(2, 0, :case(2, 0, :integer(7))))])
+
+test "an integer type takes just the numbers that its bits can hold" {
+  bits = each(8, 16, 32, 64)
+  is_signed = each(true, false)
+  var count: i128 = 1
+  for _ in 0..bits { count *= 2 }
+  low: i128 = if is_signed { -count / 2 } else { 0 }
+  high = low + count - 1
+  name = "{if is_signed { "i" } else { "u" }}{bits}"
+  expect default_of("{name} = {low}") == :integer(low)
+    and default_of("{name} = {high}") == :integer(high)
+
+  wrong = each("{low - 1}", "{high + 1}", "1.0", "9".repeat(60))
+  expect refusals("{name} =  {wrong}")
+    == ["{name.size + 5} expected a whole number from {low} to {high}, but found `{wrong}`"]
+}
+
+test "a value is only accepted by the types that it suits" {
+  suits: List<(Str, List<Str>)> = [
+    ("true", ["bool"]),
+    ("none", ["Mode?"]),
+    ("1", ["u8", "f32", "f64"]),
+    ("0x1", ["u8"]),
+    ("1e39", ["f64"]),
+    ("1e999", []),
+    (`"a"`, ["text", "bytes"]),
+    ("[1]", ["bytes", "list<u8>"]),
+    ("[256]", []),
+    ("\{}", ["map<u8, u8>"]),
+    ("\{x: 1, y: 1}", ["Point"]),
+    ("fast", []),
+    (".fast", ["Mode", "Mode?"]),
+    (".ok(1)", ["Result<u8>"]),
+  ]
+
+  types: List<Str> = [
+    "bool", "u8", "f32", "f64", "text", "bytes", "list<u8>", "map<u8, u8>", "Point", "Mode",
+    "Mode?", "Result<u8>", "Result<T>", "T",
+  ]
+  for (value, suited) in suits {
+    expect types.filter(name => kinds_in(text_with("{name} = {value}")).is_empty()) == suited
+  }
+}
+
+expect refusals(`list<u8> = [1, "a", 300]`) == [
+  "16 expected a whole number from 0 to 255, but found a quoted text",
+  "21 expected a whole number from 0 to 255, but found `300`",
+]
+
+expect refusals(`Point = {}`) == ["9 this `Point` lacks `x` and 1 other field"]
+expect refusals(`Point = {x: 1, yy: 2}`) == ["16 `Point` has no field named `yy`"]
+expect refusals(`Point = {x: 1, "y": 2}`) == ["16 expected a field's name, but found a quoted text"]
+expect refusals(`Point = {x: 1, y: 2, x: 3}`) == ["22 this field is given twice"]
+expect refusals(`map<u8, u8> = {1: 1, 0x1: 2}`) == ["22 this key is given twice"]
+expect refusals(`Mode = .slow`) == ["9 `Mode` has no case named `slow`"]
+expect refusals(`Mode = .fast(1)`) == ["9 `fast` holds no value"]
+expect refusals(`Result<u8> = .ok`) == ["15 `ok` needs a value in parentheses"]
+
+expect refusals(`T = 1`)
+  == ["5 expected no value here, since the type parameter could be any type, but found `1`"]
+
+expect refusals(`map<text, u8> = {"": 1, " ": 2, "\n": 3, "\\n": 4, "\u{0}": 5}`).is_empty()
+
+test "a value isn't blamed for a mistake in its type" {
+  expect kinds_in(`record A { 1 a: Unknown = 1; 2 b: A? = {a: 2, b: none}; }`) == ["unknown_name"]
+  expect kinds_in(`enum E { 0 a; b = 1; } record A { 1 e: E = .b; 2 f: E = .c; }`)
+    == ["syntax", "bad_value"]
+  expect kinds_in(`record P { 1 x: u8; 2 x: text; } record A { 1 p: P = {x: ""}; }`)
+    == ["duplicate_name"]
+  expect kinds_in(`record P { 1 x: u8 = ; } record A { 1 p: P = {}; }`) == ["syntax"]
+  expect kinds_in(`record A { 1 a: bytes = [1x]; 2 b: A? = {1x: 1, b: none}; }`)
+    == ["syntax", "syntax"]
+}
+
+test "a deep value of a type that doubles at each level is checked quickly" {
+  expect kinds_in("""
+    record Two<A, B> \{ 1 a: A?; 2 b: B?; }
+    variant Nest<T> \{ 1 leaf: T; 2 deeper: Nest<Two<T, T>>; }
+    record R \{ 1 n: Nest<u8> = {".deeper(".repeat(90)}.leaf(\{a: \{}}){")".repeat(90)}; }
+    """)
+    .is_empty()
+}

@@ -17,6 +17,7 @@ pub type MistakeKind =
   | no_finite_value
   | too_complex
   | bad_value
+  | endless_default
 
 // `related` has the other places that take part, such as the first use of a repeated number.
 pub data Mistake {

@@ -4,6 +4,7 @@
 pub module
 
 import ./assembly
+import ./checks/default_cycles
 import ./checks/finite
 import ./checks/members
 import ./checks/scopes { Scopes }
@@ -73,6 +74,7 @@ pub fn parse(sources: [Source], max_steps: Size = 10_000_000) -> Schema fails Re
   member_types = types.link_members(tree, names, edit found)
   finite.check(tree.declarations, member_types, max_steps, edit found)
   defaults = values.Checker.new(tree.declarations, member_types).defaults(edit found)
+  default_cycles.check(tree.declarations, defaults, edit found)
   if not found.is_empty() {
     found.sort_by(mistake => mistake.position)
     fail Refused { source_names: sources.map(source => copy source.name), mistakes: found }

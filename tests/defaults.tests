@@ -117,3 +117,51 @@ test "a deep value of a type that doubles at each level is checked quickly" {
     """)
     .is_empty()
 }
+
+test "a default that holds itself is refused" {
+  field = each(
+    "A? = \{}",
+    "list<A> = [\{}]",
+    "map<u8, A> = \{1: \{}}",
+    "Result<A> = .ok(\{})",
+    "A? = \{f: \{}}",
+  )
+  expect mistakes_in("record A \{ 1 f: {field}; } {others}") == [
+    "1:14 endless_default: the default of `f` never ends, since the fields that it leaves out lead back to it",
+  ]
+}
+
+expect kinds_in(`record A { 1 next: A? = {next: {next: none}}; }`).is_empty()
+
+expect kinds_in(`record C { 1 a: A = {}; } record A { 1 b: B? = {}; } record B { 1 a: A? = {}; }`)
+  == ["endless_default"]
+
+// Each field of a record defaults to a value of that record, which leaves out the listed fields.
+test "defaults are accepted just when filling them in ends" (left_out: List<List<u8>>) {
+  count = left_out.size
+  needs = left_out.map(picks => picks.first_items(2).map(pick => Int(pick) % count))
+  var text = "record A \{"
+  for at, needed in needs {
+    given = List.filled_by(count, other => other).filter(other => not needed.has(other))
+    text.add("{at} f{at}: A? = \{{given.map(other => "f{other}: none").join(", ")}};")
+  }
+
+  var ends = List.filled(count, false)
+  for _ in 0..count { ends = needs.map(needed => needed.all(other => ends[other])) }
+  kinds = kinds_in(text + "}")
+  expect kinds.all(kind => kind == "endless_default") and kinds.is_empty() == not ends.has(false)
+}
+
+test "a value needs each field that it leaves out, and no other" {
+  for count in 1..12 {
+    for at in 0..count {
+      for given in 0..count {
+        fields = List.filled_by(
+          count,
+          other => "{other} f{other}: A?{if other == at { " = \{f{given}: none}" } else { "" }};",
+        )
+        expect kinds_in("record A \{ {fields.join(" ")} }").is_empty() == (given == at)
+      }
+    }
+  }
+}

@@ -1,19 +1,32 @@
 // Builds the model from a tree in which no check found a mistake.
 
-import ./model { Body, Case, Definition, Field, File, Type, Value }
-import ./reading/syntax { Declaration, Member }
+import ./checks/annotations { Applied }
+import ./model { Annotation, Body, Case, Definition, Field, File, Type, Value }
+import ./reading/syntax { AnnotationUse, Declaration, Member }
 
-pub fn file(name: Str, written: syntax.File) -> File {
-  File { name, namespace: written.namespace.map(part => part.text).join(".") }
+pub fn file(name: Str, written: syntax.File, applied: Applied) -> File {
+  File {
+    name,
+    namespace: written.namespace.map(part => part.text).join("."),
+    annotations: annotations_of(written.annotations, applied),
+  }
 }
 
-pub fn definition(written: Declaration, types: [Type?], defaults: [Value?]) -> Definition {
+pub fn definition(
+  written: Declaration,
+  types: [Type?],
+  defaults: [Value?],
+  applied: Applied,
+) -> Definition {
   count = written.members.size
   body: Body = match written.kind else panic("a misspelled keyword is a mistake") {
-    :record =>
-      :record(List.filled_by(count, at => field(written.members[at], types[at], defaults[at])))
-    :enum => :enum(List.filled_by(count, at => case(written.members[at], none)))
-    :variant => :variant(List.filled_by(count, at => case(written.members[at], types[at])))
+    :record => :record(
+      List.filled_by(count, at => field(written.members[at], types[at], defaults[at], applied))
+    )
+    :enum => :enum(List.filled_by(count, at => case(written.members[at], none, applied)))
+    :variant => :variant(List.filled_by(count, at => case(written.members[at], types[at], applied)))
+    :annotation if count == 0 => :annotation(none)
+    :annotation => :annotation(types[0] else panic("a type that isn't linked is a mistake"))
   }
 
   Definition {
@@ -23,11 +36,12 @@ pub fn definition(written: Declaration, types: [Type?], defaults: [Value?]) -> D
     body,
     reserved: written.reserved,
     reserved_names: written.reserved_names.map(name => copy name.text),
+    annotations: annotations_of(written.annotations, applied),
     position: written.name.position,
   }
 }
 
-fn field(written: Member, linked: Type?, default: Value?) -> Field {
+fn field(written: Member, linked: Type?, default: Value?, applied: Applied) -> Field {
   if written.default is not none and default is none {
     panic("a default that isn't kept is a mistake")
   }
@@ -37,11 +51,12 @@ fn field(written: Member, linked: Type?, default: Value?) -> Field {
     name: written.name.text,
     field_type: linked else panic("a type that isn't linked is a mistake"),
     default,
+    annotations: annotations_of(written.annotations, applied),
     position: written.name.position,
   }
 }
 
-fn case(written: Member, payload: Type?) -> Case {
+fn case(written: Member, payload: Type?, applied: Applied) -> Case {
   if written.type_name is not none and payload is none {
     panic("a type that isn't linked is a mistake")
   }
@@ -50,8 +65,15 @@ fn case(written: Member, payload: Type?) -> Case {
     number: number_of(written),
     name: written.name.text,
     payload,
+    annotations: annotations_of(written.annotations, applied),
     position: written.name.position,
   }
+}
+
+fn annotations_of(written: [AnnotationUse], applied: Applied) -> List<Annotation> {
+  written.map(
+    each => applied.get(each.path.position) else panic("an annotation that isn't kept is a mistake")
+  )
 }
 
 fn number_of(written: Member) -> Int {

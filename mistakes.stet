@@ -18,6 +18,7 @@ pub type MistakeKind =
   | too_complex
   | bad_value
   | endless_default
+  | repeated_annotation
 
 // `related` has the other places that take part, such as the first use of a repeated number.
 pub data Mistake {

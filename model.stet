@@ -41,13 +41,30 @@ pub type Value =
   | record(DefinitionId, List<(Size, Value)>)
   | case(DefinitionId, Size, Value?)
 
-pub data Field { number: Int, name: Text, field_type: Type, default: Value?, position: Position }
+// A use of an annotation. It has a value if its definition has a type.
+pub data Annotation { definition: DefinitionId, value: Value?, position: Position }
+
+pub data Field {
+  number: Int,
+  name: Text,
+  field_type: Type,
+  default: Value?,
+  annotations: List<Annotation>,
+  position: Position,
+}
 
 // An enum's cases have no payload.
-pub data Case { number: Int, name: Text, payload: Type?, position: Position }
+pub data Case {
+  number: Int,
+  name: Text,
+  payload: Type?,
+  annotations: List<Annotation>,
+  position: Position,
+}
 
-// Fields and cases are in the order they were written.
-pub type Body = record(List<Field>) | enum(List<Case>) | variant(List<Case>)
+// Fields and cases are in the order they were written. An annotation has the type of its value, if
+// it takes one.
+pub type Body = record(List<Field>) | enum(List<Case>) | variant(List<Case>) | annotation(Type?)
 
 pub data Definition {
   name: Text,
@@ -57,8 +74,9 @@ pub data Definition {
   body: Body,
   reserved: List<NumberRange>,
   reserved_names: List<Text>,
+  annotations: List<Annotation>,
   position: Position,
 }
 
-// `namespace` is dotted, and empty if the text names none.
-pub data File { name: Text, namespace: Text }
+// `namespace` is dotted, and empty if the text names none. The annotations are those on it.
+pub data File { name: Text, namespace: Text, annotations: List<Annotation> }

@@ -4,6 +4,7 @@
 pub module
 
 import ./assembly
+import ./checks/annotations
 import ./checks/default_cycles
 import ./checks/finite
 import ./checks/members
@@ -15,6 +16,7 @@ import ./model
 import ./reading/parser
 import ./reading/syntax { Tree }
 
+pub type Annotation = model.Annotation
 pub type Body = model.Body
 pub type Case = model.Case
 pub type Definition = model.Definition
@@ -73,18 +75,23 @@ pub fn parse(sources: [Source], max_steps: Size = 10_000_000) -> Schema fails Re
   names = Scopes.new(tree, edit found)
   member_types = types.link_members(tree, names, edit found)
   finite.check(tree.declarations, member_types, max_steps, edit found)
-  defaults = values.Checker.new(tree.declarations, member_types).defaults(edit found)
+  checker = values.Checker.new(tree.declarations, member_types)
+  defaults = checker.defaults(edit found)
   default_cycles.check(tree.declarations, defaults, edit found)
+  applied = annotations.check(tree, names, checker, edit found)
   if not found.is_empty() {
     found.sort_by(mistake => mistake.position)
     fail Refused { source_names: sources.map(source => copy source.name), mistakes: found }
   }
 
   Schema {
-    files: List.filled_by(sources.size, at => assembly.file(sources[at].name, tree.files[at])),
+    files: List.filled_by(
+      sources.size,
+      at => assembly.file(sources[at].name, tree.files[at], applied),
+    ),
     definitions: List.filled_by(
       tree.declarations.size,
-      id => assembly.definition(tree.declarations[id], member_types[id], defaults[id]),
+      id => assembly.definition(tree.declarations[id], member_types[id], defaults[id], applied),
     ),
     scopes: names,
   }

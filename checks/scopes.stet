@@ -62,6 +62,9 @@ pub fn Scopes.new(tree: Tree, edit mistakes: List<Mistake>) -> Scopes {
   scopes
 }
 
+// Returns the scope that a source's outermost declarations are in.
+pub fn Scopes.of_source(self, source: Size) -> Size { @of_file[source] }
+
 fn Scopes.add_scope(edit self, outer: Size) -> Size {
   @all.push(Scope { outer })
   @all.size - 1

@@ -1,7 +1,7 @@
 // Links each type that's written to its definition.
 
 import ../mistakes { Mistake, quote }
-import ../model { DefinitionId, Type }
+import ../model { DefinitionId, Position, Type }
 import ../reading/syntax { Declaration, Tree, TypeName }
 import ./scopes { Meaning, Scopes }
 
@@ -36,6 +36,19 @@ fn link(
   }
 
   meaning = try scopes.look_up(owner, written.path, edit mistakes)
+  if meaning is :definition(id) and declarations[id].kind is some(:annotation) {
+    message = "{quote(written.path.written())} is an annotation, and not a type"
+    related: List<Position> = [declarations[id].name.position]
+    mistakes.push(Mistake {
+      kind: :misused_name,
+      position: written.path.position,
+      message,
+      related,
+    })
+
+    return none
+  }
+
   wanted = try parameter_count(declarations, meaning)
   if arguments.size != wanted {
     message = "{quote(written.path.written())} takes {wanted.with_noun("type argument", "type arguments")}, but was given {arguments.size}"

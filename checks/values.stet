@@ -9,7 +9,7 @@ import ../reading/syntax { Declaration, Literal, Name }
 
 pub type Checker {
   declarations: [Declaration],
-  member_types: [List<Type?>],
+  pub readonly member_types: [List<Type?>],
   // For each declaration, its members by name, and the fields that a value has to give. A name
   // that's repeated has no index.
   member_indexes: List<Map<Str, Size?>>,

@@ -6,12 +6,15 @@ import ../mistakes { Mistake }
 import ../model { NumberRange, Position }
 import ./literals
 import ./syntax {
-  Declaration, File, Form, Kind, Literal, Member, MemberNumber, Name, NamePath, Tree, TypeName,
+  AnnotationUse, Declaration, File, Form, Kind, Literal, Member, MemberNumber, Name, NamePath, Tree,
+  TypeName,
 }
 import ./tokens { Token, Tokens }
 
 // Each level of nesting takes stack, here and in any generator that walks the model.
 const max_nesting = 100
+
+const declaration_words = "`record`, `enum`, `variant` or `annotation`"
 
 type Parser {
   tokens: Tokens,
@@ -23,6 +26,9 @@ type Parser {
   unclosed_braces: Int,
   // Where the last skip stopped, if it found no semicolon. It may have passed a closing brace.
   unsure_at: Size? = none,
+  is_past_namespace: Bool = false,
+  // The latest declaration in this text that isn't nested.
+  last_outermost: Size? = none,
 }
 
 // Adds a text's File and declarations to the tree, and returns its mistakes.
@@ -40,48 +46,57 @@ pub fn read_source(edit tree: Tree, text: Str) -> List<Mistake> {
 }
 
 fn Parser.file(edit self) {
-  var last_declaration: Size? = none
   while @peek().kind is not :end {
-    if @eat(";") { continue }
-    start = @at
-    if @starts_namespace() {
-      @namespace() catch mistake {
-        @mistakes.push(mistake)
-        @skip_namespace(start)
-      }
-    } else if @starts_declaration(start) or @is_keyword(start) {
-      id = @tree.declarations.size
-      @declaration(none) catch problem {
-        @mistakes.push(match problem {
-          Mistake(mistake) => mistake
-          TooDeep(_) => too_deep(@peek().position)
-        })
+    if not @eat(";") { @read_or_skip(none, (edit parser) => parser.top_item()) }
+  }
+}
 
-        @skip_item(start, none)
-      }
+// Reads one item in the body of `owner`, or reports its mistake and skips the rest of it.
+fn Parser.read_or_skip(
+  edit self,
+  owner: Size?,
+  read_item: fn(edit Parser) fails Mistake | TooDeep,
+) {
+  start = @at
+  read_item(edit self) catch problem {
+    @mistakes.push(match problem {
+      Mistake(mistake) => mistake
+      TooDeep(_) => too_deep(@peek().position)
+    })
 
-      if id < @tree.declarations.size { last_declaration = id }
-    } else {
-      @mistakes.push(@expected("`record`, `enum` or `variant`"))
+    @skip_item(start, owner)
+  }
+}
 
-      // A number here is probably a member of the last declaration, whose `}` came too early.
-      @skip_to_declaration(if @peek().kind is :number { last_declaration } else { none })
+fn Parser.top_item(edit self) {
+  annotations = @annotations()
+  start = @at
+  if @starts_namespace() {
+    @tree.files[@peek().position.source].annotations.append(annotations)
+    @namespace() catch mistake {
+      @mistakes.push(mistake)
+      @skip_namespace(start)
     }
+
+    @is_past_namespace = true
+  } else if @starts_declaration(start) or @is_keyword(start) {
+    @is_past_namespace = true
+    @declaration(none, annotations)
+  } else {
+    @mistakes.push(@expected(declaration_words))
+    @skip_to_declaration()
   }
 }
 
 // A first line such as `package a.b;` is taken for a misspelled namespace.
 fn Parser.starts_namespace(self) -> Bool {
-  @peek().text == "namespace"
-    or (@at == 0
-      and @is_word(0)
-      and not @is_keyword(0)
-      and @is_word(1)
-      and @text_at(2) is ";" | ".")
+  if @peek().text == "namespace" { return true }
+  if @is_past_namespace or @is_keyword(@at) { return false }
+  @is_word(@at) and @is_word(@at + 1) and @text_at(@at + 2) is ";" | "."
 }
 
 fn Parser.namespace(edit self) {
-  if @at > 0 {
+  if @is_past_namespace {
     fail syntax_mistake(@peek().position, "a text has one namespace, which comes first")
   }
 
@@ -92,17 +107,26 @@ fn Parser.namespace(edit self) {
   @tree.files[@peek().position.source].namespace = parts
 }
 
-// Fails only if it has no name to declare. It recovers from the mistakes that come after that.
-fn Parser.declaration(edit self, parent: Size?) {
+// It recovers from any mistake in a body, or between a name and a body.
+fn Parser.declaration(edit self, parent: Size?, take annotations: List<AnnotationUse>) {
   max_depth max_nesting
 
   start = @at
   kind = Kind.from_name(@peek().text)
-  if kind is none { @mistakes.push(@expected("`record`, `enum` or `variant`")) }
+  if kind is none { @mistakes.push(@expected(declaration_words)) }
   @at += 1
   id = @tree.declarations.size
   name = @name("a name")
-  @tree.declarations.push(Declaration { kind, name, parent, has_broken_head: kind is none })
+  @tree.declarations.push(Declaration {
+    kind,
+    name,
+    parent,
+    annotations,
+    has_broken_head: kind is none,
+  })
+
+  if kind is some(:annotation) { return @annotation_type(id) }
+  if parent is none { @last_outermost = id }
   @head(id) catch mistake {
     @mistakes.push(mistake)
     if not @skip_to_body(id) { return }
@@ -111,15 +135,19 @@ fn Parser.declaration(edit self, parent: Size?) {
   while not @eat("}") {
     if @eat(";") { continue }
     if @ends_unclosed(start, id) { return }
-    item_start = @at
-    @item(id) catch problem {
-      @mistakes.push(match problem {
-        Mistake(mistake) => mistake
-        TooDeep(_) => too_deep(@peek().position)
-      })
+    @read_or_skip(id, (edit parser) => parser.item(id))
+  }
+}
 
-      @skip_item(item_start, id)
-    }
+// Reads what follows the name in an annotation's declaration.
+fn Parser.annotation_type(edit self, id: Size) {
+  @tree.declarations[id].has_broken_head = true  // This stays if a step below fails.
+  type_name: TypeName? = if @eat(":") { @type_name() } else { none }
+  @end_item()
+  edit declaration = @tree.declarations[id]
+  declaration.has_broken_head = false
+  if type_name is not none {
+    declaration.members.push(Member { number: none, name: declaration.name, type_name })
   }
 }
 
@@ -137,18 +165,19 @@ fn Parser.head(edit self, id: Size) {
 }
 
 fn Parser.item(edit self, id: Size) {
+  annotations = @annotations()
   if @peek().kind is :number or @starts_unnumbered_member(@at) {
-    @member(id)
-  } else if @eat("reserved") {
+    @member(id, annotations)
+  } else if annotations.is_empty() and @eat("reserved") {
     @reserved(id)
   } else if @starts_declaration(@at) or @is_keyword(@at) {
-    @declaration(id)
+    @declaration(id, annotations)
   } else {
     fail @expected("a field's or a case's number")
   }
 }
 
-fn Parser.member(edit self, id: Size) {
+fn Parser.member(edit self, id: Size, take annotations: List<AnnotationUse>) {
   position = @peek().position
   var number: MemberNumber? = none
   if @peek().kind is :number {
@@ -157,7 +186,7 @@ fn Parser.member(edit self, id: Size) {
     @mistakes.push(syntax_mistake(position, "`{@peek().text}` needs a number before it"))
   }
 
-  var member = Member { number, name: @name("a name") }
+  var member = Member { number, name: @name("a name"), annotations }
   @member_parts(edit member, @tree.declarations[id].kind) catch problem {
     member.is_broken = true
     @tree.declarations[id].members.push(member)

@@ -92,7 +92,7 @@ test "each broken item is reported, and the others are still read" {
     "7:11 expected `;`, but found `,`",
     "8:12 expected a whole number from 0 to 9223372036854775807, or a range such as `1 to 5`",
     "9:3 expected a field's or a case's number, but found `#`",
-    "12:1 expected `record`, `enum` or `variant`, but found `struct`",
+    "12:1 expected `record`, `enum`, `variant` or `annotation`, but found `struct`",
     "12:17 expected a type, but found `;`",
     "13:13 expected `;`, but found `:`",
     "13:20 `y` needs a number before it",
@@ -132,6 +132,14 @@ test "one slip is one mistake" {
     "record A \{\n  1 a: P = \{\n    x 1,\n    y: \{z: 2},\n  };\n}",
     "record A \{\n  1 a: P = [1, 2;\n}",
     "variant A \{ 1 a: P = \{x: 1}; }",
+    "# A license\n@a namespace b;\nrecord B \{}",
+    "@a(1 2)\nnamespace b;",
+    "record A \{\n  @a(\{x 1})\n  1 a: u8;\n}",
+    "record A \{ @a reserved 1; }",
+    "record A \{ @a }",
+    "record A \{\n@a\nrecord B \{}",
+    "@a",
+    "annotation a: ;\nannotation b;",
     "package a.b;\nrecord B \{}",
     "namespace a..b;\nrecord B \{}",
     "record B \{}\nnamespace a;",
@@ -158,23 +166,25 @@ expect mistakes_in(`record A { 1 a: B = [1x, "é\q", 1.2.3, 1e999]; }`) == [
   "1:33 `1.2.3` isn't a number",
 ]
 
-table Piece | text: Str {
-  record    | "record"
-  enum      | "enum"
-  space     | "namespace"
-  reserved  | "reserved"
-  name      | "a"
-  number    | "1"
-  open      | "\{"
-  close     | "}"
-  less      | "<"
-  more      | ">"
-  colon     | ":"
-  comma     | ","
-  semicolon | ";"
-  equals    | "="
-  quote     | "\""
-  line      | "\n"
+table Piece  | text: Str {
+  record     | "record"
+  enum       | "enum"
+  space      | "namespace"
+  reserved   | "reserved"
+  name       | "a"
+  number     | "1"
+  open       | "\{"
+  close      | "}"
+  less       | "<"
+  more       | ">"
+  colon      | ":"
+  comma      | ","
+  semicolon  | ";"
+  equals     | "="
+  at         | "@"
+  annotation | "annotation"
+  quote      | "\""
+  line       | "\n"
 }
 
 test "any run of tokens is read to its end, and a loss is always reported" (pieces: List<Piece>) {

@@ -20,6 +20,7 @@ fn Parser.starts_unnumbered_member(self, at: Int) -> Bool {
 fn Parser.starts_item(self, at: Size) -> Bool {
   (@tokens.items[at].kind is :number and @is_word(at + 1) and @text_at(at + 1) != "to")
     or (@text_at(at) == "reserved" and @tokens.items[at + 1].kind is :number | :quoted)
+    or (@text_at(at) is "@" | "namespace" and @is_word(at + 1))
     or @starts_declaration(at)
 }
 
@@ -48,8 +49,8 @@ fn Parser.mend_semicolon(edit self) -> Bool {
 fn Parser.ends_unclosed(edit self, start: Size, id: Size) -> Bool {
   token = @peek()
   is_outdented = token.starts_line and token.position.column <= @tokens.items[start].position.column
-  if token.kind is not :end
-      and not (@unclosed_braces > 0 and is_outdented and @starts_declaration(@at)) {
+  starts_next = token.text == "@" or @starts_declaration(@at)
+  if token.kind is not :end and not (@unclosed_braces > 0 and is_outdented and starts_next) {
     return false
   }
 
@@ -58,7 +59,14 @@ fn Parser.ends_unclosed(edit self, start: Size, id: Size) -> Bool {
     @mistakes.push(syntax_mistake(name.position, "`{name.text}` has no closing `}`"))
   }
 
-  if @peek().kind is :end { @tree.declarations[id].has_gaps = true }
+  // The text may have been cut short, or what's nested here may have been meant to follow it.
+  if @peek().kind is :end {
+    @tree.declarations[id].has_gaps = true
+    for nested in @tree.declarations[id + 1..] {
+      if nested.parent == id { @tree.lost_names.add(nested.name.text) }
+    }
+  }
+
   @unclosed_braces -= 1
   true
 }
@@ -70,7 +78,7 @@ fn Parser.skip_to_body(edit self, id: Size) -> Bool {
   while @peek().kind is not :end and @peek().text is not "}" | ";" {
     if @eat("\{") { return true }
     if @starts_item(@at) {
-      if not @starts_declaration(@at) {
+      if @peek().kind is :number or @peek().text == "reserved" {
         @unclosed_braces += 1
         return true
       }
@@ -129,20 +137,21 @@ fn Parser.closes_line_of_its_own(self, at: Size) -> Bool {
 fn Parser.skip_namespace(edit self, start: Size) {
   @tree.files[@peek().position.source].has_broken_namespace = true
   @at = start + 1
-  while @peek().kind is not :end and not @starts_declaration(@at) and not @eat(";") { @lose_word() }
+  while @peek().kind is not :end and not @starts_item(@at) and not @eat(";") { @lose_word() }
 }
 
 // Skips a run of text that's outside any declaration, so that all of it is one mistake.
-fn Parser.skip_to_declaration(edit self, owner: Size?) {
-  loop {
+fn Parser.skip_to_declaration(edit self) {
+  // A number here is probably a member of the last declaration, whose `}` came too early.
+  owner = if @peek().kind is :number { @last_outermost } else { none }
+  while @peek().kind is not :end {
     @note_gap(owner)
     @lose_word()
-    if @peek().kind is :end
-        or (@is_keyword(@at) and @is_word(@at + 1) and @text_at(@at + 2) is "\{" | "<") {
+    if @is_keyword(@at) and @is_word(@at + 1) and @text_at(@at + 2) is "\{" | "<" { return }
+
+    if @peek().starts_line and (@starts_declaration(@at) or @peek().text is "@" | "namespace") {
       return
     }
-
-    if @peek().starts_line and (@starts_declaration(@at) or @starts_namespace()) { return }
   }
 }
 

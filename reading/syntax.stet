@@ -29,6 +29,8 @@ pub type Form =
   | braces(List<(Literal, Literal)>)
   | malformed
 
+pub data AnnotationUse { path: NamePath, argument: Literal? }
+
 // A field or a case. All of them are written alike, and the declaration's kind says which parts one
 // may have. A broken member had a syntax mistake, and holds the parts that came before it.
 pub data Member {
@@ -36,6 +38,7 @@ pub data Member {
   name: Name,
   type_name: TypeName? = none,
   default: Literal? = none,
+  annotations: List<AnnotationUse> = [],
   is_broken: Bool = false,
 }
 
@@ -46,7 +49,7 @@ pub fn Member.is_required(self) -> Bool {
 
 pub data MemberNumber { value: Int, position: Position }
 
-pub type Kind = record | enum | variant
+pub type Kind = record | enum | variant | annotation
 
 pub data Declaration {
   // This is none if the keyword was misspelled.
@@ -55,6 +58,8 @@ pub data Declaration {
   // An index into the Tree's declarations.
   parent: Size?,
   parameters: List<Name> = [],
+  annotations: List<AnnotationUse> = [],
+  // If an annotation takes a value, that's its one member, which has no number.
   members: List<Member> = [],
   reserved: List<NumberRange> = [],
   reserved_names: List<Name> = [],
@@ -65,7 +70,11 @@ pub data Declaration {
   skipped_words: Set<Text> = Set(),
 }
 
-pub data File { namespace: List<Name> = [], has_broken_namespace: Bool = false }
+pub data File {
+  namespace: List<Name> = [],
+  annotations: List<AnnotationUse> = [],
+  has_broken_namespace: Bool = false,
+}
 
 // Holds a File for each source, and the declarations of all of them in the order they were written.
 // `lost_names` has the words that skipped text may have been meant to declare.

@@ -1,0 +1,66 @@
+import schemanote { Annotation, Schema }
+import ./helpers { fields_of, kinds_in, mistakes_in, schema_of }
+
+fn names(schema: Schema, annotations: [Annotation]) -> List<Text> {
+  annotations.map(annotation => schema.full_name(annotation.definition))
+}
+
+test "annotations are linked and checked wherever they stand" {
+  schema = schema_of("""
+    @label("file") namespace app;
+    annotation label: text;
+    @old annotation old;
+
+    @old @label("outer")
+    record R \{
+      annotation label: Range;
+      record Range \{ 1 low: u8 = 0; 2 high: u8; }
+      @label(\{high: 9}) @app.label("field") 1 a: u8;
+    }
+
+    enum E \{ @old 0 a; }
+    """)
+
+  expect schema.files[0].annotations.map(annotation => annotation.value) == [some(:text("file"))]
+  expect schema.definitions[0].body == :annotation(:scalar(:text))
+  expect schema.definitions[1].body == :annotation(none)
+  expect names(schema, schema.definitions[1].annotations) == ["app.old"]
+  expect names(schema, schema.definitions[2].annotations) == ["app.old", "app.label"]
+
+  on_field = fields_of(schema, "app.R")[0].annotations
+  expect names(schema, on_field) == ["app.R.label", "app.label"]
+  expect on_field[0].value == :record(4, [(1, :integer(9))])
+
+  :enum(cases) = schema.definitions[5].body else panic("E is an enum")
+  expect names(schema, cases[0].annotations) == ["app.old"]
+    and cases[0].annotations[0].value is none
+}
+
+test "each misuse of an annotation is reported" {
+  expect mistakes_in("""
+    annotation old; annotation size: u8;
+    @olde @R @u8
+    @old(1) @size
+    record R \{
+      @size(256) @.size(1) 1 a: old;
+    }
+    """)
+    == [
+      "2:2 unknown_name: nothing named `olde` is in scope",
+      "2:8 misused_name: `R` is a type, and not an annotation",
+      "2:11 misused_name: `u8` is a type, and not an annotation",
+      "3:2 bad_value: `old` takes no value",
+      "3:10 bad_value: `size` needs a value in parentheses",
+      "5:9 bad_value: expected a whole number from 0 to 255, but found `256`",
+      "5:15 repeated_annotation: `.size` is already on this",
+      "5:29 misused_name: `old` is an annotation, and not a type",
+    ]
+}
+
+test "a use isn't blamed for a mistake in the annotation's declaration" {
+  declared =
+    each("annotation a: ;", "annotation a: Unknown;", "annotation a(text);", "anotation a: text;")
+  expect kinds_in("{declared}\n@a(1) record R \{}").size == 1
+}
+
+expect kinds_in(`annotation a: R; record R { 1 r: R; }`) == ["no_finite_value"]

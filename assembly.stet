@@ -8,7 +8,8 @@ pub fn file(name: Str, written: syntax.File, applied: Applied) -> File {
   File {
     name,
     namespace: written.namespace.map(part => part.text).join("."),
-    annotations: annotations_of(written.annotations, applied),
+    annotations: annotations_of(written.preface.annotations, applied),
+    comment: written.preface.comment_lines.join("\n"),
   }
 }
 
@@ -36,7 +37,8 @@ pub fn definition(
     body,
     reserved: written.reserved,
     reserved_names: written.reserved_names.map(name => copy name.text),
-    annotations: annotations_of(written.annotations, applied),
+    annotations: annotations_of(written.preface.annotations, applied),
+    comment: written.preface.comment_lines.join("\n"),
     position: written.name.position,
   }
 }
@@ -51,7 +53,8 @@ fn field(written: Member, linked: Type?, default: Value?, applied: Applied) -> F
     name: written.name.text,
     field_type: linked else panic("a type that isn't linked is a mistake"),
     default,
-    annotations: annotations_of(written.annotations, applied),
+    annotations: annotations_of(written.preface.annotations, applied),
+    comment: written.preface.comment_lines.join("\n"),
     position: written.name.position,
   }
 }
@@ -65,7 +68,8 @@ fn case(written: Member, payload: Type?, applied: Applied) -> Case {
     number: number_of(written),
     name: written.name.text,
     payload,
-    annotations: annotations_of(written.annotations, applied),
+    annotations: annotations_of(written.preface.annotations, applied),
+    comment: written.preface.comment_lines.join("\n"),
     position: written.name.position,
   }
 }

@@ -1,4 +1,6 @@
 // What an accepted schema is made of. schemanote.stet gives these types to callers.
+//
+// Each `comment` has the attached comment's lines without their slashes, or is empty.
 
 // `source` is an index into the sources that were parsed. Lines and columns start at 1, and a
 // column counts characters.
@@ -50,6 +52,7 @@ pub data Field {
   field_type: Type,
   default: Value?,
   annotations: List<Annotation>,
+  comment: Text,
   position: Position,
 }
 
@@ -59,6 +62,7 @@ pub data Case {
   name: Text,
   payload: Type?,
   annotations: List<Annotation>,
+  comment: Text,
   position: Position,
 }
 
@@ -75,8 +79,10 @@ pub data Definition {
   reserved: List<NumberRange>,
   reserved_names: List<Text>,
   annotations: List<Annotation>,
+  comment: Text,
   position: Position,
 }
 
-// `namespace` is dotted, and empty if the text names none. The annotations are those on it.
-pub data File { name: Text, namespace: Text, annotations: List<Annotation> }
+// `namespace` is dotted, and empty if the text names none. The annotations and the comment are the
+// namespace's.
+pub data File { name: Text, namespace: Text, annotations: List<Annotation>, comment: Text }

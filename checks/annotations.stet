@@ -41,11 +41,14 @@ pub fn check(
 // Lists the annotations on each thing, with the scope that they're written in.
 fn groups(tree: Tree, scopes: Scopes) -> List<(Size, [AnnotationUse])> {
   var found = List<(Size, [AnnotationUse])>()
-  for source, file in tree.files { found.push((scopes.of_source(source), file.annotations)) }
+  for source, file in tree.files {
+    found.push((scopes.of_source(source), file.preface.annotations))
+  }
+
   for id, declaration in tree.declarations {
     outer = declaration.parent else scopes.of_source(declaration.name.position.source)
-    found.push((outer, declaration.annotations))
-    for member in declaration.members { found.push((id, member.annotations)) }
+    found.push((outer, declaration.preface.annotations))
+    for member in declaration.members { found.push((id, member.preface.annotations)) }
   }
 
   found

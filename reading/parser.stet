@@ -1,13 +1,13 @@
 // Reads the declarations of a text, by recursive descent. README.md has the grammar.
 
-part recovery, parser_values
+part recovery, parser_values, prefaces
 
 import ../mistakes { Mistake }
 import ../model { NumberRange, Position }
 import ./literals
 import ./syntax {
-  AnnotationUse, Declaration, File, Form, Kind, Literal, Member, MemberNumber, Name, NamePath, Tree,
-  TypeName,
+  AnnotationUse, Declaration, File, Form, Kind, Literal, Member, MemberNumber, Name, NamePath,
+  Preface, Tree, TypeName,
 }
 import ./tokens { Token, Tokens }
 
@@ -69,10 +69,10 @@ fn Parser.read_or_skip(
 }
 
 fn Parser.top_item(edit self) {
-  annotations = @annotations()
+  preface = @preface()
   start = @at
   if @starts_namespace() {
-    @tree.files[@peek().position.source].annotations.append(annotations)
+    @tree.files[@peek().position.source].preface = preface
     @namespace() catch mistake {
       @mistakes.push(mistake)
       @skip_namespace(start)
@@ -81,7 +81,7 @@ fn Parser.top_item(edit self) {
     @is_past_namespace = true
   } else if @starts_declaration(start) or @is_keyword(start) {
     @is_past_namespace = true
-    @declaration(none, annotations)
+    @declaration(none, preface)
   } else {
     @mistakes.push(@expected(declaration_words))
     @skip_to_declaration()
@@ -104,11 +104,14 @@ fn Parser.namespace(edit self) {
   parts = @dotted_names("a namespace's name")
   if parts.get(max_nesting) is some(part) { fail too_deep(part.position) }
   @end_item()
-  @tree.files[@peek().position.source].namespace = parts
+  comment = @trailing_comment()
+  edit file = @tree.files[@peek().position.source]
+  file.namespace = parts
+  file.preface.add_comment(comment)
 }
 
 // It recovers from any mistake in a body, or between a name and a body.
-fn Parser.declaration(edit self, parent: Size?, take annotations: List<AnnotationUse>) {
+fn Parser.declaration(edit self, parent: Size?, take preface: Preface) {
   max_depth max_nesting
 
   start = @at
@@ -121,7 +124,7 @@ fn Parser.declaration(edit self, parent: Size?, take annotations: List<Annotatio
     kind,
     name,
     parent,
-    annotations,
+    preface,
     has_broken_head: kind is none,
   })
 
@@ -132,11 +135,15 @@ fn Parser.declaration(edit self, parent: Size?, take annotations: List<Annotatio
     if not @skip_to_body(id) { return }
   }
 
+  @add_trailing_comment(id)
   while not @eat("}") {
     if @eat(";") { continue }
     if @ends_unclosed(start, id) { return }
     @read_or_skip(id, (edit parser) => parser.item(id))
   }
+
+  // After a longer declaration, a comment is more likely to say "end of Order" than what it's for.
+  if @tokens.items[@at - 1].position.line == name.position.line { @add_trailing_comment(id) }
 }
 
 // Reads what follows the name in an annotation's declaration.
@@ -144,6 +151,7 @@ fn Parser.annotation_type(edit self, id: Size) {
   @tree.declarations[id].has_broken_head = true  // This stays if a step below fails.
   type_name: TypeName? = if @eat(":") { @type_name() } else { none }
   @end_item()
+  @add_trailing_comment(id)
   edit declaration = @tree.declarations[id]
   declaration.has_broken_head = false
   if type_name is not none {
@@ -165,19 +173,19 @@ fn Parser.head(edit self, id: Size) {
 }
 
 fn Parser.item(edit self, id: Size) {
-  annotations = @annotations()
+  preface = @preface()
   if @peek().kind is :number or @starts_unnumbered_member(@at) {
-    @member(id, annotations)
-  } else if annotations.is_empty() and @eat("reserved") {
+    @member(id, preface)
+  } else if preface.annotations.is_empty() and @eat("reserved") {
     @reserved(id)
   } else if @starts_declaration(@at) or @is_keyword(@at) {
-    @declaration(id, annotations)
+    @declaration(id, preface)
   } else {
     fail @expected("a field's or a case's number")
   }
 }
 
-fn Parser.member(edit self, id: Size, take annotations: List<AnnotationUse>) {
+fn Parser.member(edit self, id: Size, take preface: Preface) {
   position = @peek().position
   var number: MemberNumber? = none
   if @peek().kind is :number {
@@ -186,13 +194,14 @@ fn Parser.member(edit self, id: Size, take annotations: List<AnnotationUse>) {
     @mistakes.push(syntax_mistake(position, "`{@peek().text}` needs a number before it"))
   }
 
-  var member = Member { number, name: @name("a name"), annotations }
+  var member = Member { number, name: @name("a name"), preface }
   @member_parts(edit member, @tree.declarations[id].kind) catch problem {
     member.is_broken = true
     @tree.declarations[id].members.push(member)
     fail problem
   }
 
+  member.preface.add_comment(@trailing_comment())
   @tree.declarations[id].members.push(member)
 }
 

@@ -1,15 +1,6 @@
-// Reads annotations, and the values that they and defaults have.
+// Reads the values of defaults and annotations.
 
 part of parser
-
-fn Parser.annotations(edit self) -> List<AnnotationUse> {
-  var found = List<AnnotationUse>()
-  while @eat("@") {
-    found.push(AnnotationUse { path: @path("an annotation's name"), argument: @argument() })
-  }
-
-  found
-}
 
 fn Parser.literal(edit self) -> Literal {
   max_depth max_nesting

@@ -31,6 +31,13 @@ pub type Form =
 
 pub data AnnotationUse { path: NamePath, argument: Literal? }
 
+// What's attached to a namespace, a declaration or a member.
+pub data Preface { annotations: List<AnnotationUse> = [], comment_lines: List<Text> = [] }
+
+pub fn Preface.add_comment(edit self, take line: Text?) {
+  if take line is some(text) { @comment_lines.push(text) }
+}
+
 // A field or a case. All of them are written alike, and the declaration's kind says which parts one
 // may have. A broken member had a syntax mistake, and holds the parts that came before it.
 pub data Member {
@@ -38,7 +45,7 @@ pub data Member {
   name: Name,
   type_name: TypeName? = none,
   default: Literal? = none,
-  annotations: List<AnnotationUse> = [],
+  preface: Preface = Preface {},
   is_broken: Bool = false,
 }
 
@@ -58,7 +65,7 @@ pub data Declaration {
   // An index into the Tree's declarations.
   parent: Size?,
   parameters: List<Name> = [],
-  annotations: List<AnnotationUse> = [],
+  preface: Preface = Preface {},
   // If an annotation takes a value, that's its one member, which has no number.
   members: List<Member> = [],
   reserved: List<NumberRange> = [],
@@ -72,7 +79,7 @@ pub data Declaration {
 
 pub data File {
   namespace: List<Name> = [],
-  annotations: List<AnnotationUse> = [],
+  preface: Preface = Preface {},
   has_broken_namespace: Bool = false,
 }
 

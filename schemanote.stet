@@ -13,6 +13,7 @@ import ./checks/types
 import ./checks/values
 import ./mistakes
 import ./model
+import ./reading/literals
 import ./reading/parser
 import ./reading/syntax { Tree }
 
@@ -126,5 +127,33 @@ pub fn Schema.type_text(self, owner: DefinitionId, shown: Type) -> Text {
     :named(id, arguments) if arguments.is_empty() => @full_name(id)
     :named(id, arguments) =>
       "{@full_name(id)}<{arguments.map(argument => @type_text(owner, argument)).join(", ")}>"
+  }
+}
+
+// Writes one of this schema's values in the notation.
+pub fn Schema.value_text(self, value: Value) -> Text {
+  match value {
+    :absent => "none"
+    :bool(truth) => "{truth}"
+    :integer(number) => "{number}"
+    :float(number) => "{number}"
+    :text(text) => "\"{literals.escaped(text)}\""
+    :bytes(bytes) => "[{bytes.map(byte => "{byte}").join(", ")}]"
+    :list(items) => "[{items.map(item => @value_text(item)).join(", ")}]"
+    :map(pairs) =>
+      "\{{pairs.map(((key, item)) => "{@value_text(key)}: {@value_text(item)}").join(", ")}}"
+    :record(id, given) => {
+      :record(fields) = @definitions[id].body else panic("the value is from another schema")
+      "\{{given.map(((index, item)) => "{fields[index].name}: {@value_text(item)}").join(", ")}}"
+    }
+    :case(id, index, payload) => {
+      (:enum(cases) | :variant(cases)) =
+        @definitions[id].body else panic("the value is from another schema")
+      if payload is some(item) {
+        ".{cases[index].name}({@value_text(item)})"
+      } else {
+        ".{cases[index].name}"
+      }
+    }
   }
 }

@@ -1,4 +1,4 @@
-// Decodes the text of number and quoted tokens.
+// Decodes the text of number and quoted tokens, and encodes quoted ones.
 
 const digits = ascii_set("0123456789")
 const hex_digits = ascii_set("0123456789abcdefABCDEF")
@@ -65,4 +65,20 @@ fn escape(rest: Str) -> (Char, Size)? {
     }
     else => none
   }
+}
+
+// Returns what to write between a pair of quotes for a text.
+pub fn escaped(text: Str) -> Text {
+  var contents = ""
+  for char in text.chars {
+    match char {
+      '"' => contents.add(`\"`)
+      '\\' => contents.add(`\\`)
+      '\n' => contents.add(`\n`)
+      _ if char.is_unsafe_to_print() => contents.add("\\u\{{Int(char).hex(1)}}")
+      else => contents.push_char(char)
+    }
+  }
+
+  contents
 }

@@ -165,3 +165,29 @@ test "a value needs each field that it leaves out, and no other" {
     }
   }
 }
+
+test "a value is written as it would be in a schema" {
+  (field_type, written) = each(
+    ("list<bool?>", "[true, none]"),
+    ("text", `"é\"\\\n\u{1b}"`),
+    ("map<Mode, Point>", "\{.fast: \{x: 1, y: -2}}"),
+    ("Pair<bytes, Result<f64>>", "\{a: [0, 255], b: .ok(.ok(0.5))}"),
+  )
+
+  expect schema_of(text_with("u8")).value_text(default_of("{field_type} = {written}")) == written
+}
+
+test "any text, integer or finite float reads back as it was written" (
+  text: Text,
+  whole: u64,
+  bits: u64,
+) {
+  schema = schema_of("")
+  expect default_of("text = {schema.value_text(:text(text))}") == :text(text)
+  expect default_of("u64 = {schema.value_text(:integer(whole))}") == :integer(whole)
+  float = F64.from_bits(bits)
+  if float.is_finite() {
+    expect default_of("f64 = {schema.value_text(:float(float))}") is :float(back)
+      and back.bits() == bits
+  }
+}

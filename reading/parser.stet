@@ -2,7 +2,7 @@
 
 part recovery, parser_values, prefaces
 
-import ../mistakes { Mistake }
+import ../mistakes { Mistake, quote }
 import ../model { NumberRange, Position }
 import ./literals
 import ./syntax {
@@ -22,13 +22,11 @@ type Parser {
   at: Size = 0,
   tree: Tree,
   mistakes: List<Mistake> = [],
-  // How many more braces the text opens than it closes, less those that have been reported.
+  // How many more braces the text opens than it closes, apart from those that are accounted for.
   unclosed_braces: Int,
   // Where the last skip stopped, if it found no semicolon. It may have passed a closing brace.
   unsure_at: Size? = none,
   is_past_namespace: Bool = false,
-  // The latest declaration in this text that isn't nested.
-  last_outermost: Size? = none,
 }
 
 // Adds a text's File and declarations to the tree, and returns its mistakes.
@@ -73,12 +71,13 @@ fn Parser.top_item(edit self) {
   start = @at
   if @starts_namespace() {
     @tree.files[@peek().position.source].preface = preface
+    is_misspelled = @peek().text != "namespace"
     @namespace() catch mistake {
       @mistakes.push(mistake)
       @skip_namespace(start)
     }
 
-    @is_past_namespace = true
+    if not is_misspelled { @is_past_namespace = true }
   } else if @starts_declaration(start) or @is_keyword(start) {
     @is_past_namespace = true
     @declaration(none, preface)
@@ -129,14 +128,15 @@ fn Parser.declaration(edit self, parent: Size?, take preface: Preface) {
   })
 
   if kind is some(:annotation) { return @annotation_type(id) }
-  if parent is none { @last_outermost = id }
   @head(id) catch mistake {
     @mistakes.push(mistake)
     if not @skip_to_body(id) { return }
   }
 
   @add_trailing_comment(id)
-  while not @eat("}") {
+  loop {
+    if parent is none and @skip_early_brace(start, id) { continue }
+    if @eat("}") { break }
     if @eat(";") { continue }
     if @ends_unclosed(start, id) { return }
     @read_or_skip(id, (edit parser) => parser.item(id))

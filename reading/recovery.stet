@@ -71,6 +71,21 @@ fn Parser.ends_unclosed(edit self, start: Size, id: Size) -> Bool {
   true
 }
 
+// In a text with too many closing braces, reports and skips one that would end the outermost
+// declaration at `start` while more of its body follows.
+fn Parser.skip_early_brace(edit self, start: Size, id: Size) -> Bool {
+  if @unclosed_braces >= 0 or @peek().text != "}" { return false }
+  after = @tokens.items[if @text_at(@at + 1) == ";" { @at + 2 } else { @at + 1 }]
+  is_indented = after.starts_line and after.position.column > @tokens.items[start].position.column
+  if after.kind is :end or not (after.kind is :number or is_indented) { return false }
+
+  message = "this `}` would close {quote(@tree.declarations[id].name.text)} before its end"
+  @mistakes.push(syntax_mistake(@peek().position, message))
+  @unclosed_braces += 1
+  @at += 1
+  true
+}
+
 // Skips the rest of a declaration's head, and returns whether a body follows.
 fn Parser.skip_to_body(edit self, id: Size) -> Bool {
   @tree.declarations[id].has_broken_head = true
@@ -89,6 +104,7 @@ fn Parser.skip_to_body(edit self, id: Size) -> Bool {
     @lose_word()
   }
 
+  if @peek().kind is :end { @unsure_at = @at }
   false
 }
 
@@ -96,15 +112,19 @@ fn Parser.skip_to_body(edit self, id: Size) -> Bool {
 // from its start, to know which braces are open.
 fn Parser.skip_item(edit self, start: Size, owner: Size?) {
   resume_at = max(@at, start + 1)
-  var blocks = 0, values = 0, found_end = false
+  var blocks = 0, values = 0, is_in_value = false, found_end = false
   @at = start
   while @peek().kind is not :end and not found_end {
     starts_next = @starts_item(@at) or (values == 0 and @starts_unnumbered_member(@at))
     if blocks == 0 and @at >= resume_at and @peek().starts_line and starts_next { break }
     match @peek().text {
-      "\{" if values > 0 or @text_at(@at - 1) is "=" | "(" | "[" | "," => values += 1
+      "=" | "(" => is_in_value = true
+      ")" if values == 0 and @text_at(start) == "@" => is_in_value = false
+      "\{" if is_in_value => values += 1
+      "\{" if @at == start and @unclosed_braces > 0 => @unclosed_braces -= 1
       "\{" => blocks += 1
       "}" if values > 0 => values -= 1
+      "}" if is_in_value and @unclosed_braces < 0 => @unclosed_braces += 1
       "}" if blocks == 0 => break
       "}" => {
         blocks -= 1
@@ -114,6 +134,7 @@ fn Parser.skip_item(edit self, start: Size, owner: Size?) {
       ";" if values == 0 or @starts_item(@at + 1) or @closes_line_of_its_own(@at + 1) => {
         @unclosed_braces -= values
         values = 0
+        is_in_value = false
         found_end = blocks == 0
       }
       else => {}
@@ -142,13 +163,13 @@ fn Parser.skip_namespace(edit self, start: Size) {
 
 // Skips a run of text that's outside any declaration, so that all of it is one mistake.
 fn Parser.skip_to_declaration(edit self) {
-  // A number here is probably a member of the last declaration, whose `}` came too early.
-  owner = if @peek().kind is :number { @last_outermost } else { none }
+  var blocks = 0
   while @peek().kind is not :end {
-    @note_gap(owner)
+    if @peek().text == "\{" { blocks += 1 }
+    if @peek().text == "}" { blocks -= 1 }
     @lose_word()
+    if blocks > 0 and @peek().position.column > 1 { continue }
     if @is_keyword(@at) and @is_word(@at + 1) and @text_at(@at + 2) is "\{" | "<" { return }
-
     if @peek().starts_line and (@starts_declaration(@at) or @peek().text is "@" | "namespace") {
       return
     }

@@ -1,8 +1,10 @@
 // Builds the model from a tree in which no check found a mistake.
 
 import ./checks/annotations { Applied }
+import ./checks/members
 import ./model { Annotation, Body, Case, Definition, Field, File, Type, Value }
 import ./reading/syntax { AnnotationUse, Declaration, Member }
+import ./rules
 
 pub fn file(name: Str, written: syntax.File, applied: Applied) -> File {
   File {
@@ -19,6 +21,8 @@ pub fn definition(
   defaults: [Value?],
   applied: Applied,
 ) -> Definition {
+  claim if members.has_good_numbers(written) { rules.is_well_numbered(result) }
+
   count = written.members.size
   body: Body = match written.kind else panic("a misspelled keyword is a mistake") {
     :record => :record(

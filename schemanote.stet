@@ -16,6 +16,7 @@ import ./model
 import ./reading/literals
 import ./reading/parser
 import ./reading/syntax { Tree }
+import ./rules
 
 pub type Annotation = model.Annotation
 pub type Body = model.Body
@@ -42,6 +43,7 @@ pub type Schema {
   pub readonly definitions: List<Definition>,
   scopes: Scopes,
 }
+  claim every definition in @definitions { rules.is_well_numbered(definition) }
 
 // The mistakes are in the order of their positions. As text, it has a line for each.
 pub data Refused { source_names: List<Text>, mistakes: List<Mistake> }
@@ -71,8 +73,6 @@ pub fn parse(sources: [Source], max_steps: Size = 10_000_000) -> Schema fails Re
   var tree = Tree {}, found = List<Mistake>()
   for source in sources { found.append(parser.read_source(edit tree, source.text)) }
 
-  for declaration in tree.declarations { members.check(declaration, edit found) }
-
   names = Scopes.new(tree, edit found)
   member_types = types.link_members(tree, names, edit found)
   finite.check(tree.declarations, member_types, max_steps, edit found)
@@ -80,6 +80,7 @@ pub fn parse(sources: [Source], max_steps: Size = 10_000_000) -> Schema fails Re
   defaults = checker.defaults(edit found)
   default_cycles.check(tree.declarations, defaults, edit found)
   applied = annotations.check(tree, names, checker, edit found)
+  found.append(members.check(tree.declarations))
   if not found.is_empty() {
     found.sort_by(mistake => mistake.position)
     fail Refused { source_names: sources.map(source => copy source.name), mistakes: found }
@@ -107,6 +108,7 @@ pub fn Schema.full_name(self, id: DefinitionId) -> Text {
 
   definition = @definitions[id]
   outer = if definition.parent is some(parent) {
+    // allow(may-not-terminate): a parent comes before what's in it, and the parser limits nesting.
     @full_name(parent)
   } else {
     @files[definition.position.source].namespace

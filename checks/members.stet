@@ -3,24 +3,63 @@
 import ../mistakes { Mistake, quote }
 import ../model { NumberRange, Position }
 import ../reading/syntax { Declaration, Member }
+import ../rules { is_reserved }
 
-pub fn check(declaration: Declaration, edit mistakes: List<Mistake>) {
-  mistakes.append(repeated_numbers(declaration.members))
-  mistakes.append(reserved_numbers(declaration.members, declaration.reserved))
-  mistakes.append(name_mistakes(declaration))
-
-  // Its author meant to reserve something, and it would reserve nothing.
-  for range in declaration.reserved {
-    if range.first > range.last {
-      message = "the range {range.first} to {range.last} runs backward"
-      mistakes.push(Mistake { kind: :backward_range, position: range.position, message })
+spec fn has_no_repeat(members: [Member]) -> Bool {
+  every i in 0..members.size {
+    every j in 0..i {
+      members[i].number is none or members[i].number?.value != members[j].number?.value
     }
   }
 }
 
+spec fn avoids(members: [Member], reserved: [NumberRange]) -> Bool {
+  every member in members {
+    if member.number is some(number) { not is_reserved(number.value, reserved) }
+  }
+}
+
+pub spec fn has_good_numbers(declaration: Declaration) -> Bool {
+  has_no_repeat(declaration.members) and avoids(declaration.members, declaration.reserved)
+}
+
+pub fn check(declarations: [Declaration]) -> List<Mistake> {
+  claim if result.is_empty() {
+    every declaration in declarations { has_good_numbers(declaration) }
+  }
+
+  var mistakes = List<Mistake>()
+  for declaration in declarations {
+    mistakes.append(repeated_numbers(declaration.members))
+    mistakes.append(reserved_numbers(declaration.members, declaration.reserved))
+    mistakes.append(name_mistakes(declaration))
+    mistakes.append(backward_ranges(declaration.reserved))
+  }
+
+  mistakes
+}
+
+// The author of one meant to reserve something, and it would reserve nothing.
+fn backward_ranges(ranges: [NumberRange]) -> List<Mistake> {
+  ranges.filter(range => range.first > range.last).map(range => Mistake {
+    kind: :backward_range,
+    position: range.position,
+    message: "the range {range.first} to {range.last} runs backward",
+  })
+}
+
 fn repeated_numbers(members: [Member]) -> List<Mistake> {
+  claim result.is_empty() == has_no_repeat(members)
+
   var mistakes = List<Mistake>(), users = Map<Int, Size>()
   for index, member in members {
+    invariant every value, user in users { user < index and members[user].number?.value == value }
+    invariant every i in 0..index {
+      if members[i].number is some(seen) { users.has(seen.value) }
+    }
+
+    invariant mistakes.is_empty() == has_no_repeat(members[..index])
+
     number = member.number else continue
     if users.get(number.value) is some(user) {
       first = members[user].name
@@ -40,6 +79,8 @@ fn repeated_numbers(members: [Member]) -> List<Mistake> {
 }
 
 fn reserved_numbers(members: [Member], reserved: [NumberRange]) -> List<Mistake> {
+  claim result.is_empty() == avoids(members, reserved)
+
   ranges = outermost(reserved)
   var mistakes = List<Mistake>()
   for member in members {
@@ -58,19 +99,43 @@ fn reserved_numbers(members: [Member], reserved: [NumberRange]) -> List<Mistake>
   mistakes
 }
 
-// Sorts the ranges, and drops those that an earlier one holds. What's left is in order by both
-// ends.
+spec fn is_rising(ranges: [NumberRange]) -> Bool {
+  every i in 0..ranges.size {
+    every j in 0..i {
+      ranges[j].first <= ranges[i].first and ranges[j].last <= ranges[i].last
+    }
+  }
+}
+
+// Sorts the ranges, and drops those that an earlier one holds.
 fn outermost(ranges: [NumberRange]) -> List<NumberRange> {
+  claim is_rising(result)
+  claim every number: Int { is_reserved(number, result) == is_reserved(number, ranges) }
+
   var kept = List<NumberRange>()
-  for range in ranges.sorted_by(range => range.first) {
+  sorted = ranges.sorted_by(range => range.first)
+  for at, range in sorted {
+    invariant is_rising(kept)
+    invariant every held in kept {
+      any i in 0..at { sorted[i] == held }
+    }
+
+    invariant every i in 0..at {
+      any held in kept {
+        held.first <= sorted[i].first and sorted[i].last <= held.last
+      }
+    }
+
     if kept.is_empty() or kept[kept.size - 1].last < range.last { kept.push(range) }
   }
 
   kept
 }
 
-// The ranges have to be in order by both ends.
 fn range_with(ranges: [NumberRange], number: Int) -> NumberRange? {
+  proved require is_rising(ranges)
+  claim (result is not none) == is_reserved(number, ranges)
+
   range = try ranges.get(ranges.partition_point(range => range.last < number))
   if range.first <= number { range } else { none }
 }

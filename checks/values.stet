@@ -65,6 +65,8 @@ fn Checker.value(
   match wanted {
     :scalar(scalar) => scalar_value(literal, scalar, edit mistakes)
     :optional(_) if literal.form is :word("none") => :absent
+    // allow(may-not-terminate): each call moves into the literal, into its type, or out to the
+    // bindings that an outer literal made. The parser limits how deep literals and types go.
     :optional(inner) => @value(literal, inner, bindings, edit mistakes)
     :parameter(place) => {
       outer = bindings.outer else return mismatch(

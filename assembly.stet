@@ -2,6 +2,7 @@
 
 import ./checks/annotations { Applied }
 import ./checks/members
+import ./checks/types as linking
 import ./model { Annotation, Body, Case, Definition, Field, File, Type, Value }
 import ./reading/syntax { AnnotationUse, Declaration, Member }
 import ./rules
@@ -22,6 +23,9 @@ pub fn definition(
   applied: Applied,
 ) -> Definition {
   claim if members.has_good_numbers(written) { rules.is_well_numbered(result) }
+  claim rules.arity(result) == linking.arity(written)
+    and result.parameters.size == written.parameters.size
+  claim every kept in rules.types_in(result.body) { kept is none or types.has(kept) }
 
   count = written.members.size
   body: Body = match written.kind else panic("a misspelled keyword is a mistake") {

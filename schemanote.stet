@@ -44,6 +44,13 @@ pub type Schema {
   scopes: Scopes,
 }
   claim every definition in @definitions { rules.is_well_numbered(definition) }
+  claim every definition in @definitions {
+    rules.are_linked(
+      rules.types_in(definition.body),
+      @definitions.map(each => rules.arity(each)),
+      definition.parameters.size,
+    )
+  }
 
 // The mistakes are in the order of their positions. As text, it has a line for each.
 pub data Refused { source_names: List<Text>, mistakes: List<Mistake> }

@@ -2,7 +2,7 @@
 
 import ../mistakes { Mistake, quote }
 import ../model { DefinitionId, Position, Scalar }
-import ../reading/syntax { Name, NamePath, Tree }
+import ../reading/syntax { Declaration, Name, NamePath, Tree }
 
 // A parameter is given by its place among those of the declaration where it's used.
 pub type Meaning = scalar(Scalar) | list | map | parameter(Size) | definition(DefinitionId)
@@ -22,7 +22,24 @@ pub type Scopes {
   lost_names: Set<Text>,
 }
 
+spec fn exists(target: Target, scope: Int, declarations: [Declaration]) -> Bool {
+  match target {
+    :definition(id) => id < declarations.size
+    :parameter(place) => scope < declarations.size and place < declarations[scope].parameters.size
+    :namespace(_) | :disputed => true
+  }
+}
+
+// Every name stands for something that the declarations have.
+pub spec fn Scopes.fits(self, declarations: [Declaration]) -> Bool {
+  every scope in 0..@all.size {
+    every _, entry in @all[scope].names { exists(entry.target, scope, declarations) }
+  }
+}
+
 pub fn Scopes.new(tree: Tree, edit mistakes: List<Mistake>) -> Scopes {
+  claim result.fits(tree.declarations)
+
   var scopes = Scopes {
     all: List.filled(tree.declarations.size + 1, Scope { outer: none }),
     outermost: tree.declarations.size,
@@ -31,8 +48,14 @@ pub fn Scopes.new(tree: Tree, edit mistakes: List<Mistake>) -> Scopes {
 
   // Namespaces come first, so that a clash with one is reported whatever the order of the texts.
   for file in tree.files {
+    invariant scopes.fits(tree.declarations)
+
     var scope = scopes.outermost
-    for part in file.namespace { scope = scopes.enter_namespace(scope, part) }
+    for part in file.namespace {
+      invariant scopes.fits(tree.declarations)
+
+      scope = scopes.enter_namespace(scope, part)
+    }
 
     // Nobody knows where this text's names belong, so they clash with nothing.
     if file.has_broken_namespace { scope = scopes.add_scope(scope) }
@@ -41,10 +64,14 @@ pub fn Scopes.new(tree: Tree, edit mistakes: List<Mistake>) -> Scopes {
 
   has_broken_namespace = tree.files.any(file => file.has_broken_namespace)
   for id, declaration in tree.declarations {
+    invariant scopes.fits(tree.declarations)
+
     outer = declaration.parent else scopes.of_file[declaration.name.position.source]
     scopes.all[id].outer = outer
     scopes.declare(outer, declaration.name, :definition(id), edit mistakes)
     for index, parameter in declaration.parameters {
+      invariant scopes.fits(tree.declarations)
+
       scopes.declare(id, parameter, :parameter(index), edit mistakes)
     }
 
@@ -112,6 +139,17 @@ fn built_in(name: Str) -> Meaning? {
 // Only the first part is searched for outward, and the rest have to be inside what it finds. So a
 // misspelled last part never leads silently to a type of that name further out.
 pub fn Scopes.look_up(self, start: Size, path: NamePath, edit mistakes: List<Mistake>) -> Meaning? {
+  claim every declarations: List<Declaration> {
+    if @fits(declarations) {
+      match result {
+        some(:definition(id)) => id < declarations.size
+        some(:parameter(place)) =>
+          start < declarations.size and place < declarations[start].parameters.size
+        else => true
+      }
+    }
+  }
+
   first = path.parts[0]
   var scope = if path.is_absolute { @outermost } else { @nearest_with(start, first.text) }
   if path.parts.size == 1 and built_in(first.text) is some(meaning) {

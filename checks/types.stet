@@ -3,13 +3,28 @@
 import ../mistakes { Mistake, quote }
 import ../model { DefinitionId, Position, Type }
 import ../reading/syntax { Declaration, Tree, TypeName }
+import ../rules { are_linked, is_linked }
 import ./scopes { Meaning, Scopes }
 
 // The type of each member of each declaration. It's none if the member has no type, or if its type
 // has a mistake or depends on one.
 pub type MemberTypes = List<List<Type?>>
 
+pub spec fn arity(declaration: Declaration) -> Int? {
+  if declaration.kind is some(:annotation) { none } else { declaration.parameters.size }
+}
+
+pub spec fn arities(declarations: [Declaration]) -> [Int?] {
+  declarations.map(declaration => arity(declaration))
+}
+
 pub fn link_members(tree: Tree, scopes: Scopes, edit mistakes: List<Mistake>) -> MemberTypes {
+  proved require scopes.fits(tree.declarations)
+  claim result.size == tree.declarations.size
+  claim every id in 0..result.size {
+    are_linked(result[id], arities(tree.declarations), tree.declarations[id].parameters.size)
+  }
+
   var all = MemberTypes()
   for id, declaration in tree.declarations {
     all.push(
@@ -29,6 +44,11 @@ fn link(
   written: TypeName,
   edit mistakes: List<Mistake>,
 ) -> Type? {
+  proved require scopes.fits(declarations) and owner < declarations.size
+  claim if result is some(linked) {
+    is_linked(linked, arities(declarations), declarations[owner].parameters.size)
+  }
+
   // The arguments are checked even if the name is wrong, since their mistakes don't depend on it.
   var arguments = List<Type?>()
   for argument in written.arguments {

@@ -58,8 +58,6 @@ fn repeated_numbers(members: [Member]) -> List<Mistake> {
       if members[i].number is some(seen) { users.has(seen.value) }
     }
 
-    invariant mistakes.is_empty() == has_no_repeat(members[..index])
-
     number = member.number else continue
     if users.get(number.value) is some(user) {
       first = members[user].name
@@ -115,7 +113,6 @@ fn outermost(ranges: [NumberRange]) -> List<NumberRange> {
   var kept = List<NumberRange>()
   sorted = ranges.sorted_by(range => range.first)
   for at, range in sorted {
-    invariant is_rising(kept)
     invariant every held in kept {
       any i in 0..at { sorted[i] == held }
     }

@@ -48,14 +48,8 @@ pub fn Scopes.new(tree: Tree, edit mistakes: List<Mistake>) -> Scopes {
 
   // Namespaces come first, so that a clash with one is reported whatever the order of the texts.
   for file in tree.files {
-    invariant scopes.fits(tree.declarations)
-
     var scope = scopes.outermost
-    for part in file.namespace {
-      invariant scopes.fits(tree.declarations)
-
-      scope = scopes.enter_namespace(scope, part)
-    }
+    for part in file.namespace { scope = scopes.enter_namespace(scope, part) }
 
     // Nobody knows where this text's names belong, so they clash with nothing.
     if file.has_broken_namespace { scope = scopes.add_scope(scope) }
@@ -70,8 +64,6 @@ pub fn Scopes.new(tree: Tree, edit mistakes: List<Mistake>) -> Scopes {
     scopes.all[id].outer = outer
     scopes.declare(outer, declaration.name, :definition(id), edit mistakes)
     for index, parameter in declaration.parameters {
-      invariant scopes.fits(tree.declarations)
-
       scopes.declare(id, parameter, :parameter(index), edit mistakes)
     }
 

@@ -104,6 +104,8 @@ test "each broken item is reported, and the others are still read" {
     == ["abcdefg", "a", "xyz"]
 }
 
+expect mistakes_in("record A \{ 1 from: u8 2 to: u8; }") == ["1:22 expected `;` after `u8`"]
+
 test "a missing brace doesn't nest the rest of the text" {
   text = "record A \{\n  record Inner \{}\nrecord B \{\n}"
   expect mistakes_in(text) == ["1:8 `A` has no closing `}`"]

@@ -18,7 +18,8 @@ fn Parser.starts_unnumbered_member(self, at: Int) -> Bool {
 }
 
 fn Parser.starts_item(self, at: Size) -> Bool {
-  (@tokens.items[at].kind is :number and @is_word(at + 1) and @text_at(at + 1) != "to")
+  is_range = @text_at(at + 1) == "to" and @text_at(at + 2) is not ":" | ";"
+  (@tokens.items[at].kind is :number and @is_word(at + 1) and not is_range)
     or (@text_at(at) == "reserved" and @tokens.items[at + 1].kind is :number | :quoted)
     or (@text_at(at) is "@" | "namespace" and @is_word(at + 1))
     or @starts_declaration(at)

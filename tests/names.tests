@@ -53,6 +53,9 @@ test "a type takes as many arguments as it has parameters" {
 expect kinds_in(`record A { 1 a: X<Y, list<Z>>; }`)
   == ["unknown_name", "unknown_name", "unknown_name"]
 
+expect kinds_in(`record record { 1 enum: namespace?; 2 reserved: u8; record namespace {} }`)
+  .is_empty()
+
 expect kinds_in(`enum E<T> { 0 a; }`) == ["syntax"]
 expect kinds_in(`record A<T, T> { 1 a: T; }`) == ["duplicate_name"]
 

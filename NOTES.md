@@ -17,3 +17,26 @@ the owner is most likely to want another way.
 5. I'm told of all my independent mistakes at once, each at its place, and of none that only
    follows from another.
 6. No text crashes the program that reads it.
+
+## Other rules that a user would notice
+- A name is ASCII letters, digits and underscores, and doesn't start with a digit. Case matters.
+- A keyword can be a name. A built-in type's name can be a field's or a namespace's, but can't be
+  declared as a type, a type parameter or an annotation.
+- Types, annotations, type parameters and namespaces share the names of a scope. Fields and cases
+  have their own. Several texts may have the same namespace.
+- An integer is decimal, even with leading zeros, or hex after `0x`.
+- A float is written in decimal and rounded to the nearest value, which may be zero. One that's too
+  large is refused, and there's no way to write infinity or NaN.
+- Reserved ranges may overlap. One that runs backward is refused.
+- A field whose type is a parameter can't have a default, apart from such as `none` or `[]`. A value
+  has to give that field, even if the argument is an optional.
+- A map's value can't repeat a key, nor a record's a field, and an item can't repeat an annotation.
+- An annotation on a declaration is looked up outside that declaration.
+- A comment after a declaration's `{` is attached to it. One after its `}` only is if the declaration
+  is on one line.
+- LF, CR LF and CR each end a line. A tab is one column, and a leading byte-order mark is ignored.
+- After a syntax mistake, the rest of that one field, case or line of reservations isn't checked.
+- A field whose type has a mistake isn't checked for its default or for being finite.
+- Types that have to hold each other are one mistake, which lists the fields that take part. A type
+  that's only endless because it holds one of them isn't reported.
+- A message cuts a name that's declared elsewhere at 200 bytes.

@@ -110,23 +110,35 @@ fn Parser.skip_to_body(edit self, id: Size) -> Bool {
 }
 
 // Skips the rest of the item that began at `start`, in the body of `owner`. It looks at the item
-// from its start, to know which braces are open.
+// from its start, to know which braces are open. But it never stops before the mistake, or what was
+// read already would be declared and reported again.
 fn Parser.skip_item(edit self, start: Size, owner: Size?) {
   resume_at = max(@at, start + 1)
-  var blocks = 0, values = 0, is_in_value = false, found_end = false
+  var blocks = 0, values = 0, parentheses = 0, is_in_value = false, found_end = false
+  var is_in_preface = @text_at(start) == "@"
   @at = start
-  while @peek().kind is not :end and not found_end {
+  while @peek().kind is not :end and (@at < resume_at or not found_end) {
     starts_next = @starts_item(@at) or (values == 0 and @starts_unnumbered_member(@at))
     if blocks == 0 and @at >= resume_at and @peek().starts_line and starts_next { break }
     match @peek().text {
-      "=" | "(" => is_in_value = true
-      ")" if values == 0 and @text_at(start) == "@" => is_in_value = false
+      "=" => {
+        is_in_value = true
+        is_in_preface = false
+      }
+      "(" => {
+        is_in_value = true
+        parentheses += 1
+      }
+      ")" => {
+        parentheses -= 1
+        if is_in_preface and parentheses <= 0 and values == 0 { is_in_value = false }
+      }
       "\{" if is_in_value => values += 1
       "\{" if @at == start and @unclosed_braces > 0 => @unclosed_braces -= 1
       "\{" => blocks += 1
       "}" if values > 0 => values -= 1
       "}" if is_in_value and @unclosed_braces < 0 => @unclosed_braces += 1
-      "}" if blocks == 0 => break
+      "}" if blocks == 0 => if @at >= resume_at { break }
       "}" => {
         blocks -= 1
         found_end = blocks == 0

@@ -58,6 +58,7 @@ fn main() {
     "record A \{ 0 {"a".repeat(count)}: u8; {each_of(n => "0 f{n}: u8;")} }",
     count,
   )
+  check("annotations before a mistake", "record A \{\n{"@a([.c(1), \{}])\n".repeat(count)}!}", 1)
   check("nesting with no end", "record A \{".repeat(count), 1)
 
   parameters = List.filled_by(40, n => "P{n}")

@@ -63,4 +63,17 @@ test "a use isn't blamed for a mistake in the annotation's declaration" {
   expect kinds_in("{declared}\n@a(1) record R \{}").size == 1
 }
 
+test "a syntax mistake after a value with a case and braces in it is one mistake" {
+  broken = each(
+    "@a([.c(1), \{}])\n1 x u8;",
+    "@a([.c(1), \{}])\n@b\n1 x u8;",
+    "@b 1 x: list<u8> = [.c(1), \{}, ?];",
+    "@a([.c(1), \{}])\nannotation c: ;",
+  )
+
+  // No value is checked against an unknown type.
+  text = "annotation a: Unknown; annotation b; record A \{\n{broken}\n}"
+  expect kinds_in(text) == ["unknown_name", "syntax"]
+}
+
 expect kinds_in(`annotation a: R; record R { 1 r: R; }`) == ["no_finite_value"]

@@ -44,7 +44,7 @@ fn report_knots(declarations: [Declaration], edit solved: Solver, edit mistakes:
   var groups: List<List<DefinitionId>> = [List.filled_by(declarations.size, id => id)]
   while groups.pop() is some(group) {
     endless = group.filter(id => not solved.is_finite(id))
-    parts = split_into_knots(declarations, solved, endless)
+    parts = split_into_knots(declarations, edit solved, endless)
     if parts.size != 1 {
       groups.append(parts.reversed())
       continue
@@ -56,28 +56,40 @@ fn report_knots(declarations: [Declaration], edit solved: Solver, edit mistakes:
   }
 }
 
-// Each knot comes after those that it depends on.
+// Each knot comes after those that it depends on. The search goes through the instances of generic
+// types, since `Either<A, Z>` depends on whatever would mend either of its cases.
 fn split_into_knots(
   declarations: [Declaration],
-  solved: Solver,
+  edit solved: Solver,
   endless: [DefinitionId],
 ) -> List<List<DefinitionId>> {
-  var nodes = Map<DefinitionId, Int>()
+  var instances = copy endless, nodes = Map<Size, Int>(), holds = graph.Graph.new()
   for node, id in endless { nodes[id] = node }
-  holds = graph.Graph.of(endless, (edit edges, id) => {
-    for member in 0..declarations[id].members.size {
-      edges.add_all(solved.causes(id, member).filter_map(cause => nodes.get(cause)))
-    }
-  })
+  while instances.get(holds.node_count) is some(instance) {
+    for cause in solved.causes(instance) {
+      if cause >= declarations.size and not nodes.has(cause) {
+        nodes[cause] = instances.size
+        instances.push(cause)
+      }
 
-  holds.strongly_connected_components().to_lists().map(knot => knot.map(node => endless[node]))
+      if nodes.get(cause) is some(node) { holds.add(node) }
+    }
+
+    holds.end_node()
+  }
+
+  var knots = holds.strongly_connected_components()
+    .to_lists()
+    .map(component => component.filter_map(node => copy try endless.get(node)))
+  knots.retain(knot => not knot.is_empty())
+  knots
 }
 
 fn knot_mistake(declarations: [Declaration], solved: Solver, knot: [DefinitionId]) -> Mistake {
   var related = List<Position>()
   for id in knot {
     for index, member in declarations[id].members {
-      if not solved.causes(id, index).is_empty() { related.push(member.name.position) }
+      if solved.is_waiting(id, index) { related.push(member.name.position) }
     }
   }
 

@@ -143,25 +143,52 @@ pub fn Solver.assume_finite(edit self, id: DefinitionId) {
 // Says whether a declaration has a finite value, given that its arguments do.
 pub fn Solver.is_finite(self, id: DefinitionId) -> Bool { @instances[id].missing == 0 }
 
-// Lists the endless declarations that keep a member of an endless declaration from being finite.
-pub fn Solver.causes(self, id: DefinitionId, member: Size) -> List<DefinitionId> {
-  var causes = List<DefinitionId>()
-  if @member_types[id][member] is some(member_type) { _ = @add_causes(member_type, edit causes) }
+// Says whether a member is one of those that keep an endless declaration from being finite.
+pub fn Solver.is_waiting(self, id: DefinitionId, member: Size) -> Bool {
+  @instances[id].members[member] is :waiting
+}
+
+// Lists the endless instances that, if they were mended, might make an endless one finite.
+pub fn Solver.causes(edit self, instance: Size) -> List<Size> fails OutOfSteps {
+  id = @instances[instance].id
+  var causes = List<Size>()
+  if instance != id {
+    @steps_left -= 1 + @member_types[id].size
+    if not @is_finite(id) { causes.push(id) }
+  }
+
+  member_types = @member_types
+  for member in member_types[id] {
+    if member is some(member_type) { _ = @add_causes(member_type, instance, edit causes) }
+  }
+
+  if @steps_left < 0 { fail OutOfSteps { id } }
   causes
 }
 
-// Returns whether the type is finite, and adds nothing if it is.
-fn Solver.add_causes(self, member_type: Type, edit causes: List<DefinitionId>) -> Bool {
-  :named(id, arguments) = member_type else return true
-  before = causes.size
-  known = arguments.map(argument => @add_causes(argument, edit causes))
+// Returns whether the type is finite in the instance, and adds nothing if it is.
+fn Solver.add_causes(
+  edit self,
+  member_type: Type,
+  instance: Size,
+  edit causes: List<Size>,
+) -> Bool {
+  match member_type {
+    :scalar(_) | :list(_) | :map(_, _) | :optional(_) => true
+    :parameter(place) => @instances[instance].arguments[place]
+    :named(id, arguments) => {
+      before = causes.size
+      known = arguments.map(argument => @add_causes(argument, instance, edit causes))
+      @steps_left -= known.size
 
-  // An instance is only missing if its member was found finite without it.
-  if @instances_of[id].get(known) is some(instance) and @instances[instance].missing > 0 {
-    if not @is_finite(id) { causes.push(id) }
-    return false
+      // An instance is only missing if its member was found finite without it.
+      if @instances_of[id].get(known) is some(held) and @instances[held].missing > 0 {
+        causes.push(held)
+        return false
+      }
+
+      causes.truncate(before)
+      true
+    }
   }
-
-  causes.truncate(before)
-  true
 }

@@ -1,5 +1,7 @@
-import schemanote { Source }
+import random
+import schemanote { Mistake, Source }
 import ./helpers { kinds_in, mistakes_in, schema_of }
+import ./worlds
 
 const generics = """
   record Box<T> \{ 1 value: T; }
@@ -50,6 +52,13 @@ test "a knot is reported once, with its fields, and what only holds it isn't" {
   }
 
   expect false
+}
+
+test "a type that a generic type's other case would mend isn't reported, in any order" {
+  holder = `record A { 1 g: G<A>; } variant G<T> { 1 t: T; 2 z: Z; }`
+  endless = `record Z { 1 z: Z; }`
+  found = mistakes_in(each("{holder} {endless}", "{endless} {holder}"))
+  expect found.size == 1 and found[0].contains("`Z` has no finite value")
 }
 
 expect kinds_in(`variant V { 1 v: V; 2 w: Unknown; }`) == ["unknown_name"]
@@ -160,4 +169,33 @@ test "just the endless types are refused, and mending those that are named is en
   }
 
   expect endless.is_empty()
+}
+
+// Returns the world with the declarations that the mistakes list turned into empty records.
+fn mended(plans: [worlds.Plan], mistakes: [Mistake]) -> List<worlds.Plan> {
+  var changed = copy plans
+  for position in mistakes.flat_map(found => found.related) {
+    edit plan = changed[position.line - 1]
+    plan.kind = :record
+    plan.members = []
+  }
+
+  changed
+}
+
+fn check_knots(plans: [worlds.Plan]) {
+  var mistakes = List<Mistake>()
+  _ = schema_of(worlds.world_text(plans)) catch refused { mistakes = refused.mistakes }
+  expect mistakes.is_empty() == worlds.endless_plans(plans).is_empty()
+  expect worlds.endless_plans(mended(plans, mistakes)).is_empty()
+  for at, found in mistakes {
+    still_endless = worlds.endless_plans(mended(plans, mistakes[..at] + mistakes[at + 1..]))
+    expect found.kind is :no_finite_value and not found.related.is_empty()
+    expect found.related.any(field => still_endless.has(field.line - 1))
+  }
+}
+
+test "in any world, the mistakes are enough to mend, and none follows from the others" (seed: u64) {
+  var rng = random.new(seed)
+  for _ in 0..20 { check_knots(worlds.draw_world(edit rng, 12 + rng.below(9))) }
 }

@@ -74,8 +74,8 @@ pub fn Refused.place(self, position: Position) -> Text {
 // Reads the sources as one schema, in which each can use the others' names.
 //
 // Whether a generic type has a finite value can take time exponential in its parameters, so
-// `max_steps` limits that work. Each use of a generic type takes a few steps, and nothing else
-// counts.
+// `max_steps` limits that work. Each use of a generic type takes a few steps. Nothing else counts,
+// apart from sorting out endless types that are tangled with each other.
 pub fn parse(sources: [Source], max_steps: Size = 10_000_000) -> Schema fails Refused {
   var tree = Tree {}, found = List<Mistake>()
   for source in sources { found.append(parser.read_source(edit tree, source.text)) }

@@ -41,11 +41,18 @@ fn report_knots(declarations: [Declaration], edit solved: Solver, edit mistakes:
   solved.solve()
 
   // A group only depends on the groups after it.
-  var groups: List<List<DefinitionId>> = [List.filled_by(declarations.size, id => id)]
+  ids: List<DefinitionId> = List.filled_by(declarations.size, id => id)
+  all_endless = ids.filter(id => not solved.is_finite(id))
+  var groups = split_into_knots(declarations, edit solved, all_endless).reversed()
   while groups.pop() is some(group) {
     endless = group.filter(id => not solved.is_finite(id))
+    if endless.is_empty() { continue }
+
+    // What was mended since may have loosened the knot. A large one can shed a type at a time, so
+    // splitting it again has to count.
     parts = split_into_knots(declarations, edit solved, endless)
     if parts.size != 1 {
+      for id in endless { solved.count_members(id) }
       groups.append(parts.reversed())
       continue
     }

@@ -143,6 +143,12 @@ pub fn Solver.assume_finite(edit self, id: DefinitionId) {
 // Says whether a declaration has a finite value, given that its arguments do.
 pub fn Solver.is_finite(self, id: DefinitionId) -> Bool { @instances[id].missing == 0 }
 
+// Takes a step for a declaration and for each of its members.
+pub fn Solver.count_members(edit self, id: DefinitionId) fails OutOfSteps {
+  @steps_left -= 1 + @member_types[id].size
+  if @steps_left < 0 { fail OutOfSteps { id } }
+}
+
 // Says whether a member is one of those that keep an endless declaration from being finite.
 pub fn Solver.is_waiting(self, id: DefinitionId, member: Size) -> Bool {
   @instances[id].members[member] is :waiting
@@ -153,7 +159,7 @@ pub fn Solver.causes(edit self, instance: Size) -> List<Size> fails OutOfSteps {
   id = @instances[instance].id
   var causes = List<Size>()
   if instance != id {
-    @steps_left -= 1 + @member_types[id].size
+    @count_members(id)
     if not @is_finite(id) { causes.push(id) }
   }
 

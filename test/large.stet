@@ -42,6 +42,15 @@ fn main() {
     each_of(n => "record R{n} \{ 1 own: R{n}; 2 next: R{min(n + 1, count - 1)}; }"),
     count,
   )
+
+  // Each mistake takes about 700,000 steps to find, and the last says that the steps ran out.
+  check(
+    "a knot that sheds one mistake at a time",
+    each_of(
+      n => "variant V{n} \{ 1 a: K{n}; 2 b: Hub; } record K{n + 1} \{ 1 k: K{n + 1}; 2 v: V{n}; }"
+    ) + "record K0 \{ 1 k: K0; } record Hub \{ {each_of(n => "{n} k{n}: K{n + 1};")} }",
+    16,
+  )
   check(
     "defaults that all need each other",
     "record A \{ {each_of(n => "{n} f{n}: A? = \{};")} }",

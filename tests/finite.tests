@@ -83,6 +83,23 @@ test "a type that shuffles its many parameters stops at max_steps" {
   expect false
 }
 
+test "a knot that sheds one mistake at a time is reported in full, or stops at max_steps" {
+  var text = "record K0 \{ 1 own: K0; }", hub = ""
+  for n in 1..50 {
+    text.add("variant V{n} \{ 1 a: K{n - 1}; 2 b: Hub; } record K{n} \{ 1 own: K{n}; 2 v: V{n}; }")
+    hub.add("{n} k{n}: K{n};")
+  }
+
+  text.add("record Hub \{ {hub} }")
+  expect kinds_in(text) == List.filled(50, "no_finite_value")
+  _ = schemanote.parse([Source { name: "a", text }], max_steps: 1_000) catch refused {
+    expect refused.mistakes.count(found => found.kind is :too_complex) == 1
+    return
+  }
+
+  expect false
+}
+
 // A world has four declarations, and the one at index n has n % 3 parameters.
 type Which = Int where 0 <= it <= 3
 type Shape = byte | first | second | optional(Which) | named(Which, List<Shape>)

@@ -29,6 +29,13 @@ pub fn draw_world(edit rng: Rng, named_share: Int) -> List<Plan> {
   plans
 }
 
+pub fn draw_finite_world(edit rng: Rng) -> List<Plan> {
+  loop {
+    plans = draw_world(edit rng, 7)
+    if endless_plans(plans).is_empty() { return plans }
+  }
+}
+
 pub fn pick<T: Copy + Owned>(edit rng: Rng, choices: [T]) -> T { choices[rng.below(choices.size)] }
 
 pub fn draw_type(
@@ -76,16 +83,16 @@ pub fn in_angles(items: [Text]) -> Text {
 
 pub fn plain_names(plans: [Plan]) -> List<Text> { List.filled_by(plans.size, id => "D{id}") }
 
-// Gives each declaration a line.
+// Gives each declaration a line. A field that's a list has a default, and no other does.
 pub fn world_text(plans: [Plan]) -> Text {
   var text = ""
   for id, plan in plans {
     parameters = in_angles(List.filled_by(plan.parameter_count, place => "P{place}"))
     text.add("{plan.kind.name} D{id}{parameters} \{")
     for at, member in plan.members {
-      text.add(
-        " {at} m{at}{member.map(held => ": {type_text(held, plain_names(plans))}") else ""};"
-      )
+      text.add(" {at} m{at}")
+      if member is some(held) { text.add(": {type_text(held, plain_names(plans))}") }
+      text.add(if plan.kind is :record and member is some(:list(_)) { " = [];" } else { ";" })
     }
 
     text.add(" }\n")

@@ -64,6 +64,9 @@ test "a map's key is something that every language can compare" {
   expect kinds_in("record A<T> \{ 1 a: map<{key}, Unknown>; }") == ["map_key", "unknown_name"]
 }
 
+expect kinds_in(`variant V { 1 a; } record A { 1 m: map<V, u8>; }`) == ["map_key"]
+expect kinds_in(`record A<T> { 1 a: A.T; 2 b: .A.T; }`) == ["misused_name", "misused_name"]
+
 test "a name that a syntax mistake hid isn't reported as unknown" {
   broken = each(
     `struct B<T> { record C {} }`,

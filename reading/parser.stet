@@ -57,11 +57,14 @@ fn Parser.read_or_skip(
 ) {
   start = @at
   read_item(edit self) catch problem {
-    @mistakes.push(match problem {
+    found = match problem {
       Mistake(mistake) => mistake
       TooDeep(_) => too_deep(@peek().position)
-    })
+    }
 
+    // The last skip may have stopped at the token that it blamed, and that may start no item
+    // either.
+    if @mistakes.last() != found { @mistakes.push(found) }
     @skip_item(start, owner)
   }
 }

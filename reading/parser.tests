@@ -139,6 +139,7 @@ test "one slip is one mistake" {
     "record A \{\n  @a(\{x 1})\n  1 a: u8;\n}",
     "record A \{ @a reserved 1; }",
     "record A \{ @a }",
+    "record A \{ @a\nnamespace b; }",
     "record A \{\n@a\nrecord B \{}",
     "@a",
     "annotation a: ;\nannotation b;",

@@ -1,5 +1,7 @@
 // Decodes the text of number and quoted tokens, and encodes quoted ones.
 
+must not panic
+
 const digits = ascii_set("0123456789")
 const hex_digits = ascii_set("0123456789abcdefABCDEF")
 
@@ -37,6 +39,8 @@ pub data BadEscape { offset: Int }
 
 // Returns what the text between a pair of quotes stands for.
 pub fn unescape(contents: Str) -> Text fails BadEscape {
+  claim if fails BadEscape(bad) { 0 <= bad.offset <= contents.size }
+
   var text = "", rest = contents
   while rest.find('\\') is some(at) {
     text.add(rest[..at])

@@ -2,6 +2,8 @@
 
 part recovery, parser_values, prefaces
 
+must only panic explicitly
+
 import ../mistakes { Mistake, quote }
 import ../model { NumberRange, Position }
 import ./literals
@@ -23,15 +25,31 @@ type Parser {
   tree: Tree,
   mistakes: List<Mistake> = [],
   // How many more braces the text opens than it closes, apart from those that are accounted for.
-  unclosed_braces: Int,
+  unclosed_braces: i128,
   // Where the last skip stopped, if it found no semicolon. It may have passed a closing brace.
   unsure_at: Size? = none,
   is_past_namespace: Bool = false,
+}
+  claim @tokens.are_of(@tree.files.size - 1) and @at < @tokens.items.size
+  claim @tree.is_ordered()
+  claim every method {
+    identical(@tokens, old @tokens) and @tree.declarations.size >= old @tree.declarations.size
+  }
+  // What has been read is never read again, apart from a broken namespace's name.
+  claim every method except [skip_namespace] { @at >= old @at }
+
+spec fn Parser.is_at_end(self) -> Bool { @tokens.items[@at].kind is :end }
+
+spec fn Parser.has(self, id: Size?) -> Bool {
+  if id is some(index) { index < @tree.declarations.size } else { true }
 }
 
 // Adds a text's File and declarations to the tree, and returns its mistakes.
 pub fn read_source(edit tree: Tree, text: Str) -> List<Mistake> {
   from text
+  proved require tree.is_ordered()
+  claim terminates
+  claim tree.is_ordered() and tree.files.size == old tree.files.size + 1
 
   found = tokens.split(tree.files.size, text)
   unclosed_braces =
@@ -45,18 +63,17 @@ pub fn read_source(edit tree: Tree, text: Str) -> List<Mistake> {
 
 fn Parser.file(edit self) {
   while @peek().kind is not :end {
-    if not @eat(";") { @read_or_skip(none, (edit parser) => parser.top_item()) }
+    if not @eat(";") { @read_or_skip(none) }
   }
 }
 
 // Reads one item in the body of `owner`, or reports its mistake and skips the rest of it.
-fn Parser.read_or_skip(
-  edit self,
-  owner: Size?,
-  read_item: fn(edit Parser) fails Mistake | TooDeep,
-) {
+fn Parser.read_or_skip(edit self, owner: Size?) {
+  proved require not @is_at_end() and @has(owner)
+  claim @at > old @at
+
   start = @at
-  read_item(edit self) catch problem {
+  (if owner is some(id) { @item(id) } else { @top_item() }) catch problem {
     found = match problem {
       Mistake(mistake) => mistake
       TooDeep(_) => too_deep(@peek().position)
@@ -70,6 +87,9 @@ fn Parser.read_or_skip(
 }
 
 fn Parser.top_item(edit self) {
+  proved require not @is_at_end()
+  claim if succeeds { @at > old @at }
+
   preface = @preface()
   start = @at
   if @starts_namespace() {
@@ -115,6 +135,8 @@ fn Parser.namespace(edit self) {
 // It recovers from any mistake in a body, or between a name and a body.
 fn Parser.declaration(edit self, parent: Size?, take preface: Preface) {
   max_depth max_nesting
+  proved require not @is_at_end() and @has(parent)
+  claim if succeeds { @at > old @at }
 
   start = @at
   kind = Kind.from_name(@peek().text)
@@ -142,7 +164,7 @@ fn Parser.declaration(edit self, parent: Size?, take preface: Preface) {
     if @eat("}") { break }
     if @eat(";") { continue }
     if @ends_unclosed(start, id) { return }
-    @read_or_skip(id, (edit parser) => parser.item(id))
+    @read_or_skip(id)
   }
 
   // After a longer declaration, a comment is more likely to say "end of Order" than what it's for.
@@ -151,6 +173,8 @@ fn Parser.declaration(edit self, parent: Size?, take preface: Preface) {
 
 // Reads what follows the name in an annotation's declaration.
 fn Parser.annotation_type(edit self, id: Size) {
+  proved require @has(id) and @at > 0
+
   @tree.declarations[id].has_broken_head = true  // This stays if a step below fails.
   type_name: TypeName? = if @eat(":") { @type_name() } else { none }
   @end_item()
@@ -164,6 +188,8 @@ fn Parser.annotation_type(edit self, id: Size) {
 
 // Reads from a declaration's name to its opening brace.
 fn Parser.head(edit self, id: Size) {
+  proved require @has(id)
+
   if @tree.declarations[id].kind is not some(:enum) and @eat("<") {
     loop {
       parameter = @name("a type parameter")
@@ -176,6 +202,9 @@ fn Parser.head(edit self, id: Size) {
 }
 
 fn Parser.item(edit self, id: Size) {
+  proved require @has(id)
+  claim if succeeds { @at > old @at }
+
   preface = @preface()
   if @peek().kind is :number or @starts_unnumbered_member(@at) {
     @member(id, preface)
@@ -189,6 +218,9 @@ fn Parser.item(edit self, id: Size) {
 }
 
 fn Parser.member(edit self, id: Size, take preface: Preface) {
+  proved require @has(id)
+  claim if succeeds { @at > old @at }
+
   position = @peek().position
   var number: MemberNumber? = none
   if @peek().kind is :number {
@@ -209,6 +241,8 @@ fn Parser.member(edit self, id: Size, take preface: Preface) {
 }
 
 fn Parser.member_parts(edit self, edit member: Member, kind: Kind?) {
+  proved require @at > 0
+
   var type_name: TypeName? = none
   if kind is some(:record) or (kind is not some(:enum) and @peek().text == ":") {
     @skip(":")
@@ -229,6 +263,8 @@ fn Parser.member_parts(edit self, edit member: Member, kind: Kind?) {
 }
 
 fn Parser.reserved(edit self, id: Size) {
+  proved require @has(id) and @at > 0
+
   loop {
     position = @peek().position
     if @peek().kind is :quoted {
@@ -278,6 +314,7 @@ fn Parser.member_number(edit self) -> Int? {
 
 fn Parser.type_name(edit self) -> TypeName {
   max_depth max_nesting
+  claim if succeeds { @at > old @at }
 
   path = @path("a type")
   var arguments = List<TypeName>()
@@ -311,6 +348,8 @@ fn Parser.name(edit self, wanted: Str) -> Name {
 
 // Reads what follows an item of a list, which may have a comma after its last one.
 fn Parser.ends_list(edit self, closer: Str) -> Bool {
+  proved require not closer.is_empty()
+
   has_comma = @eat(",")
   if @eat(closer) { return true }
   if not has_comma { fail @expected("`,` or `{closer}`") }
@@ -319,6 +358,8 @@ fn Parser.ends_list(edit self, closer: Str) -> Bool {
 
 // The last item in a pair of braces needs no semicolon.
 fn Parser.end_item(edit self) {
+  proved require @at > 0
+
   if @eat(";") or @peek().text == "}" { return }
   if not @mend_semicolon() { fail @expected("`;`") }
 }
@@ -326,17 +367,23 @@ fn Parser.end_item(edit self) {
 fn Parser.peek(self) -> Token { @tokens.items[@at] }
 
 fn Parser.next(edit self) -> Token {
+  proved require not @is_at_end()
+
   @at += 1
   @tokens.items[@at - 1]
 }
 
 fn Parser.eat(edit self, text: Str) -> Bool {
+  proved require not text.is_empty()
+
   is_next = @peek().text == text
   if is_next { @at += 1 }
   is_next
 }
 
 fn Parser.skip(edit self, text: Str) {
+  proved require not text.is_empty()
+
   if not @eat(text) { fail @expected("`{text}`") }
 }
 

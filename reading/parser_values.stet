@@ -4,6 +4,7 @@ part of parser
 
 fn Parser.literal(edit self) -> Literal {
   max_depth max_nesting
+  claim if succeeds { @at > old @at }
 
   position = @peek().position
   form: Form = if @peek().kind is :word {
@@ -26,6 +27,8 @@ fn Parser.literal(edit self) -> Literal {
 }
 
 fn Parser.number_form(edit self) -> Form {
+  proved require not @is_at_end()
+
   token = @next()
   if literals.is_integer(token.text) or literals.is_decimal(token.text) {
     return :number(token.text)
@@ -36,6 +39,8 @@ fn Parser.number_form(edit self) -> Form {
 }
 
 fn Parser.quoted_form(edit self) -> Form {
+  proved require @peek().kind is :quoted
+
   token = @next()
   text = literals.unescape(token.text[1..token.text.size - 1]) catch bad {
     position = Position { ..token.position, column: token.position.column + 1 + bad.offset }

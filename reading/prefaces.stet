@@ -24,6 +24,8 @@ fn Parser.preface(edit self) -> Preface {
 fn Parser.trailing_comment(self) -> Text? { copy try @tokens.beside.get(@at - 1) }
 
 fn Parser.add_trailing_comment(edit self, id: Size) {
+  proved require @has(id)
+
   comment = @trailing_comment()
   @tree.declarations[id].preface.add_comment(comment)
 }

@@ -18,6 +18,8 @@ fn Parser.starts_unnumbered_member(self, at: Int) -> Bool {
 }
 
 fn Parser.starts_item(self, at: Size) -> Bool {
+  proved require at < @tokens.items.size
+
   is_range = @text_at(at + 1) == "to" and @text_at(at + 2) is not ":" | ";"
   (@tokens.items[at].kind is :number and @is_word(at + 1) and not is_range)
     or (@text_at(at) == "reserved" and @tokens.items[at + 1].kind is :number | :quoted)
@@ -27,6 +29,8 @@ fn Parser.starts_item(self, at: Size) -> Bool {
 
 // If an item lacks only its semicolon, reports that and returns true, so that the item is kept.
 fn Parser.mend_semicolon(edit self) -> Bool {
+  proved require @at > 0
+
   if @peek().text == ","
       and (@starts_item(@at + 1)
         or @starts_unnumbered_member(@at + 1)
@@ -48,6 +52,8 @@ fn Parser.mend_semicolon(edit self) -> Bool {
 // Indentation is only consulted if the text lacks a brace. It then keeps the rest of the text from
 // being read as nested in this declaration.
 fn Parser.ends_unclosed(edit self, start: Size, id: Size) -> Bool {
+  proved require start <= @at and @has(id)
+
   token = @peek()
   is_outdented = token.starts_line and token.position.column <= @tokens.items[start].position.column
   starts_next = token.text == "@" or @starts_declaration(@at)
@@ -75,6 +81,8 @@ fn Parser.ends_unclosed(edit self, start: Size, id: Size) -> Bool {
 // In a text with too many closing braces, reports and skips one that would end the outermost
 // declaration at `start` while more of its body follows.
 fn Parser.skip_early_brace(edit self, start: Size, id: Size) -> Bool {
+  proved require start <= @at and @has(id)
+
   if @unclosed_braces >= 0 or @peek().text != "}" { return false }
   after = @tokens.items[if @text_at(@at + 1) == ";" { @at + 2 } else { @at + 1 }]
   is_indented = after.starts_line and after.position.column > @tokens.items[start].position.column
@@ -89,6 +97,8 @@ fn Parser.skip_early_brace(edit self, start: Size, id: Size) -> Bool {
 
 // Skips the rest of a declaration's head, and returns whether a body follows.
 fn Parser.skip_to_body(edit self, id: Size) -> Bool {
+  proved require @has(id)
+
   @tree.declarations[id].has_broken_head = true
   @tree.declarations[id].has_gaps = true
   while @peek().kind is not :end and @peek().text is not "}" | ";" {
@@ -113,6 +123,9 @@ fn Parser.skip_to_body(edit self, id: Size) -> Bool {
 // from its start, to know which braces are open. But it never stops before the mistake, or what was
 // read already would be declared and reported again.
 fn Parser.skip_item(edit self, start: Size, owner: Size?) {
+  proved require start <= @at and @tokens.items[start].kind is not :end and @has(owner)
+  claim @at > start
+
   resume_at = max(@at, start + 1)
   var blocks = 0, values = 0, parentheses = 0, is_in_value = false, found_end = false
   var is_in_preface = @text_at(start) == "@"
@@ -169,6 +182,9 @@ fn Parser.closes_line_of_its_own(self, at: Size) -> Bool {
 }
 
 fn Parser.skip_namespace(edit self, start: Size) {
+  proved require start <= @at and @tokens.items[start].kind is not :end
+  claim @at > start
+
   @tree.files[@peek().position.source].has_broken_namespace = true
   @at = start + 1
   while @peek().kind is not :end and not @starts_item(@at) and not @eat(";") { @lose_word() }
@@ -191,12 +207,16 @@ fn Parser.skip_to_declaration(edit self) {
 
 // Skips a token that may have been meant to declare a name.
 fn Parser.lose_word(edit self) {
+  proved require not @is_at_end()
+
   token = @next()
   if token.kind is :word { @tree.lost_names.add(token.text) }
 }
 
 // Records that the next token is missing from the body of `owner`.
 fn Parser.note_gap(edit self, owner: Size?) {
+  proved require @has(owner)
+
   id = owner else return
   @tree.declarations[id].has_gaps = true
   if @is_word(@at) {

@@ -8,7 +8,7 @@ import ../model { NumberRange, Position }
 pub data Name { text: Str, position: Position }
 
 // A dotted name. With a leading dot, it starts from the outermost scope.
-pub data NamePath { is_absolute: Bool, parts: List<Name>, position: Position }
+pub data NamePath { is_absolute: Bool, parts: List<Name>, position: Position } where parts.size > 0
 
 pub fn NamePath.written(self) -> Text {
   "{if @is_absolute { "." } else { "" }}{@parts.map(part => part.text).join(".")}"
@@ -89,4 +89,12 @@ pub data Tree {
   files: List<File> = [],
   declarations: List<Declaration> = [],
   lost_names: Set<Text> = Set(),
+}
+
+// Each declaration is in one of the files, and comes after the one that it's nested in.
+pub spec fn Tree.is_ordered(self) -> Bool {
+  every id, declaration in @declarations {
+    declaration.name.position.source < @files.size
+      and if declaration.parent is some(parent) { parent < id }
+  }
 }

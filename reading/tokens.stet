@@ -9,7 +9,17 @@ import ../model { Position }
 // A `quoted` token includes its quotes, and an `unclosed` one runs to the end of its line.
 pub type TokenKind = word | number | quoted | unclosed | symbol | end
 
-pub data Token { kind: TokenKind, text: Str, position: Position, starts_line: Bool }
+pub type Token {
+  pub readonly kind: TokenKind,
+  pub readonly text: Str,
+  pub readonly position: Position,
+  pub readonly starts_line: Bool,
+}
+  claim (@kind is :end) == @text.is_empty()
+  claim if @kind is :quoted {
+    @text.size >= 2 and @text[0] == '"' and @text[@text.size - 1] == '"'
+  }
+  claim 1 <= @position.column <= Size.largest() + 1
 
 // Names the token for a message. A terminal may show that, so no control character is repeated.
 pub fn Token.described(self) -> Text {
@@ -27,6 +37,12 @@ pub fn Token.described(self) -> Text {
 // directly above it, and the one that follows it on its line.
 pub data Tokens { items: List<Token>, above: Map<Int, List<Str>>, beside: Map<Int, Str> }
 
+pub spec fn Tokens.are_of(self, source: Int) -> Bool {
+  @items.size > 0 and every at, token in @items {
+    token.position.source == source and (token.kind is :end) == (at == @items.size - 1)
+  }
+}
+
 const word_bytes = ascii_set_where(c => c is 'a'..='z' | 'A'..='Z' | '0'..='9' | '_')
 const line_breaks = ascii_set("\r\n")
 
@@ -35,6 +51,10 @@ pub fn is_word(text: Str) -> Bool {
 }
 
 pub fn split(source: Size, text: Str) -> Tokens {
+  claim never panics
+  claim terminates
+  claim result.are_of(source)
+
   var tokens = Tokens { items: [], above: Map(), beside: Map() }
   var rest = text.trim_prefix("\u{feff}"), line = 1, column = 1
   var comment_lines = List<Str>(), has_token = false, has_comment = false

@@ -35,10 +35,30 @@ type Parser {
   claim every method {
     identical(@tokens, old @tokens) and @tree.declarations.size >= old @tree.declarations.size
   }
+  claim every method { @mistakes.size >= old @mistakes.size }
+  claim every method {
+    every id, declaration in old @tree.declarations {
+      @tree.declarations[id].kind == declaration.kind
+    }
+  }
+  // Whoever catches a failure reports it.
+  claim every method {
+    if succeeds and (old self).reports_losses() { @reports_losses() }
+  }
   // What has been read is never read again, apart from a broken namespace's name.
   claim every method except [skip_namespace] { @at >= old @at }
 
 spec fn Parser.is_at_end(self) -> Bool { @tokens.items[@at].kind is :end }
+
+spec fn Parser.has_reported(self) -> Bool { @mistakes.size > 0 }
+
+spec fn Parser.reports_losses(self) -> Bool {
+  @has_reported() or (@tree.is_whole() and @unsure_at is none)
+}
+
+spec fn Parser.has_body(self, id: Size) -> Bool {
+  id < @tree.declarations.size and @tree.declarations[id].kind is not some(:annotation)
+}
 
 spec fn Parser.has(self, id: Size?) -> Bool {
   if id is some(index) { index < @tree.declarations.size } else { true }
@@ -49,6 +69,7 @@ pub fn read_source(edit tree: Tree, text: Str) -> List<Mistake> {
   from text
   proved require tree.is_ordered()
   claim terminates
+  claim if (old tree).is_whole() and result.is_empty() { tree.is_whole() }
   claim tree.is_ordered() and tree.files.size == old tree.files.size + 1
 
   found = tokens.split(tree.files.size, text)
@@ -69,7 +90,7 @@ fn Parser.file(edit self) {
 
 // Reads one item in the body of `owner`, or reports its mistake and skips the rest of it.
 fn Parser.read_or_skip(edit self, owner: Size?) {
-  proved require not @is_at_end() and @has(owner)
+  proved require not @is_at_end() and if owner is some(id) { @has_body(id) }
   claim @at > old @at
 
   start = @at
@@ -136,6 +157,7 @@ fn Parser.namespace(edit self) {
 fn Parser.declaration(edit self, parent: Size?, take preface: Preface) {
   max_depth max_nesting
   proved require not @is_at_end() and @has(parent)
+  proved require @has_reported() or preface.is_whole()
   claim if succeeds { @at > old @at }
 
   start = @at
@@ -160,6 +182,8 @@ fn Parser.declaration(edit self, parent: Size?, take preface: Preface) {
 
   @add_trailing_comment(id)
   loop {
+    decreases @tokens.items.size - @at
+
     if parent is none and @skip_early_brace(start, id) { continue }
     if @eat("}") { break }
     if @eat(";") { continue }
@@ -173,7 +197,8 @@ fn Parser.declaration(edit self, parent: Size?, take preface: Preface) {
 
 // Reads what follows the name in an annotation's declaration.
 fn Parser.annotation_type(edit self, id: Size) {
-  proved require @has(id) and @at > 0
+  proved require @has(id) and not @has_body(id) and @tree.declarations[id].members.is_empty()
+  proved require @at > 0
 
   @tree.declarations[id].has_broken_head = true  // This stays if a step below fails.
   type_name: TypeName? = if @eat(":") { @type_name() } else { none }
@@ -202,7 +227,7 @@ fn Parser.head(edit self, id: Size) {
 }
 
 fn Parser.item(edit self, id: Size) {
-  proved require @has(id)
+  proved require @has_body(id)
   claim if succeeds { @at > old @at }
 
   preface = @preface()
@@ -218,7 +243,7 @@ fn Parser.item(edit self, id: Size) {
 }
 
 fn Parser.member(edit self, id: Size, take preface: Preface) {
-  proved require @has(id)
+  proved require @has_body(id) and (@has_reported() or preface.is_whole())
   claim if succeeds { @at > old @at }
 
   position = @peek().position
@@ -299,6 +324,8 @@ fn Parser.reserved_range(edit self) -> NumberRange? {
 
 // Reports a number that can't be a member's, and returns none for it.
 fn Parser.member_number(edit self) -> Int? {
+  claim if succeeds and result is none { @has_reported() }
+
   if @peek().kind is not :number { fail @expected("a number") }
   token = @next()
   if literals.integer(token.text) is some(number) and 0 <= number <= Int.max_value() {

@@ -4,6 +4,7 @@ part of parser
 
 fn Parser.literal(edit self) -> Literal {
   max_depth max_nesting
+  claim if succeeds { @has_reported() or result.is_whole() }
   claim if succeeds { @at > old @at }
 
   position = @peek().position
@@ -58,6 +59,8 @@ fn Parser.quoted_form(edit self) -> Form {
 
 // Reads a value in parentheses, if there is one.
 fn Parser.argument(edit self) -> Literal? {
+  claim if succeeds and result is some(literal) { @has_reported() or literal.is_whole() }
+
   if not @eat("(") { return none }
   value = @literal()
   @skip(")")
@@ -65,6 +68,10 @@ fn Parser.argument(edit self) -> Literal? {
 }
 
 fn Parser.items(edit self) -> List<Literal> {
+  claim if succeeds {
+    @has_reported() or every item in result { item.is_whole() }
+  }
+
   var items = List<Literal>()
   if @eat("]") { return items }
   loop {
@@ -74,6 +81,10 @@ fn Parser.items(edit self) -> List<Literal> {
 }
 
 fn Parser.entries(edit self) -> List<(Literal, Literal)> {
+  claim if succeeds {
+    @has_reported() or every entry in result { entry.0.is_whole() and entry.1.is_whole() }
+  }
+
   var entries = List<(Literal, Literal)>()
   if @eat("}") { return entries }
   loop {

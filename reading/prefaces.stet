@@ -4,6 +4,8 @@ part of parser
 
 // Reads the annotations before an item, with the comments above and among them.
 fn Parser.preface(edit self) -> Preface {
+  claim if succeeds { @has_reported() or result.is_whole() }
+
   var preface = Preface {}
   loop {
     if @tokens.above.get(@at) is some(lines) {

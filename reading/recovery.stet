@@ -97,6 +97,7 @@ fn Parser.skip_early_brace(edit self, start: Size, id: Size) -> Bool {
 
 // Skips the rest of a declaration's head, and returns whether a body follows.
 fn Parser.skip_to_body(edit self, id: Size) -> Bool {
+  proved require @has_reported()
   proved require @has(id)
 
   @tree.declarations[id].has_broken_head = true
@@ -123,6 +124,7 @@ fn Parser.skip_to_body(edit self, id: Size) -> Bool {
 // from its start, to know which braces are open. But it never stops before the mistake, or what was
 // read already would be declared and reported again.
 fn Parser.skip_item(edit self, start: Size, owner: Size?) {
+  proved require @has_reported()
   proved require start <= @at and @tokens.items[start].kind is not :end and @has(owner)
   claim @at > start
 
@@ -182,6 +184,7 @@ fn Parser.closes_line_of_its_own(self, at: Size) -> Bool {
 }
 
 fn Parser.skip_namespace(edit self, start: Size) {
+  proved require @has_reported()
   proved require start <= @at and @tokens.items[start].kind is not :end
   claim @at > start
 
@@ -192,6 +195,8 @@ fn Parser.skip_namespace(edit self, start: Size) {
 
 // Skips a run of text that's outside any declaration, so that all of it is one mistake.
 fn Parser.skip_to_declaration(edit self) {
+  proved require @has_reported()
+
   var blocks = 0
   while @peek().kind is not :end {
     if @peek().text == "\{" { blocks += 1 }
@@ -207,6 +212,7 @@ fn Parser.skip_to_declaration(edit self) {
 
 // Skips a token that may have been meant to declare a name.
 fn Parser.lose_word(edit self) {
+  proved require @has_reported()
   proved require not @is_at_end()
 
   token = @next()
@@ -215,6 +221,7 @@ fn Parser.lose_word(edit self) {
 
 // Records that the next token is missing from the body of `owner`.
 fn Parser.note_gap(edit self, owner: Size?) {
+  proved require @has_reported()
   proved require @has(owner)
 
   id = owner else return

@@ -98,3 +98,50 @@ pub spec fn Tree.is_ordered(self) -> Bool {
       and if declaration.parent is some(parent) { parent < id }
   }
 }
+
+// The tree has lost nothing to a syntax mistake, and each member has the parts that its kind needs.
+pub spec fn Tree.is_whole(self) -> Bool {
+  @lost_names.size == 0
+    and (every file in @files { not file.has_broken_namespace and file.preface.is_whole() })
+    and every declaration in @declarations { declaration.is_whole() }
+}
+
+pub spec fn Declaration.is_whole(self) -> Bool {
+  @kind is some(kind)
+    and not @has_broken_head
+    and not @has_gaps
+    and @skipped_words.size == 0
+    and @preface.is_whole()
+    and (kind is not :annotation or @members.size <= 1)
+    and every member in @members { member.is_whole(kind) }
+}
+
+pub spec fn Member.is_whole(self, kind: Kind) -> Bool {
+  has_its_parts = match kind {
+    :record => @number is not none and @type_name is not none
+    :enum => @number is not none and @type_name is none and @default is none
+    :variant => @number is not none and @default is none
+    :annotation => @type_name is not none and @default is none
+  }
+
+  has_its_parts
+    and not @is_broken
+    and @preface.is_whole()
+    and if @default is some(literal) { literal.is_whole() }
+}
+
+pub spec fn Preface.is_whole(self) -> Bool {
+  every written in @annotations {
+    if written.argument is some(literal) { literal.is_whole() }
+  }
+}
+
+pub spec fn Literal.is_whole(self) -> Bool {
+  match @form {
+    :word(_) | :number(_) | :quoted(_) | :case(_, none) => true
+    :case(_, some(payload)) => payload.is_whole()
+    :brackets(items) => every item in items { item.is_whole() }
+    :braces(entries) => every entry in entries { entry.0.is_whole() and entry.1.is_whole() }
+    :malformed => false
+  }
+}

@@ -2,8 +2,8 @@
 
 import ./checks/annotations { Applied }
 import ./checks/members
-import ./checks/types as linking
 import ./model { Annotation, Body, Case, Definition, Field, File, Type, Value }
+import ./naming
 import ./reading/syntax { AnnotationUse, Declaration, Member }
 import ./rules
 
@@ -22,10 +22,15 @@ pub fn definition(
   defaults: [Value?],
   applied: Applied,
 ) -> Definition {
+  proved require written.is_whole() and types.size == written.members.size
+  proved require every at, member in written.members {
+    (member.type_name is none) == (types[at] is none)
+  }
+
   claim if members.has_good_numbers(written) { rules.is_well_numbered(result) }
-  claim rules.arity(result) == linking.arity(written)
-    and result.parameters.size == written.parameters.size
-  claim every kept in rules.types_in(result.body) { kept is none or types.has(kept) }
+  claim written.kind == rules.kind_of(result.body) and rules.types_in(result.body) == types
+  claim result.name == written.name.text and result.parent == written.parent
+  claim result.parameters == naming.words(written.parameters)
 
   count = written.members.size
   body: Body = match written.kind else panic("a misspelled keyword is a mistake") {

@@ -13,6 +13,7 @@ import ./checks/types
 import ./checks/values
 import ./mistakes
 import ./model
+import ./naming
 import ./reading/literals
 import ./reading/parser
 import ./reading/syntax { Tree }
@@ -47,7 +48,7 @@ pub type Schema {
   claim every definition in @definitions {
     rules.are_linked(
       rules.types_in(definition.body),
-      @definitions.map(each => rules.arity(each)),
+      rules.heads(@definitions),
       definition.parameters.size,
     )
   }
@@ -78,8 +79,37 @@ pub fn Refused.place(self, position: Position) -> Text {
 // apart from sorting out endless types that are tangled with each other.
 pub fn parse(sources: [Source], max_steps: Size = 10_000_000) -> Schema fails Refused {
   var tree = Tree {}, found = List<Mistake>()
-  for source in sources { found.append(parser.read_source(edit tree, source.text)) }
+  for at, source in sources {
+    invariant tree.is_ordered() and tree.files.size == at and (tree.is_whole() or found.size > 0)
 
+    found.append(parser.read_source(edit tree, source.text))
+  }
+
+  resolve(sources, tree, found, max_steps)
+}
+
+// Checks and links what was read. `syntax_mistakes` has those that reading it found.
+fn resolve(
+  sources: [Source],
+  tree: Tree,
+  take syntax_mistakes: List<Mistake>,
+  max_steps: Size,
+) -> Schema fails Refused {
+  proved require tree.is_ordered() and tree.files.size == sources.size
+  proved require tree.is_whole() or syntax_mistakes.size > 0
+
+  // No two definitions have the same full name.
+  claim if succeeds { naming.has_unique_names(tree) }
+
+  // Each type is the one that's written, and each name in it leads to the nearest definition.
+  claim if succeeds {
+    result.definitions.size == tree.declarations.size
+      and every id, definition in result.definitions {
+        naming.are_member_types(tree, id, rules.types_in(definition.body))
+      }
+  }
+
+  var found = syntax_mistakes
   names = Scopes.new(tree, edit found)
   member_types = types.link_members(tree, names, edit found)
   finite.check(tree.declarations, member_types, max_steps, edit found)
@@ -93,17 +123,15 @@ pub fn parse(sources: [Source], max_steps: Size = 10_000_000) -> Schema fails Re
     fail Refused { source_names: sources.map(source => copy source.name), mistakes: found }
   }
 
-  Schema {
-    files: List.filled_by(
-      sources.size,
-      at => assembly.file(sources[at].name, tree.files[at], applied),
-    ),
-    definitions: List.filled_by(
-      tree.declarations.size,
-      id => assembly.definition(tree.declarations[id], member_types[id], defaults[id], applied),
-    ),
-    scopes: names,
-  }
+  proof scopes.names_are_unique(names, tree)
+  files =
+    List.filled_by(sources.size, at => assembly.file(sources[at].name, tree.files[at], applied))
+  definitions = List.filled_by(
+    tree.declarations.size,
+    id => assembly.definition(tree.declarations[id], member_types[id], defaults[id], applied),
+  )
+  prove rules.heads(definitions) == types.heads(tree.declarations)
+  Schema { files, definitions, scopes: names }
 }
 
 // Returns the definition with a full name such as "shop.Order.Line".

@@ -15,6 +15,9 @@ pub fn check(
   checker: Checker,
   edit mistakes: List<Mistake>,
 ) -> Applied {
+  claim mistakes.size >= old mistakes.size
+  proved require tree.is_ordered() and scopes.fits(tree)
+
   var applied = Applied()
   for (scope, group) in groups(tree, scopes) {
     var seen = Map<DefinitionId, Position>()
@@ -40,6 +43,9 @@ pub fn check(
 
 // Lists the annotations on each thing, with the scope that they're written in.
 fn groups(tree: Tree, scopes: Scopes) -> List<(Size, [AnnotationUse])> {
+  proved require tree.is_ordered() and scopes.fits(tree)
+  claim every group in result { scopes.has(group.0) }
+
   var found = List<(Size, [AnnotationUse])>()
   for source, file in tree.files {
     found.push((scopes.of_source(source), file.preface.annotations))
@@ -61,6 +67,8 @@ fn definition_of(
   written: AnnotationUse,
   edit mistakes: List<Mistake>,
 ) -> DefinitionId? {
+  proved require scopes.has(scope)
+
   meaning = try scopes.look_up(scope, written.path, edit mistakes)
   if meaning is :definition(id) {
     if tree.declarations[id].has_broken_head { return none }

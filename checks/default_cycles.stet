@@ -17,6 +17,8 @@ import ../reading/syntax { Declaration, Name }
 type Span { start: Int, leaves: Size }
 
 pub fn check(declarations: [Declaration], defaults: [List<Value?>], edit mistakes: List<Mistake>) {
+  claim mistakes.size >= old mistakes.size
+
   var spans = List<Span>(), start = 0
   for values in defaults {
     spans.push(Span { start, leaves: values.size })

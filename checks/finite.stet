@@ -16,6 +16,8 @@ pub fn check(
   max_steps: Size,
   edit mistakes: List<Mistake>,
 ) {
+  claim mistakes.size >= old mistakes.size
+
   for declaration in declarations {
     if declaration.kind is some(:enum | :variant)
         and declaration.members.is_empty()

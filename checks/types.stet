@@ -1,58 +1,95 @@
 // Links each type that's written to its definition.
 
+must only panic explicitly
+
 import ../mistakes { Mistake, quote }
-import ../model { DefinitionId, Position, Type }
+import ../model { DefinitionId, Type, Position }
+import ../naming { means }
 import ../reading/syntax { Declaration, Tree, TypeName }
-import ../rules { are_linked, is_linked }
+import ../rules { Head, are_linked, is_linked }
 import ./scopes { Meaning, Scopes }
 
 // The type of each member of each declaration. It's none if the member has no type, or if its type
 // has a mistake or depends on one.
 pub type MemberTypes = List<List<Type?>>
 
-pub spec fn arity(declaration: Declaration) -> Int? {
-  if declaration.kind is some(:annotation) { none } else { declaration.parameters.size }
+pub spec fn head(declaration: Declaration) -> Head {
+  Head { kind: declaration.kind, parameter_count: declaration.parameters.size }
 }
 
-pub spec fn arities(declarations: [Declaration]) -> [Int?] {
-  declarations.map(declaration => arity(declaration))
+pub spec fn heads(declarations: [Declaration]) -> [Head] {
+  declarations.map(declaration => head(declaration))
+}
+
+// There's an entry for each member, and each type is linked to what the declarations have.
+pub spec fn fit(declarations: [Declaration], member_types: [List<Type?>]) -> Bool {
+  member_types.size == declarations.size and every id, declaration in declarations {
+    member_types[id].size == declaration.members.size
+      and are_linked(member_types[id], heads(declarations), declaration.parameters.size)
+  }
 }
 
 pub fn link_members(tree: Tree, scopes: Scopes, edit mistakes: List<Mistake>) -> MemberTypes {
-  proved require scopes.fits(tree.declarations)
-  claim result.size == tree.declarations.size
-  claim every id in 0..result.size {
-    are_linked(result[id], arities(tree.declarations), tree.declarations[id].parameters.size)
+  proved require scopes.fits(tree)
+  claim fit(tree.declarations, result) and mistakes.size >= old mistakes.size
+  claim if scopes.describes(tree) and mistakes.is_empty() {
+    every id in 0..result.size { naming.are_member_types(tree, id, result[id]) }
   }
 
   var all = MemberTypes()
-  for id, declaration in tree.declarations {
-    all.push(
-      declaration.members.map(
-        member => link(tree.declarations, scopes, id, try member.type_name, edit mistakes)
-      )
-    )
-  }
+  for id in 0..tree.declarations.size { all.push(link_members_of(tree, scopes, id, edit mistakes)) }
 
   all
 }
 
+fn link_members_of(
+  tree: Tree,
+  scopes: Scopes,
+  id: DefinitionId,
+  edit mistakes: List<Mistake>,
+) -> List<Type?> {
+  proved require scopes.fits(tree) and id < tree.declarations.size
+  claim result.size == tree.declarations[id].members.size and mistakes.size >= old mistakes.size
+  claim are_linked(result, heads(tree.declarations), tree.declarations[id].parameters.size)
+  claim if scopes.describes(tree) and mistakes.is_empty() {
+    naming.are_member_types(tree, id, result)
+  }
+
+  tree.declarations[id].members.map(
+    member => link(tree, scopes, id, try member.type_name, edit mistakes)
+  )
+}
+
 fn link(
-  declarations: [Declaration],
+  tree: Tree,
   scopes: Scopes,
   owner: DefinitionId,
   written: TypeName,
   edit mistakes: List<Mistake>,
 ) -> Type? {
-  proved require scopes.fits(declarations) and owner < declarations.size
+  proved require scopes.fits(tree) and owner < tree.declarations.size
+  claim mistakes.size >= old mistakes.size
   claim if result is some(linked) {
-    is_linked(linked, arities(declarations), declarations[owner].parameters.size)
+    is_linked(linked, heads(tree.declarations), tree.declarations[owner].parameters.size)
   }
+
+  claim if scopes.describes(tree) and mistakes.is_empty() {
+    result is some(linked) and means(tree, owner, written, linked)
+  }
+
+  declarations = tree.declarations
 
   // The arguments are checked even if the name is wrong, since their mistakes don't depend on it.
   var arguments = List<Type?>()
-  for argument in written.arguments {
-    arguments.push(link(declarations, scopes, owner, argument, edit mistakes))
+  for done, argument in written.arguments {
+    invariant arguments.size == done
+    invariant if scopes.describes(tree) and mistakes.is_empty() {
+      every at in 0..done {
+        arguments[at] is some(linked) and means(tree, owner, written.arguments[at], linked)
+      }
+    }
+
+    arguments.push(link(tree, scopes, owner, argument, edit mistakes))
   }
 
   meaning = try scopes.look_up(owner, written.path, edit mistakes)
@@ -97,7 +134,13 @@ fn link(
     }
     :definition(id) => {
       var known = List<Type>()
-      for argument in take arguments { known.push(try argument) }
+      spec linked_arguments = arguments
+      for done, argument in take arguments {
+        invariant known.size == done and every at in 0..done { linked_arguments[at] == known[at] }
+
+        known.push(try argument)
+      }
+
       :named(id, known)
     }
   }
@@ -107,6 +150,8 @@ fn link(
 
 // Returns none if a syntax mistake hides the answer.
 fn parameter_count(declarations: [Declaration], meaning: Meaning) -> Size? {
+  proved require if meaning is :definition(id) { id < declarations.size }
+
   match meaning {
     :scalar(_) | :parameter(_) => 0
     :list => 1
@@ -119,6 +164,8 @@ fn parameter_count(declarations: [Declaration], meaning: Meaning) -> Size? {
 // Generated code has to compare keys, and languages disagree about how floats and records compare.
 // A parameter could turn out to be either.
 fn can_be_key(declarations: [Declaration], key: Type) -> Bool {
+  proved require if key is :named(id, _) { id < declarations.size }
+
   match key {
     :scalar(scalar) => scalar is not :f32 | :f64
     :named(id, _) => declarations[id].kind is some(:enum)

@@ -40,6 +40,8 @@ pub fn Checker.new(declarations: [Declaration], member_types: [List<Type?>]) -> 
 
 // Returns the default of each member of each declaration, if it has one with no mistake.
 pub fn Checker.defaults(self, edit mistakes: List<Mistake>) -> List<List<Value?>> {
+  claim mistakes.size >= old mistakes.size
+
   List.filled_by(@declarations.size, id => {
     members = @declarations[id].members
     List.filled_by(
@@ -61,6 +63,8 @@ fn Checker.value(
   bindings: Bindings,
   edit mistakes: List<Mistake>,
 ) -> Value? {
+  claim mistakes.size >= old mistakes.size
+
   if literal.form is :malformed { return none }
   match wanted {
     :scalar(scalar) => scalar_value(literal, scalar, edit mistakes)
@@ -103,6 +107,8 @@ fn Checker.map_value(
   bindings: Bindings,
   edit mistakes: List<Mistake>,
 ) -> Value? {
+  claim mistakes.size >= old mistakes.size
+
   :braces(entries) =
     literal.form else return mismatch(literal, "a map, such as `\{}`", edit mistakes)
   var pairs = List<(Value, Value)>(), seen = Map<Text, Position>()
@@ -130,6 +136,8 @@ fn Checker.record_value(
   bindings: Bindings,
   edit mistakes: List<Mistake>,
 ) -> Value? {
+  claim mistakes.size >= old mistakes.size
+
   record = @declarations[id]
   :braces(entries) = literal.form else return mismatch(
     literal,
@@ -199,6 +207,8 @@ fn Checker.case_value(
   bindings: Bindings,
   edit mistakes: List<Mistake>,
 ) -> Value? {
+  claim mistakes.size >= old mistakes.size
+
   declaration = @declarations[id]
   :case(name, payload) = literal.form else return mismatch(
     literal,

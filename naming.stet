@@ -1,0 +1,102 @@
+// What the names in the texts mean, in terms of full names and with no tables of scopes. A full
+// name is a list of words, such as ["shop", "Order", "Line"]. Only claims use this.
+
+import ./model { Type }
+import ./reading/syntax { Name, NamePath, Tree, TypeName }
+
+pub spec fn words(names: [Name]) -> [Str] { names.map(name => name.text) }
+
+pub spec fn namespace_of(tree: Tree, source: Size) -> [Str] {
+  if source < tree.files.size { words(tree.files[source].namespace) } else { [] }
+}
+
+// The full name of the namespace or the declaration that a declaration is in.
+pub spec fn outer_name(tree: Tree, id: Size) -> [Str] {
+  decreases id
+
+  if id >= tree.declarations.size { return [] }
+  declaration = tree.declarations[id]
+  if declaration.parent is some(parent) and parent < id {
+    outer_name(tree, parent) + [tree.declarations[parent].name.text]
+  } else {
+    namespace_of(tree, declaration.name.position.source)
+  }
+}
+
+pub spec fn full_name(tree: Tree, id: Size) -> [Str] {
+  if id < tree.declarations.size {
+    outer_name(tree, id) + [tree.declarations[id].name.text]
+  } else {
+    []
+  }
+}
+
+pub spec fn has_unique_names(tree: Tree) -> Bool {
+  every id in 0..tree.declarations.size {
+    every other in 0..id { full_name(tree, other) != full_name(tree, id) }
+  }
+}
+
+// Says whether `scope` has a namespace, a declaration or a type parameter called `word`.
+pub spec fn declares(tree: Tree, scope: [Str], word: Str) -> Bool {
+  (any source in 0..tree.files.size { (scope + [word]).is_prefix_of(namespace_of(tree, source)) })
+    or any id, declaration in tree.declarations {
+      full_name(tree, id) == scope + [word]
+        or (full_name(tree, id) == scope
+          and any name in declaration.parameters { name.text == word })
+    }
+}
+
+// The definition's full name is the path after some of the words of `scope`, where the path is
+// written, and nothing nearer is called by the path's first word.
+pub spec fn is_nearest(tree: Tree, scope: [Str], path: NamePath, id: Size) -> Bool {
+  kept = full_name(tree, id).size - path.parts.size
+  0 <= kept <= scope.size
+    and full_name(tree, id) == scope[..kept] + words(path.parts)
+    and if path.is_absolute {
+      kept == 0
+    } else {
+      every size in kept + 1..=scope.size { not declares(tree, scope[..size], path.parts[0].text) }
+    }
+}
+
+pub spec fn is_own_parameter(tree: Tree, owner: Size, path: NamePath, place: Size) -> Bool {
+  owner < tree.declarations.size
+    and place < tree.declarations[owner].parameters.size
+    and not path.is_absolute
+    and path.parts.size == 1
+    and path.parts[0].text == tree.declarations[owner].parameters[place].text
+}
+
+// `linked` is the type that's written in the declaration `owner`, part for part.
+pub spec fn means(tree: Tree, owner: Size, written: TypeName, linked: Type) -> Bool {
+  (path, given) = (written.path, written.arguments)
+  bare = if linked is :optional(inner) { inner } else { linked }
+  written.is_optional == (linked is :optional(_)) and match bare {
+    :optional(_) => false
+    :scalar(scalar) => words(path.parts) == [scalar.name] and given.size == 0
+    :parameter(place) => is_own_parameter(tree, owner, path, place) and given.size == 0
+    :list(item) =>
+      words(path.parts) == ["list"] and given.size == 1 and means(tree, owner, given[0], item)
+    :map(key, item) => words(path.parts) == ["map"]
+      and given.size == 2
+      and means(tree, owner, given[0], key)
+      and means(tree, owner, given[1], item)
+    :named(id, arguments) => is_nearest(tree, full_name(tree, owner), path, id)
+      and given.size == arguments.size
+      and every at, argument in given { means(tree, owner, argument, arguments[at]) }
+  }
+}
+
+// Each member of the declaration has the type that's written for it, or none if none is.
+pub spec fn are_member_types(tree: Tree, id: Size, types: [Type?]) -> Bool {
+  id < tree.declarations.size
+    and types.size == tree.declarations[id].members.size
+    and every at, member in tree.declarations[id].members {
+      if member.type_name is some(written) {
+        types[at] is some(linked) and means(tree, id, written, linked)
+      } else {
+        types[at] is none
+      }
+    }
+}

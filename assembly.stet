@@ -28,6 +28,7 @@ pub fn definition(
   }
 
   claim if members.has_good_numbers(written) { rules.is_well_numbered(result) }
+  claim if members.has_good_names(written) { rules.is_well_named(result) }
   claim written.kind == rules.kind_of(result.body) and rules.types_in(result.body) == types
   claim result.name == written.name.text and result.parent == written.parent
   claim result.parameters == naming.words(written.parameters)

@@ -24,6 +24,22 @@ pub spec fn is_well_numbered(definition: Definition) -> Bool {
   }
 }
 
+pub spec fn names_in(body: Body) -> [Str] {
+  match body {
+    :record(fields) => fields.map(field => field.name)
+    :enum(cases) | :variant(cases) => cases.map(case => case.name)
+    :annotation(_) => []
+  }
+}
+
+// No field's or case's name repeats, or is reserved.
+pub spec fn is_well_named(definition: Definition) -> Bool {
+  names = names_in(definition.body)
+  every i in 0..names.size {
+    not definition.reserved_names.has(names[i]) and every j in 0..i { names[j] != names[i] }
+  }
+}
+
 // The type of each field or case, or the one that an annotation takes.
 pub spec fn types_in(body: Body) -> [Type?] {
   match body {

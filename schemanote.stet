@@ -45,6 +45,7 @@ pub type Schema {
   scopes: Scopes,
 }
   claim every definition in @definitions { rules.is_well_numbered(definition) }
+  claim every definition in @definitions { rules.is_well_named(definition) }
   claim every definition in @definitions {
     rules.are_linked(
       rules.types_in(definition.body),

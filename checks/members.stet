@@ -1,5 +1,7 @@
 // Checks the numbers and names of a declaration's fields or cases.
 
+must only panic explicitly
+
 import ../mistakes { Mistake, quote }
 import ../model { NumberRange, Position }
 import ../reading/syntax { Declaration, Member }
@@ -23,9 +25,23 @@ pub spec fn has_good_numbers(declaration: Declaration) -> Bool {
   has_no_repeat(declaration.members) and avoids(declaration.members, declaration.reserved)
 }
 
+pub spec fn has_distinct_names(members: [Member]) -> Bool {
+  every i in 0..members.size {
+    every j in 0..i { members[i].name.text != members[j].name.text }
+  }
+}
+
+pub spec fn has_good_names(declaration: Declaration) -> Bool {
+  has_distinct_names(declaration.members) and every member in declaration.members {
+    every name in declaration.reserved_names { member.name.text != name.text }
+  }
+}
+
 pub fn check(declarations: [Declaration]) -> List<Mistake> {
   claim if result.is_empty() {
-    every declaration in declarations { has_good_numbers(declaration) }
+    every declaration in declarations {
+      has_good_numbers(declaration) and has_good_names(declaration)
+    }
   }
 
   var mistakes = List<Mistake>()
@@ -138,6 +154,8 @@ fn range_with(ranges: [NumberRange], number: Int) -> NumberRange? {
 }
 
 fn name_mistakes(declaration: Declaration) -> List<Mistake> {
+  claim if result.is_empty() { has_good_names(declaration) }
+
   reserved = Map.of(declaration.reserved_names, name => (name.text, name.position))
   var mistakes = List<Mistake>(), seen = Map<Str, Position>()
   for member in declaration.members {

@@ -2,10 +2,12 @@
 
 import ./checks/annotations { Applied }
 import ./checks/members
+import ./checks/values
 import ./model { Annotation, Body, Case, Definition, Field, File, Type, Value }
 import ./naming
 import ./reading/syntax { AnnotationUse, Declaration, Member }
 import ./rules
+import ./value_rules
 
 pub fn file(name: Str, written: syntax.File, applied: Applied) -> File {
   File {
@@ -27,9 +29,19 @@ pub fn definition(
     (member.type_name is none) == (types[at] is none)
   }
 
+  proved require defaults.size == written.members.size
+  proved require every at, member in written.members {
+    (member.default is none) == (defaults[at] is none)
+  }
+
   claim if members.has_good_numbers(written) { rules.is_well_numbered(result) }
   claim if members.has_good_names(written) { rules.is_well_named(result) }
   claim written.kind == rules.kind_of(result.body) and rules.types_in(result.body) == types
+  claim value_rules.outline(result.body) == values.outline(written, types)
+  claim if result.body is :record(fields) {
+    every at, kept in fields { identical(kept.default, defaults[at]) }
+  }
+
   claim result.name == written.name.text and result.parent == written.parent
   claim result.parameters == naming.words(written.parameters)
 

@@ -18,6 +18,7 @@ import ./reading/literals
 import ./reading/parser
 import ./reading/syntax { Tree }
 import ./rules
+import ./value_rules
 
 pub type Annotation = model.Annotation
 pub type Body = model.Body
@@ -52,6 +53,9 @@ pub type Schema {
       rules.heads(@definitions),
       definition.parameters.size,
     )
+  }
+  claim every definition in @definitions {
+    value_rules.has_suitable_defaults(definition.body, value_rules.outlines(@definitions))
   }
 
 // The mistakes are in the order of their positions. As text, it has a line for each.
@@ -125,6 +129,7 @@ fn resolve(
   }
 
   proof scopes.names_are_unique(names, tree)
+  prove checker.can_judge()
   files =
     List.filled_by(sources.size, at => assembly.file(sources[at].name, tree.files[at], applied))
   definitions = List.filled_by(
@@ -132,6 +137,7 @@ fn resolve(
     id => assembly.definition(tree.declarations[id], member_types[id], defaults[id], applied),
   )
   prove rules.heads(definitions) == types.heads(tree.declarations)
+  prove value_rules.outlines(definitions) == checker.outlines()
   Schema { files, definitions, scopes: names }
 }
 

@@ -15,6 +15,7 @@ pub fn check(
   checker: Checker,
   edit mistakes: List<Mistake>,
 ) -> Applied {
+  proved require identical(checker.declarations, tree.declarations)
   claim mistakes.size >= old mistakes.size
   proved require tree.is_ordered() and scopes.fits(tree)
 
@@ -86,6 +87,8 @@ fn with_value(
   written: AnnotationUse,
   edit mistakes: List<Mistake>,
 ) -> Annotation? {
+  proved require id < checker.declarations.size
+
   position = written.path.position
   types = checker.member_types[id]
   if types.is_empty() != (written.argument is none) {
@@ -95,9 +98,5 @@ fn with_value(
   }
 
   argument = written.argument else return Annotation { definition: id, value: none, position }
-  Annotation {
-    definition: id,
-    value: try checker.check(argument, try types[0], edit mistakes),
-    position,
-  }
+  Annotation { definition: id, value: try checker.check(argument, id, 0, edit mistakes), position }
 }

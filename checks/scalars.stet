@@ -3,6 +3,14 @@
 part of values
 
 fn scalar_value(literal: Literal, scalar: Scalar, edit mistakes: List<Mistake>) -> Value? {
+  proved require literal.form is not :malformed
+  claim mistakes.size >= old mistakes.size
+  claim if result is some(value) {
+    value_rules.suits_scalar(value, scalar)
+  } else {
+    not literal.is_whole() or not mistakes.is_empty()
+  }
+
   match scalar {
     :bool => match literal.form {
       :word("true") => :bool(true)
@@ -27,6 +35,13 @@ fn scalar_value(literal: Literal, scalar: Scalar, edit mistakes: List<Mistake>) 
 }
 
 fn integer_in(literal: Literal, low: i128, high: i128, edit mistakes: List<Mistake>) -> i128? {
+  claim mistakes.size >= old mistakes.size
+  claim if result is some(number) {
+    low <= number <= high
+  } else {
+    not literal.is_whole() or not mistakes.is_empty()
+  }
+
   if literal.form is :number(text)
       and literals.integer(text) is some(number)
       and low <= number <= high {
@@ -41,6 +56,8 @@ fn integer_in(literal: Literal, low: i128, high: i128, edit mistakes: List<Mista
 }
 
 fn float_value(literal: Literal, scalar: Scalar, edit mistakes: List<Mistake>) -> Value? {
+  proved require literal.form is not :malformed
+
   if literal.form is :number(text) {
     number = if scalar is :f32 { text.to_f32().map(narrow => F64(narrow)) } else { text.to_float() }
     if number is some(nearest) { return :float(nearest) }
@@ -50,6 +67,8 @@ fn float_value(literal: Literal, scalar: Scalar, edit mistakes: List<Mistake>) -
 }
 
 fn bytes_value(literal: Literal, edit mistakes: List<Mistake>) -> Value? {
+  proved require literal.form is not :malformed
+
   match literal.form {
     :quoted(text) => :bytes(copy text.bytes)
     :brackets(items) => {
@@ -63,6 +82,9 @@ fn bytes_value(literal: Literal, edit mistakes: List<Mistake>) -> Value? {
 
 // Reports the literal, and returns none.
 fn mismatch(literal: Literal, wanted: Str, edit mistakes: List<Mistake>) -> Value? {
+  proved require literal.form is not :malformed
+  claim never panics
+
   found = match literal.form {
     :word(text) | :number(text) => quote(text)
     :case(name, _) => quote(".{name.text}")

@@ -1,59 +1,152 @@
 // Checks written values against their types.
 
-part scalars
+part scalars, values_proofs
+
+must only panic explicitly
 
 import ../mistakes { Mistake, quote }
 import ../model { DefinitionId, Position, Scalar, Type, Value }
 import ../reading/literals
-import ../reading/syntax { Declaration, Literal, Name }
+import ../reading/syntax { Declaration, Literal, Member, Name }
+import ../rules { Head, is_linked }
+import ../value_rules { Outline, substituted, suits }
+import ./members { has_distinct_names }
+import ./types { fit, heads }
 
 pub type Checker {
-  declarations: [Declaration],
+  pub readonly declarations: [Declaration],
   pub readonly member_types: [List<Type?>],
   // For each declaration, its members by name, and the fields that a value has to give. A name
   // that's repeated has no index.
   member_indexes: List<Map<Str, Size?>>,
   required: List<List<Size>>,
 }
+  claim fit(@declarations, @member_types)
+  claim @member_indexes.size == @declarations.size
+    and @required.size == @declarations.size
+    and every id, declaration in @declarations {
+      indexes_members(@member_indexes[id], @required[id], declaration.members)
+    }
 
 // Says what the parameters of the type being checked stand for. Each argument is written in terms
 // of `outer`. Substituting them instead could double a recursive generic type's size at every
 // level.
-type Bindings { arguments: [Type], outer: read Bindings? }
+type Bindings { arguments: [Type], outer: read Bindings?, count: ProofOnly<Size> }
 
 pub fn Checker.new(declarations: [Declaration], member_types: [List<Type?>]) -> Checker {
-  var checker = Checker { declarations, member_types, member_indexes: [], required: [] }
-  for declaration in declarations {
-    var indexes = Map<Str, Size?>(), required = List<Size>()
-    for index, member in declaration.members {
-      is_first = not indexes.has(member.name.text)
-      indexes[member.name.text] = if is_first { index } else { none }
-      if is_first and member.is_required() { required.push(index) }
-    }
+  proved require fit(declarations, member_types)
+  claim identical(result.declarations, declarations) and result.member_types == member_types
 
-    checker.member_indexes.push(indexes)
-    checker.required.push(required)
+  var member_indexes = List<Map<Str, Size?>>(), required = List<List<Size>>()
+  for declaration in declarations {
+    (indexes, needed) = index_members(declaration.members)
+    member_indexes.push(indexes)
+    required.push(needed)
   }
 
-  checker
+  Checker { declarations, member_types, member_indexes, required }
+}
+
+fn index_members(members: [Member]) -> (Map<Str, Size?>, List<Size>) {
+  claim indexes_members(result.0, result.1, members)
+
+  var indexes = Map<Str, Size?>(), required = List<Size>()
+  for index, member in members {
+    invariant every name, _ in indexes {
+      any at in 0..index { members[at].name.text == name }
+    }
+
+    is_first = not indexes.has(member.name.text)
+    indexes[member.name.text] = if is_first { index } else { none }
+    if is_first and member.is_required() { required.push(index) }
+  }
+
+  (indexes, required)
+}
+
+// There's an entry for each member, which a search for cycles can follow.
+pub spec fn are_indexed(
+  defaults: [Value?],
+  members: [Member],
+  declarations: [Declaration],
+) -> Bool {
+  defaults.size == members.size and every default in defaults {
+    if default is some(value) { is_indexed(value, declarations) }
+  }
+}
+
+// Each member that's written with a default has one, and it's of the member's type.
+pub spec fn are_kept(
+  defaults: [Value?],
+  members: [Member],
+  types: [Type?],
+  known: [Outline],
+) -> Bool {
+  defaults.size == members.size and types.size == members.size and every at, member in members {
+    if defaults[at] is some(value) {
+      member.default is not none and types[at] is some(wanted) and suits(value, wanted, known)
+    } else {
+      member.default is none
+    }
+  }
 }
 
 // Returns the default of each member of each declaration, if it has one with no mistake.
 pub fn Checker.defaults(self, edit mistakes: List<Mistake>) -> List<List<Value?>> {
-  claim mistakes.size >= old mistakes.size
+  claim mistakes.size >= old mistakes.size and result.size == @declarations.size
+  claim every id, declaration in @declarations {
+    are_indexed(result[id], declaration.members, @declarations)
+  }
 
-  List.filled_by(@declarations.size, id => {
-    members = @declarations[id].members
-    List.filled_by(
-      members.size,
-      at => @check(try members[at].default, try @member_types[id][at], edit mistakes),
-    )
-  })
+  claim if @can_judge() and mistakes.is_empty() {
+    every id, declaration in @declarations {
+      are_kept(result[id], declaration.members, @member_types[id], @outlines())
+    }
+  }
+
+  List.filled_by(@declarations.size, id => @defaults_of(id, edit mistakes))
 }
 
-// Returns none if the value has a mistake or depends on one.
-pub fn Checker.check(self, literal: Literal, wanted: Type, edit mistakes: List<Mistake>) -> Value? {
-  @value(literal, wanted, Bindings { arguments: [], outer: none }, edit mistakes)
+fn Checker.defaults_of(self, id: DefinitionId, edit mistakes: List<Mistake>) -> List<Value?> {
+  proved require id < @declarations.size
+  claim mistakes.size >= old mistakes.size
+  claim are_indexed(result, @declarations[id].members, @declarations)
+  claim if @can_judge() and mistakes.is_empty() {
+    are_kept(result, @declarations[id].members, @member_types[id], @outlines())
+  }
+
+  members = @declarations[id].members
+  List.filled_by(members.size, at => @check(try members[at].default, id, at, edit mistakes))
+}
+
+// Checks a value against the type of a declaration's member. Returns none if the value has a
+// mistake or depends on one.
+pub fn Checker.check(
+  self,
+  literal: Literal,
+  id: DefinitionId,
+  member: Size,
+  edit mistakes: List<Mistake>,
+) -> Value? {
+  proved require id < @declarations.size and member < @declarations[id].members.size
+  claim mistakes.size >= old mistakes.size
+  claim if result is some(value) { is_indexed(value, @declarations) }
+  claim if @can_judge()
+      and literal.is_whole()
+      and mistakes.is_empty()
+      and @member_types[id][member] is some(wanted) {
+    result is some(value) and suits(value, wanted, @outlines())
+  }
+
+  wanted = try @member_types[id][member]
+  proof no_arguments_change_nothing(wanted)
+  unbound = Bindings {
+    arguments: [],
+    outer: none,
+    count: proof_only(@declarations[id].parameters.size),
+  }
+
+  @value(literal, wanted, unbound, edit mistakes)
 }
 
 fn Checker.value(
@@ -63,14 +156,21 @@ fn Checker.value(
   bindings: Bindings,
   edit mistakes: List<Mistake>,
 ) -> Value? {
+  proved require @admits(wanted, bindings)
+  decreases (weight(literal), 1 + bindings.depth(), optional_depth(wanted))
+  claim terminates
   claim mistakes.size >= old mistakes.size
+  claim if result is some(value) { is_indexed(value, @declarations) }
+  claim if @can_judge() and literal.is_whole() and mistakes.is_empty() {
+    result is some(value) and suits(value, substituted(wanted, bindings.meant()), @outlines())
+  }
 
   if literal.form is :malformed { return none }
   match wanted {
     :scalar(scalar) => scalar_value(literal, scalar, edit mistakes)
     :optional(_) if literal.form is :word("none") => :absent
-    // allow(may-not-terminate): each call moves into the literal, into its type, or out to the
-    // bindings that an outer literal made. The parser limits how deep literals and types go.
+    // allow(deep-input): a call moves into the literal, or out to the bindings that an outer literal
+    // made, or past an optional. The parser limits how deep literals go.
     :optional(inner) => @value(literal, inner, bindings, edit mistakes)
     :parameter(place) => {
       outer = bindings.outer else return mismatch(
@@ -81,15 +181,10 @@ fn Checker.value(
 
       @value(literal, bindings.arguments[place], outer, edit mistakes)
     }
-    :list(item) => {
-      :brackets(items) =
-        literal.form else return mismatch(literal, "a list, such as `[]`", edit mistakes)
-      values = items.filter_map(each => @value(each, item, bindings, edit mistakes))
-      if values.size == items.size { :list(values) } else { none }
-    }
+    :list(item) => @list_value(literal, item, bindings, edit mistakes)
     :map(key, item) => @map_value(literal, key, item, bindings, edit mistakes)
     :named(id, arguments) => {
-      inner = Bindings { arguments, outer: bindings }
+      inner = Bindings { arguments, outer: bindings, count: proof_only(arguments.size) }
       if @declarations[id].kind is some(:record) {
         @record_value(literal, id, inner, edit mistakes)
       } else {
@@ -97,6 +192,38 @@ fn Checker.value(
       }
     }
   }
+}
+
+fn Checker.list_value(
+  self,
+  literal: Literal,
+  item_type: Type,
+  bindings: Bindings,
+  edit mistakes: List<Mistake>,
+) -> Value? {
+  proved require literal.form is not :malformed and @admits(item_type, bindings)
+  decreases (weight(literal), 0, 0)
+  claim mistakes.size >= old mistakes.size
+  claim if result is some(value) { is_indexed(value, @declarations) }
+  claim if @can_judge() and literal.is_whole() and mistakes.is_empty() {
+    result is some(value)
+      and suits(value, :list(substituted(item_type, bindings.meant())), @outlines())
+  }
+
+  :brackets(items) =
+    literal.form else return mismatch(literal, "a list, such as `[]`", edit mistakes)
+  var values = List<Value>()
+  for done, item in items {
+    invariant if @can_judge() and literal.is_whole() and mistakes.is_empty() {
+      values.size == done and every value in values {
+        suits(value, substituted(item_type, bindings.meant()), @outlines())
+      }
+    }
+
+    if @value(item, item_type, bindings, edit mistakes) is some(value) { values.push(value) }
+  }
+
+  if values.size == items.size { :list(values) } else { none }
 }
 
 fn Checker.map_value(
@@ -107,27 +234,46 @@ fn Checker.map_value(
   bindings: Bindings,
   edit mistakes: List<Mistake>,
 ) -> Value? {
+  proved require literal.form is not :malformed and @admits(:map(key_type, item_type), bindings)
+  decreases (weight(literal), 0, 0)
   claim mistakes.size >= old mistakes.size
+  claim if result is some(value) { is_indexed(value, @declarations) }
+  claim if @can_judge() and literal.is_whole() and mistakes.is_empty() {
+    result is some(value)
+      and suits(value, substituted(:map(key_type, item_type), bindings.meant()), @outlines())
+  }
 
   :braces(entries) =
     literal.form else return mismatch(literal, "a map, such as `\{}`", edit mistakes)
   var pairs = List<(Value, Value)>(), seen = Map<Text, Position>()
-  for (written_key, written_item) in entries {
+  for done, (written_key, written_item) in entries {
+    invariant value_rules.has_distinct_keys(pairs)
+      and every pair in pairs { seen.has(key_text(pair.0)) }
+    invariant if @can_judge() and literal.is_whole() and mistakes.is_empty() {
+      pairs.size == done and every pair in pairs {
+        suits(pair.0, substituted(key_type, bindings.meant()), @outlines())
+          and suits(pair.1, substituted(item_type, bindings.meant()), @outlines())
+      }
+    }
+
     checked_key = @value(written_key, key_type, bindings, edit mistakes)
     item = @value(written_item, item_type, bindings, edit mistakes)
     key = checked_key else continue
-
-    // A Value can hold a float, so it can't be a Map's key itself.
-    first = seen.get_or_insert("{key}", written_key.position)
-    if first != written_key.position {
+    text = key_text(key)
+    if seen.get(text) is some(first) {
       mistakes.push(repeated(written_key.position, "this key", first))
-    } else if item is some(value) {
-      pairs.push((key, value))
+      continue
     }
+
+    seen[text] = written_key.position
+    if item is some(value) { pairs.push((key, value)) }
   }
 
   if pairs.size == entries.size { :map(pairs) } else { none }
 }
+
+// A Value can hold a float, so it can't be a Map's key itself.
+fn key_text(key: Value) -> Text { "{key}" }
 
 fn Checker.record_value(
   self,
@@ -136,7 +282,14 @@ fn Checker.record_value(
   bindings: Bindings,
   edit mistakes: List<Mistake>,
 ) -> Value? {
+  proved require literal.form is not :malformed and @admits_members(id, bindings)
+  proved require @declarations[id].kind is some(:record)
+  decreases (weight(literal), 0, 0)
   claim mistakes.size >= old mistakes.size
+  claim if result is some(value) { is_indexed(value, @declarations) }
+  claim if @can_judge() and literal.is_whole() and mistakes.is_empty() {
+    result is some(value) and suits(value, :named(id, bindings.meant()), @outlines())
+  }
 
   record = @declarations[id]
   :braces(entries) = literal.form else return mismatch(
@@ -146,44 +299,64 @@ fn Checker.record_value(
   )
 
   var fields = List<(Size, Value)>(), seen = Map<Size, Position>(), unknown_count = 0
-  for (key, written) in entries {
+  for done, (key, written) in entries {
+    invariant 0 <= unknown_count <= done and every index, _ in seen { index < record.members.size }
+    invariant every field in fields { seen.has(field.0) and is_indexed(field.1, @declarations) }
+    invariant every i in 0..fields.size {
+      every j in 0..i { fields[j].0 != fields[i].0 }
+    }
+
+    invariant if @can_judge() and literal.is_whole() and mistakes.is_empty() {
+      fields.size == done
+        and unknown_count == 0
+        and (every index, _ in seen {
+          any field in fields { field.0 == index }
+        })
+        and every field in fields {
+          @member_types[id][field.0] is some(held)
+            and suits(field.1, substituted(held, bindings.meant()), @outlines())
+        }
+    }
+
     index = @field_index(id, key, edit mistakes) else {
       unknown_count += 1
       continue
     }
 
+    is_first = not seen.has(index)
     first = seen.get_or_insert(index, key.position)
-    if first != key.position { mistakes.push(repeated(key.position, "this field", first)) }
+    if not is_first { mistakes.push(repeated(key.position, "this field", first)) }
     field_type = @member_types[id][index] else continue
-    if @value(written, field_type, bindings, edit mistakes) is some(value)
-        and first == key.position {
+    if @value(written, field_type, bindings, edit mistakes) is some(value) and is_first {
       fields.push((index, value))
     }
   }
 
-  // A field that's unknown is probably a missing one, misspelled.
-  missing_count = @required[id].size - seen.count((index, _) => record.members[index].is_required())
-  if missing_count > unknown_count {
-    index = @required[id].first_where(index => not seen.has(index)) else panic("one is missing")
-    others = if missing_count == 1 {
-      ""
-    } else {
-      " and {(missing_count - 1).with_noun("other field", "other fields")}"
+  if @required[id].first_where(index => not seen.has(index)) is some(missing) {
+    // A field that's unknown is probably a missing one, misspelled.
+    missing_count =
+      @required[id].size - seen.count((index, _) => record.members[index].is_required())
+    if unknown_count == 0 or missing_count > unknown_count {
+      mistakes.push(lacking(literal, record, record.members[missing].name, missing_count - 1))
     }
 
-    name = record.members[index].name
-    message = "this {quote(record.name.text)} lacks {quote(name.text)}{others}"
-    mistakes.push(Mistake {
-      kind: :bad_value,
-      position: literal.position,
-      message,
-      related: [name.position],
-    })
+    return none
   }
 
-  if missing_count > 0 or fields.size != entries.size { return none }
+  if fields.size != entries.size { return none }
   fields.sort_by(((index, _)) => index)
   :record(id, fields)
+}
+
+fn lacking(literal: Literal, record: Declaration, field: Name, other_count: Int) -> Mistake {
+  others = if other_count == 0 {
+    ""
+  } else {
+    " and {other_count.with_noun("other field", "other fields")}"
+  }
+
+  message = "this {quote(record.name.text)} lacks {quote(field.text)}{others}"
+  Mistake { kind: :bad_value, position: literal.position, message, related: [field.position] }
 }
 
 fn Checker.field_index(
@@ -192,6 +365,8 @@ fn Checker.field_index(
   key: Literal,
   edit mistakes: List<Mistake>,
 ) -> Size? {
+  proved require id < @declarations.size
+
   if key.form is :word(text) {
     return @member_index(id, Name { text, position: key.position }, edit mistakes)
   }
@@ -207,7 +382,14 @@ fn Checker.case_value(
   bindings: Bindings,
   edit mistakes: List<Mistake>,
 ) -> Value? {
+  proved require literal.form is not :malformed and @admits_members(id, bindings)
+  proved require @declarations[id].kind is not some(:record | :annotation)
+  decreases (weight(literal), 0, 0)
   claim mistakes.size >= old mistakes.size
+  claim if result is some(value) { is_indexed(value, @declarations) }
+  claim if @can_judge() and literal.is_whole() and mistakes.is_empty() {
+    result is some(value) and suits(value, :named(id, bindings.meant()), @outlines())
+  }
 
   declaration = @declarations[id]
   :case(name, payload) = literal.form else return mismatch(
@@ -236,6 +418,8 @@ fn Checker.case_value(
 }
 
 fn Checker.member_index(self, id: DefinitionId, name: Name, edit mistakes: List<Mistake>) -> Size? {
+  proved require id < @declarations.size
+
   if @member_indexes[id].get(name.text) is some(index) { return index }
   declaration = @declarations[id]
   if not declaration.skipped_words.has(name.text) {

@@ -1,19 +1,19 @@
 // Builds the model from a tree in which no check found a mistake.
 
-import ./checks/annotations { Applied }
+import ./checks/annotations { OnDeclaration }
 import ./checks/members
 import ./checks/values
 import ./model { Annotation, Body, Case, Definition, Field, File, Type, Value }
 import ./naming
-import ./reading/syntax { AnnotationUse, Declaration, Member }
+import ./reading/syntax { Declaration, Member }
 import ./rules
 import ./value_rules
 
-pub fn file(name: Str, written: syntax.File, applied: Applied) -> File {
+pub fn file(name: Str, written: syntax.File, annotations: [Annotation]) -> File {
   File {
     name,
     namespace: written.namespace.map(part => part.text).join("."),
-    annotations: annotations_of(written.preface.annotations, applied),
+    annotations,
     comment: written.preface.comment_lines.join("\n"),
   }
 }
@@ -22,7 +22,7 @@ pub fn definition(
   written: Declaration,
   types: [Type?],
   defaults: [Value?],
-  applied: Applied,
+  applied: OnDeclaration,
 ) -> Definition {
   proved require written.is_whole() and types.size == written.members.size
   proved require every at, member in written.members {
@@ -30,6 +30,7 @@ pub fn definition(
   }
 
   proved require defaults.size == written.members.size
+    and applied.members.size == written.members.size
   proved require every at, member in written.members {
     (member.default is none) == (defaults[at] is none)
   }
@@ -42,16 +43,27 @@ pub fn definition(
     every at, kept in fields { identical(kept.default, defaults[at]) }
   }
 
+  claim identical(result.annotations, applied.own)
+  claim every at, kept in rules.annotations_in(result.body) {
+    at < applied.members.size and identical(kept, applied.members[at])
+  }
+
   claim result.name == written.name.text and result.parent == written.parent
   claim result.parameters == naming.words(written.parameters)
 
   count = written.members.size
   body: Body = match written.kind else panic("a misspelled keyword is a mistake") {
     :record => :record(
-      List.filled_by(count, at => field(written.members[at], types[at], defaults[at], applied))
+      List.filled_by(
+        count,
+        at => field(written.members[at], types[at], defaults[at], applied.members[at]),
+      )
     )
-    :enum => :enum(List.filled_by(count, at => case(written.members[at], none, applied)))
-    :variant => :variant(List.filled_by(count, at => case(written.members[at], types[at], applied)))
+    :enum =>
+      :enum(List.filled_by(count, at => case(written.members[at], none, applied.members[at])))
+    :variant => :variant(
+      List.filled_by(count, at => case(written.members[at], types[at], applied.members[at]))
+    )
     :annotation if count == 0 => :annotation(none)
     :annotation => :annotation(types[0] else panic("a type that isn't linked is a mistake"))
   }
@@ -63,13 +75,13 @@ pub fn definition(
     body,
     reserved: written.reserved,
     reserved_names: written.reserved_names.map(name => copy name.text),
-    annotations: annotations_of(written.preface.annotations, applied),
+    annotations: applied.own,
     comment: written.preface.comment_lines.join("\n"),
     position: written.name.position,
   }
 }
 
-fn field(written: Member, linked: Type?, default: Value?, applied: Applied) -> Field {
+fn field(written: Member, linked: Type?, default: Value?, annotations: [Annotation]) -> Field {
   if written.default is not none and default is none {
     panic("a default that isn't kept is a mistake")
   }
@@ -79,13 +91,13 @@ fn field(written: Member, linked: Type?, default: Value?, applied: Applied) -> F
     name: written.name.text,
     field_type: linked else panic("a type that isn't linked is a mistake"),
     default,
-    annotations: annotations_of(written.preface.annotations, applied),
+    annotations,
     comment: written.preface.comment_lines.join("\n"),
     position: written.name.position,
   }
 }
 
-fn case(written: Member, payload: Type?, applied: Applied) -> Case {
+fn case(written: Member, payload: Type?, annotations: [Annotation]) -> Case {
   if written.type_name is not none and payload is none {
     panic("a type that isn't linked is a mistake")
   }
@@ -94,16 +106,10 @@ fn case(written: Member, payload: Type?, applied: Applied) -> Case {
     number: number_of(written),
     name: written.name.text,
     payload,
-    annotations: annotations_of(written.preface.annotations, applied),
+    annotations,
     comment: written.preface.comment_lines.join("\n"),
     position: written.name.position,
   }
-}
-
-fn annotations_of(written: [AnnotationUse], applied: Applied) -> List<Annotation> {
-  written.map(
-    each => applied.get(each.path.position) else panic("an annotation that isn't kept is a mistake")
-  )
 }
 
 fn number_of(written: Member) -> Int {

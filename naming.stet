@@ -1,8 +1,9 @@
 // What the names in the texts mean, in terms of full names and with no tables of scopes. A full
 // name is a list of words, such as ["shop", "Order", "Line"]. Only claims use this.
 
-import ./model { Type }
-import ./reading/syntax { Name, NamePath, Tree, TypeName }
+import ./model { Annotation, Definition, Type }
+import ./reading/syntax { AnnotationUse, Name, NamePath, Preface, Tree, TypeName }
+import ./rules
 
 pub spec fn words(names: [Name]) -> [Str] { names.map(name => name.text) }
 
@@ -98,5 +99,36 @@ pub spec fn are_member_types(tree: Tree, id: Size, types: [Type?]) -> Bool {
       } else {
         types[at] is none
       }
+    }
+}
+
+pub spec fn is_annotation(
+  tree: Tree,
+  scope: [Str],
+  written: AnnotationUse,
+  kept: Annotation,
+) -> Bool {
+  is_nearest(tree, scope, written.path, kept.definition) and kept.position == written.path.position
+}
+
+// They're the annotations that are written, in that order.
+pub spec fn are_annotations(
+  tree: Tree,
+  scope: [Str],
+  written: Preface,
+  kept: [Annotation],
+) -> Bool {
+  kept.size == written.annotations.size and every at, annotation in kept {
+    is_annotation(tree, scope, written.annotations[at], annotation)
+  }
+}
+
+// The definition and each of its members have the annotations that are written on them.
+pub spec fn has_its_annotations(tree: Tree, id: Size, definition: Definition) -> Bool {
+  tree.declarations.get(id) is some(written)
+    and are_annotations(tree, outer_name(tree, id), written.preface, definition.annotations)
+    and every at, kept in rules.annotations_in(definition.body) {
+      at < written.members.size
+        and are_annotations(tree, full_name(tree, id), written.members[at].preface, kept)
     }
 }

@@ -1,6 +1,6 @@
 // The rules that are proved of every Schema, in terms of the model that a generator gets.
 
-import ./model { Body, Definition, NumberRange, Type }
+import ./model { Annotation, Body, Definition, NumberRange, Type }
 import ./reading/syntax { Kind }
 
 pub spec fn numbers_in(body: Body) -> [Int] {
@@ -37,6 +37,14 @@ pub spec fn is_well_named(definition: Definition) -> Bool {
   names = names_in(definition.body)
   every i in 0..names.size {
     not definition.reserved_names.has(names[i]) and every j in 0..i { names[j] != names[i] }
+  }
+}
+
+pub spec fn annotations_in(body: Body) -> [List<Annotation>] {
+  match body {
+    :record(fields) => fields.map(field => field.annotations)
+    :enum(cases) | :variant(cases) => cases.map(case => case.annotations)
+    :annotation(_) => []
   }
 }
 

@@ -57,6 +57,12 @@ pub type Schema {
   claim every definition in @definitions {
     value_rules.has_suitable_defaults(definition.body, value_rules.outlines(@definitions))
   }
+  claim every definition in @definitions {
+    value_rules.is_well_annotated(definition, value_rules.outlines(@definitions))
+  }
+  claim every file in @files {
+    value_rules.are_well_applied(file.annotations, value_rules.outlines(@definitions))
+  }
 
 // The mistakes are in the order of their positions. As text, it has a line for each.
 pub data Refused { source_names: List<Text>, mistakes: List<Mistake> }
@@ -114,6 +120,22 @@ fn resolve(
       }
   }
 
+  // The same goes for each annotation.
+  claim if succeeds {
+    (every id, definition in result.definitions {
+      naming.has_its_annotations(tree, id, definition)
+    })
+      and result.files.size == tree.files.size
+      and every source, file in result.files {
+        naming.are_annotations(
+          tree,
+          naming.namespace_of(tree, source),
+          tree.files[source].preface,
+          file.annotations,
+        )
+      }
+  }
+
   var found = syntax_mistakes
   names = Scopes.new(tree, edit found)
   member_types = types.link_members(tree, names, edit found)
@@ -130,11 +152,18 @@ fn resolve(
 
   proof scopes.names_are_unique(names, tree)
   prove checker.can_judge()
-  files =
-    List.filled_by(sources.size, at => assembly.file(sources[at].name, tree.files[at], applied))
+  files = List.filled_by(
+    sources.size,
+    at => assembly.file(sources[at].name, tree.files[at], applied.files[at]),
+  )
   definitions = List.filled_by(
     tree.declarations.size,
-    id => assembly.definition(tree.declarations[id], member_types[id], defaults[id], applied),
+    id => assembly.definition(
+      tree.declarations[id],
+      member_types[id],
+      defaults[id],
+      applied.declarations[id],
+    ),
   )
   prove rules.heads(definitions) == types.heads(tree.declarations)
   prove value_rules.outlines(definitions) == checker.outlines()

@@ -1,7 +1,7 @@
 // Says when a value is of a type, in terms of the model that a generator gets. Only claims use
 // this.
 
-import ./model { Body, Definition, Scalar, Type, Value }
+import ./model { Annotation, Body, Definition, Scalar, Type, Value }
 import ./reading/syntax { Kind }
 import ./rules
 
@@ -125,4 +125,25 @@ pub spec fn has_suitable_defaults(body: Body, known: [Outline]) -> Bool {
       if field.default is some(value) { suits(value, field.field_type, known) }
     }
   }
+}
+
+// Each is a use of a different annotation, and has a value of its type if it takes one.
+pub spec fn are_well_applied(annotations: [Annotation], known: [Outline]) -> Bool {
+  every i, annotation in annotations {
+    known.get(annotation.definition) is some(declared)
+      and declared.kind is some(:annotation)
+      and (every j in 0..i { annotations[j].definition != annotation.definition })
+      and if annotation.value is some(value) {
+        declared.types.get(0) is some(some(taken)) and suits(value, taken, known)
+      } else {
+        declared.types.size == 0
+      }
+  }
+}
+
+pub spec fn is_well_annotated(definition: Definition, known: [Outline]) -> Bool {
+  are_well_applied(definition.annotations, known)
+    and every annotations in rules.annotations_in(definition.body) {
+      are_well_applied(annotations, known)
+    }
 }

@@ -1,10 +1,12 @@
 // Builds the model from a tree in which no check found a mistake.
 
+must only panic explicitly
+
 import ./checks/annotations { OnDeclaration }
 import ./checks/members
 import ./checks/values
 import ./model { Annotation, Body, Case, Definition, Field, File, Type, Value }
-import ./naming
+import ./text_rules
 import ./reading/syntax { Declaration, Member }
 import ./rules
 import ./value_rules
@@ -37,7 +39,7 @@ pub fn definition(
 
   claim if members.has_good_numbers(written) { rules.is_well_numbered(result) }
   claim if members.has_good_names(written) { rules.is_well_named(result) }
-  claim written.kind == rules.kind_of(result.body) and rules.types_in(result.body) == types
+  claim rules.types_in(result.body) == types
   claim value_rules.outline(result.body) == values.outline(written, types)
   claim if result.body is :record(fields) {
     every at, kept in fields { identical(kept.default, defaults[at]) }
@@ -48,8 +50,8 @@ pub fn definition(
     at < applied.members.size and identical(kept, applied.members[at])
   }
 
-  claim result.name == written.name.text and result.parent == written.parent
-  claim result.parameters == naming.words(written.parameters)
+  claim text_rules.is_as_written(written, result)
+  claim never panics
 
   count = written.members.size
   body: Body = match written.kind else panic("a misspelled keyword is a mistake") {
@@ -82,9 +84,7 @@ pub fn definition(
 }
 
 fn field(written: Member, linked: Type?, default: Value?, annotations: [Annotation]) -> Field {
-  if written.default is not none and default is none {
-    panic("a default that isn't kept is a mistake")
-  }
+  proved require written.number is not none and linked is not none
 
   Field {
     number: number_of(written),
@@ -98,9 +98,7 @@ fn field(written: Member, linked: Type?, default: Value?, annotations: [Annotati
 }
 
 fn case(written: Member, payload: Type?, annotations: [Annotation]) -> Case {
-  if written.type_name is not none and payload is none {
-    panic("a type that isn't linked is a mistake")
-  }
+  proved require written.number is not none
 
   Case {
     number: number_of(written),
@@ -113,5 +111,7 @@ fn case(written: Member, payload: Type?, annotations: [Annotation]) -> Case {
 }
 
 fn number_of(written: Member) -> Int {
+  proved require written.number is not none
+
   written.number?.value else panic("a missing number is a mistake")
 }

@@ -13,7 +13,7 @@ import ./checks/types
 import ./checks/values
 import ./mistakes
 import ./model
-import ./naming
+import ./text_rules
 import ./reading/literals
 import ./reading/parser
 import ./reading/syntax { Tree }
@@ -110,26 +110,32 @@ fn resolve(
   proved require tree.is_whole() or syntax_mistakes.size > 0
 
   // No two definitions have the same full name.
-  claim if succeeds { naming.has_unique_names(tree) }
+  claim if succeeds { text_rules.has_unique_names(tree) }
+
+  // There's a definition for each declaration, with its names, numbers and positions.
+  claim if succeeds {
+    result.definitions.size == tree.declarations.size and every id, written in tree.declarations {
+      text_rules.is_as_written(written, result.definitions[id])
+    }
+  }
 
   // Each type is the one that's written, and each name in it leads to the nearest definition.
   claim if succeeds {
-    result.definitions.size == tree.declarations.size
-      and every id, definition in result.definitions {
-        naming.are_member_types(tree, id, rules.types_in(definition.body))
-      }
+    every id, definition in result.definitions {
+      text_rules.are_member_types(tree, id, rules.types_in(definition.body))
+    }
   }
 
   // The same goes for each annotation.
   claim if succeeds {
     (every id, definition in result.definitions {
-      naming.has_its_annotations(tree, id, definition)
+      text_rules.has_its_annotations(tree, id, definition)
     })
       and result.files.size == tree.files.size
       and every source, file in result.files {
-        naming.are_annotations(
+        text_rules.are_annotations(
           tree,
-          naming.namespace_of(tree, source),
+          text_rules.namespace_of(tree, source),
           tree.files[source].preface,
           file.annotations,
         )

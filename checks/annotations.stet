@@ -4,7 +4,7 @@ must only panic explicitly
 
 import ../mistakes { Mistake, quote }
 import ../model { Annotation, DefinitionId, Position }
-import ../naming
+import ../text_rules
 import ../reading/syntax { AnnotationUse, Preface, Tree }
 import ../value_rules
 import ./scopes { Scopes }
@@ -26,16 +26,16 @@ pub spec fn are_kept(
   tree: Tree,
   checker: Checker,
 ) -> Bool {
-  naming.are_annotations(tree, scope, written, kept)
+  text_rules.are_annotations(tree, scope, written, kept)
     and value_rules.are_well_applied(kept, checker.outlines())
 }
 
 pub spec fn OnDeclaration.is_kept(self, id: DefinitionId, tree: Tree, checker: Checker) -> Bool {
   tree.declarations.get(id) is some(written)
-    and are_kept(@own, written.preface, naming.outer_name(tree, id), tree, checker)
+    and are_kept(@own, written.preface, text_rules.outer_name(tree, id), tree, checker)
     and @members.size == written.members.size
     and every at, member in written.members {
-      are_kept(@members[at], member.preface, naming.full_name(tree, id), tree, checker)
+      are_kept(@members[at], member.preface, text_rules.full_name(tree, id), tree, checker)
     }
 }
 
@@ -50,7 +50,13 @@ pub fn check(
   claim result.files.size == tree.files.size and result.declarations.size == tree.declarations.size
   claim if scopes.describes(tree) and checker.can_judge() and mistakes.is_empty() {
     (every source, file in tree.files {
-      are_kept(result.files[source], file.preface, naming.namespace_of(tree, source), tree, checker)
+      are_kept(
+        result.files[source],
+        file.preface,
+        text_rules.namespace_of(tree, source),
+        tree,
+        checker,
+      )
     }) and every id, applied in result.declarations { applied.is_kept(id, tree, checker) }
   }
 
@@ -88,8 +94,8 @@ fn on_declaration(
   declaration = tree.declarations[id]
   outer = declaration.parent else scopes.of_source(declaration.name.position.source)
   prove if scopes.describes(tree) {
-    scopes.words_of(outer) == naming.outer_name(tree, id)
-      and scopes.words_of(id) == naming.full_name(tree, id)
+    scopes.words_of(outer) == text_rules.outer_name(tree, id)
+      and scopes.words_of(id) == text_rules.full_name(tree, id)
   }
 
   own = check_all(tree, scopes, checker, outer, declaration.preface, edit mistakes)
@@ -97,12 +103,12 @@ fn on_declaration(
   for done, member in declaration.members {
     invariant members.size == done
     invariant if scopes.describes(tree) and checker.can_judge() and mistakes.is_empty() {
-      are_kept(own, declaration.preface, naming.outer_name(tree, id), tree, checker)
+      are_kept(own, declaration.preface, text_rules.outer_name(tree, id), tree, checker)
         and every at in 0..done {
           are_kept(
             members[at],
             declaration.members[at].preface,
-            naming.full_name(tree, id),
+            text_rules.full_name(tree, id),
             tree,
             checker,
           )
@@ -139,7 +145,7 @@ fn check_all(
       kept.size == done
         and value_rules.are_well_applied(kept, checker.outlines())
         and every at in 0..done {
-          naming.is_annotation(tree, scopes.words_of(scope), preface.annotations[at], kept[at])
+          text_rules.is_annotation(tree, scopes.words_of(scope), preface.annotations[at], kept[at])
         }
     }
 

@@ -6,7 +6,7 @@ must only panic explicitly
 
 import ../mistakes { Mistake, quote }
 import ../model { DefinitionId, Position, Scalar }
-import ../naming { declares, full_name, is_nearest, namespace_of, words }
+import ../text_rules { declares, full_name, is_nearest, namespace_of, words }
 import ../reading/syntax { Name, NamePath, Tree }
 
 // A parameter is given by its place among those of the declaration where it's used.
@@ -220,7 +220,7 @@ pub fn Scopes.look_up(self, start: Size, path: NamePath, edit mistakes: List<Mis
     if @describes(tree) {
       match result {
         some(:definition(id)) => is_nearest(tree, @words_of(start), path, id)
-        some(:parameter(place)) => naming.is_own_parameter(tree, start, path, place)
+        some(:parameter(place)) => text_rules.is_own_parameter(tree, start, path, place)
         some(:scalar(scalar)) => words(path.parts) == [scalar.name]
         some(:list) => words(path.parts) == ["list"]
         some(:map) => words(path.parts) == ["map"]

@@ -148,7 +148,7 @@ proof fn lacks_only_undeclared(scopes: Scopes, tree: Tree, scope: Size, word: St
 
 pub proof fn names_are_unique(scopes: Scopes, tree: Tree) {
   require scopes.describes(tree)
-  claim naming.has_unique_names(tree)
+  claim text_rules.has_unique_names(tree)
 
   prove every id in 0..tree.declarations.size {
     every other in 0..id { full_name(tree, other) != full_name(tree, id) }

@@ -4,7 +4,7 @@ must only panic explicitly
 
 import ../mistakes { Mistake, quote }
 import ../model { DefinitionId, Type, Position }
-import ../naming { means }
+import ../text_rules { means }
 import ../reading/syntax { Declaration, Tree, TypeName }
 import ../rules { Head, are_linked, is_linked }
 import ./scopes { Meaning, Scopes }
@@ -33,7 +33,7 @@ pub fn link_members(tree: Tree, scopes: Scopes, edit mistakes: List<Mistake>) ->
   proved require scopes.fits(tree)
   claim fit(tree.declarations, result) and mistakes.size >= old mistakes.size
   claim if scopes.describes(tree) and mistakes.is_empty() {
-    every id in 0..result.size { naming.are_member_types(tree, id, result[id]) }
+    every id in 0..result.size { text_rules.are_member_types(tree, id, result[id]) }
   }
 
   var all = MemberTypes()
@@ -52,7 +52,7 @@ fn link_members_of(
   claim result.size == tree.declarations[id].members.size and mistakes.size >= old mistakes.size
   claim are_linked(result, heads(tree.declarations), tree.declarations[id].parameters.size)
   claim if scopes.describes(tree) and mistakes.is_empty() {
-    naming.are_member_types(tree, id, result)
+    text_rules.are_member_types(tree, id, result)
   }
 
   tree.declarations[id].members.map(

@@ -1,8 +1,12 @@
-// What the names in the texts mean, in terms of full names and with no tables of scopes. A full
-// name is a list of words, such as ["shop", "Order", "Line"]. Only claims use this.
+// Says when the model is what the texts say. Only claims use this.
+//
+// A name's meaning is given in terms of full names, with no tables of scopes. A full name is a list
+// of words, such as ["shop", "Order", "Line"].
 
-import ./model { Annotation, Definition, Type }
-import ./reading/syntax { AnnotationUse, Name, NamePath, Preface, Tree, TypeName }
+import ./model { Annotation, Definition, Position, Type }
+import ./reading/syntax {
+  AnnotationUse, Declaration, Member, Name, NamePath, Preface, Tree, TypeName,
+}
 import ./rules
 
 pub spec fn words(names: [Name]) -> [Str] { names.map(name => name.text) }
@@ -130,5 +134,33 @@ pub spec fn has_its_annotations(tree: Tree, id: Size, definition: Definition) ->
     and every at, kept in rules.annotations_in(definition.body) {
       at < written.members.size
         and are_annotations(tree, full_name(tree, id), written.members[at].preface, kept)
+    }
+}
+
+spec fn is_member(written: Member, number: Int, name: Str, position: Position) -> Bool {
+  written.number?.value == number
+    and written.name.text == name
+    and written.name.position == position
+}
+
+// The definition has the names, numbers and positions that are written.
+pub spec fn is_as_written(written: Declaration, definition: Definition) -> Bool {
+  members = written.members
+  written.kind == rules.kind_of(definition.body)
+    and definition.name == written.name.text
+    and definition.position == written.name.position
+    and definition.parent == written.parent
+    and definition.parameters == words(written.parameters)
+    and definition.reserved == written.reserved
+    and definition.reserved_names == words(written.reserved_names)
+    and match definition.body {
+      :record(fields) => fields.size == members.size and every at, field in fields {
+        is_member(members[at], field.number, field.name, field.position)
+          and (field.default is none) == (members[at].default is none)
+      }
+      :enum(cases) | :variant(cases) => cases.size == members.size and every at, case in cases {
+        is_member(members[at], case.number, case.name, case.position)
+      }
+      :annotation(_) => true
     }
 }

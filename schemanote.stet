@@ -11,6 +11,7 @@ import ./checks/members
 import ./checks/scopes { Scopes }
 import ./checks/types
 import ./checks/values
+import ./finite_rules
 import ./mistakes
 import ./model
 import ./text_rules
@@ -63,6 +64,7 @@ pub type Schema {
   claim every file in @files {
     value_rules.are_well_applied(file.annotations, value_rules.outlines(@definitions))
   }
+  claim finite_rules.are_finite(value_rules.outlines(@definitions), rules.heads(@definitions))
 
 // The mistakes are in the order of their positions. As text, it has a line for each.
 pub data Refused { source_names: List<Text>, mistakes: List<Mistake> }

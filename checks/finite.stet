@@ -4,11 +4,16 @@
 // reports the innermost *knot* of types that hold each other, supposes that it's mended, and goes
 // on.
 
+must only panic explicitly
+
 import graph
+import ../finite_rules
 import ../mistakes { Mistake, quote }
 import ../model { DefinitionId, Position, Type }
 import ../reading/syntax { Declaration }
-import ./solver { Solver }
+import ./solver { OutOfSteps, Solver }
+import ./types { fit, heads }
+import ./values
 
 pub fn check(
   declarations: [Declaration],
@@ -16,9 +21,20 @@ pub fn check(
   max_steps: Size,
   edit mistakes: List<Mistake>,
 ) {
+  proved require fit(declarations, member_types)
+  claim terminates
   claim mistakes.size >= old mistakes.size
+  claim if mistakes.is_empty() and every declaration in declarations { declaration.is_whole() } {
+    finite_rules.are_finite(values.outlines(declarations, member_types), heads(declarations))
+  }
 
-  for declaration in declarations {
+  for done, declaration in declarations {
+    invariant if mistakes.is_empty() {
+      every earlier in declarations[..done] {
+        not earlier.is_whole() or solver.can_be_judged(earlier)
+      }
+    }
+
     if declaration.kind is some(:enum | :variant)
         and declaration.members.is_empty()
         and not declaration.has_gaps {
@@ -32,51 +48,143 @@ pub fn check(
   }
 
   var solved = Solver.new(declarations, member_types, max_steps)
-  report_knots(declarations, edit solved, edit mistakes) catch stopped {
+  report_knots(edit solved, edit mistakes) catch stopped {
     name = declarations[stopped.id].name
     message = "finding whether {quote(name.text)} has a finite value takes more than max_steps, which is {max_steps}"
     mistakes.push(Mistake { kind: :too_complex, position: name.position, message })
   }
 }
 
-fn report_knots(declarations: [Declaration], edit solved: Solver, edit mistakes: List<Mistake>) {
+spec fn is_group(ids: [DefinitionId], solved: Solver) -> Bool {
+  ids.size > 0 and every id in ids { id < solved.declarations.size }
+}
+
+spec fn are_endless(ids: [DefinitionId], solved: Solver) -> Bool {
+  every id in ids { solved.progress().get(id) != 0 }
+}
+
+fn endless_among(solved: Solver, ids: [DefinitionId]) -> List<DefinitionId> {
+  proved require solved.is_ready() and every id in ids { id < solved.declarations.size }
+  claim are_endless(result, solved) and (result.is_empty() or is_group(result, solved))
+  claim if result.is_empty() {
+    every id in ids { solved.progress()[id] == 0 }
+  }
+
+  var endless = List<DefinitionId>()
+  for id in ids {
+    if not solved.is_finite(id) { endless.push(id) }
+  }
+
+  endless
+}
+
+fn report_knots(edit solved: Solver, edit mistakes: List<Mistake>) fails OutOfSteps {
+  proved require solved.is_ready()
+  claim mistakes.size >= old mistakes.size
+  claim if fails OutOfSteps(stopped) { stopped.id < old solved.declarations.size }
+  claim if succeeds and mistakes.is_empty() and (old solved).assumes_nothing() {
+    finite_rules.are_finite((old solved).outlines(), heads(old solved.declarations))
+  }
+
   solved.solve()
+  ids: List<DefinitionId> = List.filled_by(solved.declarations.size, id => id)
+  all_endless = endless_among(solved, ids)
+  if all_endless.is_empty() {
+    proof if solved.assumes_nothing() { solver.all_are_finite(solved) }
+    return
+  }
 
   // A group only depends on the groups after it.
-  ids: List<DefinitionId> = List.filled_by(declarations.size, id => id)
-  all_endless = ids.filter(id => not solved.is_finite(id))
-  var groups = split_into_knots(declarations, edit solved, all_endless).reversed()
+  var groups = split_into_knots(edit solved, all_endless).reversed()
   while groups.pop() is some(group) {
-    endless = group.filter(id => not solved.is_finite(id))
+    decreases (max(solved.steps_left, 0), groups.size)
+    invariant solved.is_ready() and identical(solved.declarations, old solved.declarations)
+    invariant every each in groups { is_group(each, solved) }
+    invariant if mistakes.is_empty() {
+      groups.size > 0 and every each in groups { are_endless(each, solved) }
+    }
+
+    endless = endless_among(solved, group)
     if endless.is_empty() { continue }
 
     // What was mended since may have loosened the knot. A large one can shed a type at a time, so
     // splitting it again has to count.
-    parts = split_into_knots(declarations, edit solved, endless)
-    if parts.size != 1 {
-      for id in endless { solved.count_members(id) }
+    parts = split_into_knots(edit solved, endless)
+    if parts.size > 1 {
+      spec unsplit = solved
+      for done, id in endless {
+        invariant solved.is_ready() and solved.progress() == unsplit.progress()
+        invariant solved.steps_left <= unsplit.steps_left - done
+          and (done == 0 or solved.steps_left >= 0)
+
+        solved.count_members(id)
+      }
+
       groups.append(parts.reversed())
       continue
     }
 
-    mistakes.push(knot_mistake(declarations, solved, endless.sorted()))
-    for id in endless { solved.assume_finite(id) }
+    mistakes.push(knot_mistake(solved, endless.sorted()))
+    spec steps_before = solved.steps_left
+    for id in endless {
+      invariant solved.steps_left <= steps_before
+
+      solved.assume_finite(id)
+    }
+
     solved.solve()
   }
 }
 
-// Each knot comes after those that it depends on. The search goes through the instances of generic
-// types, since `Either<A, Z>` depends on whatever would mend either of its cases.
-fn split_into_knots(
-  declarations: [Declaration],
-  edit solved: Solver,
-  endless: [DefinitionId],
-) -> List<List<DefinitionId>> {
+// Each knot comes after those that it depends on.
+fn split_into_knots(edit solved: Solver, endless: [DefinitionId]) -> List<List<DefinitionId>>
+    fails OutOfSteps {
+  proved require solved.is_ready() and is_group(endless, solved)
+  claim solved.is_ready() and identical(solved.declarations, old solved.declarations)
+  claim solved.progress() == (old solved).progress() and solved.steps_left <= old solved.steps_left
+  claim if fails OutOfSteps(stopped) { stopped.id < solved.declarations.size }
+  claim if succeeds {
+    result.size > 0 and every knot in result {
+      knot.size > 0 and every id in knot { endless.has(id) }
+    }
+  }
+
+  components = dependencies(edit solved, endless).strongly_connected_components()
+  var knots = List.filled(components.count, List<DefinitionId>())
+  for node, id in endless {
+    invariant knots.size == components.count
+    invariant every knot in knots {
+      every each in knot { endless.has(each) }
+    }
+
+    invariant node == 0 or knots[components.labels[0]].size > 0
+
+    knots[components.labels[node]].push(id)
+  }
+
+  knots.retain(knot => not knot.is_empty())
+  knots
+}
+
+// The first nodes are the endless declarations. The others are instances of generic types, since
+// `Either<A, Z>` depends on whatever would mend either of its cases.
+fn dependencies(edit solved: Solver, endless: [DefinitionId]) -> graph.Graph fails OutOfSteps {
+  proved require solved.is_ready() and is_group(endless, solved)
+  claim solved.is_ready() and identical(solved.declarations, old solved.declarations)
+  claim solved.progress() == (old solved).progress() and solved.steps_left <= old solved.steps_left
+  claim if fails OutOfSteps(stopped) { stopped.id < solved.declarations.size }
+  claim if succeeds { result.node_count >= endless.size }
+
   var instances = copy endless, nodes = Map<Size, Int>(), holds = graph.Graph.new()
   for node, id in endless { nodes[id] = node }
   while instances.get(holds.node_count) is some(instance) {
+    decreases (max(endless.size - holds.node_count, 0), max(solved.steps_left, 0))
+    invariant instances.size >= endless.size and every at, each in instances {
+      solved.has_instance(each) and (at < endless.size or each >= solved.declarations.size)
+    }
+
     for cause in solved.causes(instance) {
-      if cause >= declarations.size and not nodes.has(cause) {
+      if cause >= solved.declarations.size and not nodes.has(cause) {
         nodes[cause] = instances.size
         instances.push(cause)
       }
@@ -87,14 +195,13 @@ fn split_into_knots(
     holds.end_node()
   }
 
-  var knots = holds.strongly_connected_components()
-    .to_lists()
-    .map(component => component.filter_map(node => copy try endless.get(node)))
-  knots.retain(knot => not knot.is_empty())
-  knots
+  holds
 }
 
-fn knot_mistake(declarations: [Declaration], solved: Solver, knot: [DefinitionId]) -> Mistake {
+fn knot_mistake(solved: Solver, knot: [DefinitionId]) -> Mistake {
+  proved require solved.is_ready() and is_group(knot, solved)
+
+  declarations = solved.declarations
   var related = List<Position>()
   for id in knot {
     for index, member in declarations[id].members {

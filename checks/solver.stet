@@ -5,8 +5,17 @@
 // which of its arguments have one, so each such combination that's used is solved as an *instance*.
 // Everything starts as endless, and becomes finite once its members show that it is.
 
+part solver_proofs
+
+must only panic explicitly
+
+import ../finite_rules { Depth, has_value, member_has_value, type_has_value }
 import ../model { DefinitionId, Type }
 import ../reading/syntax { Declaration }
+import ../rules { is_linked }
+import ../value_rules { Outline }
+import ./types { fit, heads }
+import ./values
 
 // Names the declaration that was being worked on.
 pub data OutOfSteps { id: DefinitionId }
@@ -25,20 +34,50 @@ type Instance {
 
 // The instance at a declaration's own index is the one whose arguments are all finite.
 pub type Solver {
-  declarations: [Declaration],
-  member_types: [List<Type?>],
+  pub readonly declarations: [Declaration],
+  pub readonly member_types: [List<Type?>],
   instances: List<Instance> = [],
   instances_of: List<Map<List<Bool>, Size>>,
   is_assumed: List<Bool>,
   queue: Deque<Task> = Deque(),
-  steps_left: Int,
+  pub readonly steps_left: i128,
+  // Whatever is known to be finite has a value that's no deeper than this.
+  depth: ProofOnly<Depth> = proof_only(Depth { levels: 1 }),
 }
+  claim fit(@declarations, @member_types)
+    and @instances_of.size == @declarations.size
+    and @is_assumed.size == @declarations.size
+  claim @has_good_indexes()
+  claim @depth.levels >= 1
+    and if @assumes_nothing() {
+      every instance in @instances { is_justified(instance, @outlines(), @depth.levels) }
+    }
+  claim every method {
+    identical(@declarations, old @declarations)
+      and @member_types == old @member_types
+      and @steps_left <= old @steps_left
+      and @instances.size >= old @instances.size
+  }
+  claim every method except [assume_finite] { @is_assumed == old @is_assumed }
+  claim every method {
+    every at, was in old @instances {
+      @instances[at].id == was.id and @instances[at].arguments == was.arguments
+    }
+  }
 
 pub fn Solver.new(
   declarations: [Declaration],
   member_types: [List<Type?>],
   max_steps: Size,
 ) -> Solver {
+  proved require fit(declarations, member_types)
+  claim result.is_ready()
+    and identical(result.declarations, declarations)
+    and result.member_types == member_types
+  claim if every declaration in declarations { can_be_judged(declaration) } {
+    result.assumes_nothing()
+  }
+
   var solver = Solver {
     declarations,
     member_types,
@@ -48,6 +87,8 @@ pub fn Solver.new(
   }
 
   for id, declaration in declarations {
+    invariant solver.instances.size == id and solver.has_own_instances(id)
+
     _ = solver.add_instance(id, List.filled(declaration.parameters.size, true))
   }
 
@@ -57,16 +98,22 @@ pub fn Solver.new(
 // A lost case may have been the finite one. A declaration with no cases is a mistake of its own.
 fn is_beyond_judging(declaration: Declaration) -> Bool {
   declaration.has_broken_head
-    or (declaration.kind is not some(:record)
+    or (declaration.kind is some(:enum | :variant)
       and (declaration.has_gaps or declaration.members.is_empty()))
 }
 
 fn Solver.add_instance(edit self, id: DefinitionId, take arguments: List<Bool>) -> Size {
+  proved require id < @declarations.size and arguments.size == @declarations[id].parameters.size
+  claim result == old @instances.size
+    and @instances.size == result + 1
+    and @instances[..result] == old @instances
+  claim @instances[result].id == id and @instances[result].arguments == arguments
+
   instance = @instances.size
   count = @member_types[id].size
   missing = if @is_assumed[id] {
     0
-  } else if @declarations[id].kind is some(:record) {
+  } else if @declarations[id].kind is some(:record | :annotation) {
     count
   } else {
     1
@@ -79,27 +126,67 @@ fn Solver.add_instance(edit self, id: DefinitionId, take arguments: List<Bool>) 
 }
 
 pub fn Solver.solve(edit self) fails OutOfSteps {
+  claim if fails OutOfSteps(stopped) { stopped.id < @declarations.size }
+  claim terminates
+
   while @queue.pop_front() is some(task) {
-    if @instances[task.instance].missing == 0 { continue }
+    decreases (max(@steps_left, 0), @progress().count(missing => missing > 0), @queue.size)
+
     id = @instances[task.instance].id
+    if @instances[task.instance].missing == 0
+        or @instances[task.instance].members[task.member] is :finite {
+      continue
+    }
+
     member_types = @member_types
 
     // A member with no type is a case with no payload, or has a mistake of its own.
     if member_types[id][task.member] is some(member_type) and not @evaluate(member_type, task) {
-      @instances[task.instance].members[task.member] = :waiting
+      @set_waiting(task)
     } else {
-      @instances[task.instance].members[task.member] = :finite
-      @instances[task.instance].missing -= 1
-      if @instances[task.instance].missing == 0 { @wake_those_waiting(task.instance) }
+      @set_finite(task)
     }
 
     if @steps_left < 0 { fail OutOfSteps { id } }
   }
 }
 
+fn Solver.set_waiting(edit self, task: Task) {
+  proved require @is_open(task)
+  claim @progress() == (old self).progress()
+
+  @instances[task.instance].members[task.member] = :waiting
+}
+
+fn Solver.set_finite(edit self, task: Task) {
+  proved require @is_open(task)
+  proved require if @assumes_nothing() { @has_value_at(task, @depth.levels) }
+  claim @progress()
+    == (old self).progress().with_item_at(task.instance, (old self).progress()[task.instance] - 1)
+  claim @queue.size == old @queue.size or @instances[task.instance].missing == 0
+
+  proof if @assumes_nothing() { can_go_deeper(self, task) }
+  @depth = proof_only(Depth { levels: @depth.levels + 1 })
+  @instances[task.instance].members[task.member] = :finite
+  @instances[task.instance].missing -= 1
+  if @instances[task.instance].missing == 0 { @wake_those_waiting(task.instance) }
+}
+
 // Says whether a type is known to be finite yet. If not, the task is queued again when that
 // changes.
 fn Solver.evaluate(edit self, member_type: Type, task: Task) -> Bool {
+  proved require @has_task(task) and @admits(member_type, task.instance)
+  claim @depth == old @depth
+  claim every at, was in old @instances {
+    @instances[at].missing == was.missing and @instances[at].members == was.members
+  }
+
+  claim @steps_left < old @steps_left
+    or (@instances.size == old @instances.size and @queue.size == old @queue.size)
+  claim if result and @assumes_nothing() {
+    type_has_value(member_type, @instances[task.instance].arguments, @outlines(), @depth.levels)
+  }
+
   match member_type {
     :scalar(_) | :list(_) | :map(_, _) | :optional(_) => true
     :parameter(place) => @instances[task.instance].arguments[place]
@@ -107,7 +194,8 @@ fn Solver.evaluate(edit self, member_type: Type, task: Task) -> Bool {
       known = arguments.map(argument => @evaluate(argument, task))
       @steps_left -= known.size
       instance = @instances_of[id].get(known) else {
-        @steps_left -= 1 + @member_types[id].size
+        cost = 1 + @member_types[id].size
+        @steps_left -= cost
 
         // This ends the solving, and one member mustn't go on adding instances until then.
         if @steps_left < 0 { return false }
@@ -122,6 +210,9 @@ fn Solver.evaluate(edit self, member_type: Type, task: Task) -> Bool {
 }
 
 fn Solver.wake_those_waiting(edit self, instance: Size) {
+  proved require instance < @instances.size
+  claim @progress() == (old self).progress()
+
   for task in replace(edit @instances[instance].waiting, []) {
     edit state = @instances[task.instance].members[task.member]
     if state is :waiting {
@@ -133,6 +224,8 @@ fn Solver.wake_those_waiting(edit self, instance: Size) {
 
 // Treats a declaration as mended, whatever its arguments. Call `solve` to see what follows.
 pub fn Solver.assume_finite(edit self, id: DefinitionId) {
+  proved require id < @declarations.size
+
   @is_assumed[id] = true
   for instance in @instances_of[id].values() {
     @instances[instance].missing = 0
@@ -141,21 +234,39 @@ pub fn Solver.assume_finite(edit self, id: DefinitionId) {
 }
 
 // Says whether a declaration has a finite value, given that its arguments do.
-pub fn Solver.is_finite(self, id: DefinitionId) -> Bool { @instances[id].missing == 0 }
+pub fn Solver.is_finite(self, id: DefinitionId) -> Bool {
+  proved require @has_instance(id)
+
+  @instances[id].missing == 0
+}
 
 // Takes a step for a declaration and for each of its members.
 pub fn Solver.count_members(edit self, id: DefinitionId) fails OutOfSteps {
-  @steps_left -= 1 + @member_types[id].size
+  proved require id < @declarations.size
+
+  cost = 1 + @member_types[id].size
+  @steps_left -= cost
   if @steps_left < 0 { fail OutOfSteps { id } }
 }
 
 // Says whether a member is one of those that keep an endless declaration from being finite.
 pub fn Solver.is_waiting(self, id: DefinitionId, member: Size) -> Bool {
+  proved require @is_ready() and id < @declarations.size and member < @declarations[id].members.size
+
   @instances[id].members[member] is :waiting
 }
 
 // Lists the endless instances that, if they were mended, might make an endless one finite.
 pub fn Solver.causes(edit self, instance: Size) -> List<Size> fails OutOfSteps {
+  proved require @is_ready() and @has_instance(instance)
+  claim @instances == old @instances
+  claim if fails OutOfSteps(stopped) { stopped.id < @declarations.size }
+  claim if succeeds {
+    @steps_left >= 0 and every cause in result { @has_instance(cause) }
+  }
+
+  claim if instance >= @declarations.size { @steps_left < old @steps_left }
+
   id = @instances[instance].id
   var causes = List<Size>()
   if instance != id {
@@ -179,6 +290,10 @@ fn Solver.add_causes(
   instance: Size,
   edit causes: List<Size>,
 ) -> Bool {
+  proved require @admits(member_type, instance) and every cause in causes { @has_instance(cause) }
+  claim @instances == old @instances
+  claim every cause in causes { @has_instance(cause) }
+
   match member_type {
     :scalar(_) | :list(_) | :map(_, _) | :optional(_) => true
     :parameter(place) => @instances[instance].arguments[place]

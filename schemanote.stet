@@ -3,6 +3,8 @@
 
 pub module
 
+must only panic explicitly
+
 import ./assembly
 import ./checks/annotations
 import ./checks/default_cycles
@@ -65,6 +67,10 @@ pub type Schema {
     value_rules.are_well_applied(file.annotations, value_rules.outlines(@definitions))
   }
   claim finite_rules.are_finite(value_rules.outlines(@definitions), rules.heads(@definitions))
+  claim every id, definition in @definitions {
+    definition.position.source < @files.size
+      and if definition.parent is some(parent) { parent < id }
+  }
 
 // The mistakes are in the order of their positions. As text, it has a line for each.
 pub data Refused { source_names: List<Text>, mistakes: List<Mistake> }
@@ -82,7 +88,7 @@ Refused is Shown {
 
 // Writes a position as "shop.schema:3:14".
 pub fn Refused.place(self, position: Position) -> Text {
-  "{@source_names[position.source]}:{position.line}:{position.column}"
+  "{item_at(@source_names, position.source)}:{position.line}:{position.column}"
 }
 
 // Reads the sources as one schema, in which each can use the others' names.
@@ -91,6 +97,8 @@ pub fn Refused.place(self, position: Position) -> Text {
 // `max_steps` limits that work. Each use of a generic type takes a few steps. Nothing else counts,
 // apart from sorting out endless types that are tangled with each other.
 pub fn parse(sources: [Source], max_steps: Size = 10_000_000) -> Schema fails Refused {
+  claim terminates
+
   var tree = Tree {}, found = List<Mistake>()
   for at, source in sources {
     invariant tree.is_ordered() and tree.files.size == at and (tree.is_whole() or found.size > 0)
@@ -183,11 +191,12 @@ pub fn Schema.find(self, full_name: Str) -> DefinitionId? { @scopes.find(full_na
 
 // Returns a definition's name after those of its namespace and the definitions around it.
 pub fn Schema.full_name(self, id: DefinitionId) -> Text {
-  require id < @definitions.size
+  decreases id
+  claim terminates
 
-  definition = @definitions[id]
+  definition = item_at(@definitions, id)
   outer = if definition.parent is some(parent) {
-    // allow(may-not-terminate): a parent comes before what's in it, and the parser limits nesting.
+    // allow(deep-input): the parser limits nesting.
     @full_name(parent)
   } else {
     @files[definition.position.source].namespace
@@ -204,7 +213,7 @@ pub fn Schema.type_text(self, owner: DefinitionId, shown: Type) -> Text {
     :list(item) => "list<{@type_text(owner, item)}>"
     :map(key, value) => "map<{@type_text(owner, key)}, {@type_text(owner, value)}>"
     :optional(inner) => "{@type_text(owner, inner)}?"
-    :parameter(place) => @definitions[owner].parameters[place]
+    :parameter(place) => item_at(item_at(@definitions, owner).parameters, place)
     :named(id, arguments) if arguments.is_empty() => @full_name(id)
     :named(id, arguments) =>
       "{@full_name(id)}<{arguments.map(argument => @type_text(owner, argument)).join(", ")}>"
@@ -224,17 +233,23 @@ pub fn Schema.value_text(self, value: Value) -> Text {
     :map(pairs) =>
       "\{{pairs.map(((key, item)) => "{@value_text(key)}: {@value_text(item)}").join(", ")}}"
     :record(id, given) => {
-      :record(fields) = @definitions[id].body else panic("the value is from another schema")
-      "\{{given.map(((index, item)) => "{fields[index].name}: {@value_text(item)}").join(", ")}}"
+      :record(fields) = item_at(@definitions, id).body else not_of_this_schema()
+      "\{{given.map(((index, item)) => "{item_at(fields, index).name}: {@value_text(item)}").join(", ")}}"
     }
     :case(id, index, payload) => {
-      (:enum(cases) | :variant(cases)) =
-        @definitions[id].body else panic("the value is from another schema")
+      (:enum(cases) | :variant(cases)) = item_at(@definitions, id).body else not_of_this_schema()
       if payload is some(item) {
-        ".{cases[index].name}({@value_text(item)})"
+        ".{item_at(cases, index).name}({@value_text(item)})"
       } else {
-        ".{cases[index].name}"
+        ".{item_at(cases, index).name}"
       }
     }
   }
+}
+
+// Follows an index that the caller has passed in.
+fn item_at<T>(items: [T], index: Size) -> read T { items.get(index) else not_of_this_schema() }
+
+fn not_of_this_schema() -> never {
+  panic("the id, type, value or position is from another parse")
 }

@@ -8,25 +8,45 @@
 // to each field below it. In a tree of n leaves, node k has the children 2k and 2k + 1, field i is
 // node n + i, and node 0 is unused.
 
+must only panic explicitly
+
 import graph
 import ../mistakes { Mistake, quote }
 import ../model { Value }
 import ../reading/syntax { Declaration, Name }
+import ./values { are_indexed, is_indexed }
 
 // Says where each declaration's tree is among the nodes of the graph.
-type Span { start: Int, leaves: Size }
+type Span { start: Size, leaves: Size }
+
+spec fn leaf_counts(spans: [Span]) -> [Int] { spans.map(span => span.leaves) }
 
 pub fn check(declarations: [Declaration], defaults: [List<Value?>], edit mistakes: List<Mistake>) {
-  claim mistakes.size >= old mistakes.size
-
-  var spans = List<Span>(), start = 0
-  for values in defaults {
-    spans.push(Span { start, leaves: values.size })
-    start += 2 * values.size
+  proved require defaults.size == declarations.size and every id, declaration in declarations {
+    are_indexed(defaults[id], declaration.members, declarations)
   }
 
+  claim mistakes.size >= old mistakes.size
+
+  var spans = List<Span>(), start: Size = 0
+  for done, row in defaults {
+    invariant spans.size == done and every id, span in spans {
+      span.leaves == defaults[id].size
+        and span.start + 2 * span.leaves == if id + 1 < done { spans[id + 1].start } else { start }
+        and span.start + 2 * span.leaves <= start
+    }
+
+    invariant if done > 0 { spans[0].start == 0 } else { start == 0 }
+
+    spans.push(Span { start, leaves: row.size })
+    start = Size.of(start + 2 * row.size) else panic("all the members fit in memory")
+  }
+
+  prove leaf_counts(spans) == values.member_counts(declarations)
   var needs = graph.Graph.new()
   for id, span in spans {
+    invariant needs.node_count == if id < spans.size { spans[id].start } else { start }
+
     for node in 0..span.leaves {
       if node > 0 {
         needs.add_all([span.start + 2 * node, span.start + 2 * node + 1])
@@ -44,7 +64,11 @@ pub fn check(declarations: [Declaration], defaults: [List<Value?>], edit mistake
   cycles = needs.cycles()
   var fields_on = Map<Int, List<Name>>()
   for id, span in spans {
+    invariant every _, names in fields_on { names.size > 0 }
+
     for index, member in declarations[id].members {
+      invariant every _, names in fields_on { names.size > 0 }
+
       cycle = cycles[span.start + span.leaves + index] else continue
       fields_on.get_or_insert(cycle, []).push(member.name)
     }
@@ -62,9 +86,12 @@ pub fn check(declarations: [Declaration], defaults: [List<Value?>], edit mistake
 
 // Adds edges to the fields that any record in the value leaves out.
 fn add_needs(edit needs: graph.Graph, spans: [Span], value: Value) {
+  proved require is_indexed(value, leaf_counts(spans))
+  claim needs.node_count == old needs.node_count
+
   match value {
     :record(id, given) => {
-      var next = 0
+      var next: Size = 0
       for (index, inner) in given {
         add_fields(edit needs, spans[id], next, index)
         add_needs(edit needs, spans, inner)
@@ -81,7 +108,7 @@ fn add_needs(edit needs: graph.Graph, spans: [Span], value: Value) {
 }
 
 // Adds edges that reach just the fields in first..end.
-fn add_fields(edit needs: graph.Graph, span: Span, first: Int, end: Int) {
+fn add_fields(edit needs: graph.Graph, span: Span, first: Size, end: Size) {
   var low = span.leaves + first, high = span.leaves + end
   while low < high {
     if low % 2 == 1 { needs.add(span.start + low) }

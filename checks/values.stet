@@ -71,7 +71,7 @@ pub spec fn are_indexed(
   declarations: [Declaration],
 ) -> Bool {
   defaults.size == members.size and every default in defaults {
-    if default is some(value) { is_indexed(value, declarations) }
+    if default is some(value) { is_indexed(value, member_counts(declarations)) }
   }
 }
 
@@ -130,7 +130,7 @@ pub fn Checker.check(
 ) -> Value? {
   proved require id < @declarations.size and member < @declarations[id].members.size
   claim mistakes.size >= old mistakes.size
-  claim if result is some(value) { is_indexed(value, @declarations) }
+  claim if result is some(value) { is_indexed(value, member_counts(@declarations)) }
   claim if @can_judge()
       and literal.is_whole()
       and mistakes.is_empty()
@@ -160,7 +160,7 @@ fn Checker.value(
   decreases (weight(literal), 1 + bindings.depth(), optional_depth(wanted))
   claim terminates
   claim mistakes.size >= old mistakes.size
-  claim if result is some(value) { is_indexed(value, @declarations) }
+  claim if result is some(value) { is_indexed(value, member_counts(@declarations)) }
   claim if @can_judge() and literal.is_whole() and mistakes.is_empty() {
     result is some(value) and suits(value, substituted(wanted, bindings.meant()), @outlines())
   }
@@ -204,7 +204,7 @@ fn Checker.list_value(
   proved require literal.form is not :malformed and @admits(item_type, bindings)
   decreases (weight(literal), 0, 0)
   claim mistakes.size >= old mistakes.size
-  claim if result is some(value) { is_indexed(value, @declarations) }
+  claim if result is some(value) { is_indexed(value, member_counts(@declarations)) }
   claim if @can_judge() and literal.is_whole() and mistakes.is_empty() {
     result is some(value)
       and suits(value, :list(substituted(item_type, bindings.meant())), @outlines())
@@ -237,7 +237,7 @@ fn Checker.map_value(
   proved require literal.form is not :malformed and @admits(:map(key_type, item_type), bindings)
   decreases (weight(literal), 0, 0)
   claim mistakes.size >= old mistakes.size
-  claim if result is some(value) { is_indexed(value, @declarations) }
+  claim if result is some(value) { is_indexed(value, member_counts(@declarations)) }
   claim if @can_judge() and literal.is_whole() and mistakes.is_empty() {
     result is some(value)
       and suits(value, substituted(:map(key_type, item_type), bindings.meant()), @outlines())
@@ -286,7 +286,7 @@ fn Checker.record_value(
   proved require @declarations[id].kind is some(:record)
   decreases (weight(literal), 0, 0)
   claim mistakes.size >= old mistakes.size
-  claim if result is some(value) { is_indexed(value, @declarations) }
+  claim if result is some(value) { is_indexed(value, member_counts(@declarations)) }
   claim if @can_judge() and literal.is_whole() and mistakes.is_empty() {
     result is some(value) and suits(value, :named(id, bindings.meant()), @outlines())
   }
@@ -301,7 +301,10 @@ fn Checker.record_value(
   var fields = List<(Size, Value)>(), seen = Map<Size, Position>(), unknown_count = 0
   for done, (key, written) in entries {
     invariant 0 <= unknown_count <= done and every index, _ in seen { index < record.members.size }
-    invariant every field in fields { seen.has(field.0) and is_indexed(field.1, @declarations) }
+    invariant every field in fields {
+      seen.has(field.0) and is_indexed(field.1, member_counts(@declarations))
+    }
+
     invariant every i in 0..fields.size {
       every j in 0..i { fields[j].0 != fields[i].0 }
     }
@@ -386,7 +389,7 @@ fn Checker.case_value(
   proved require @declarations[id].kind is not some(:record | :annotation)
   decreases (weight(literal), 0, 0)
   claim mistakes.size >= old mistakes.size
-  claim if result is some(value) { is_indexed(value, @declarations) }
+  claim if result is some(value) { is_indexed(value, member_counts(@declarations)) }
   claim if @can_judge() and literal.is_whole() and mistakes.is_empty() {
     result is some(value) and suits(value, :named(id, bindings.meant()), @outlines())
   }

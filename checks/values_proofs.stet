@@ -40,15 +40,18 @@ spec fn indexes_members(indexes: Map<Str, Size?>, required: [Size], members: [Me
     }
 }
 
-// Every record in the value is of a declaration, and gives only fields that it has.
-pub spec fn is_indexed(value: Value, declarations: [Declaration]) -> Bool {
+pub spec fn member_counts(declarations: [Declaration]) -> [Int] {
+  declarations.map(declaration => declaration.members.size)
+}
+
+// Every record in the value has an entry in `counts`, and gives only fields below that count.
+pub spec fn is_indexed(value: Value, counts: [Int]) -> Bool {
   match value {
-    :record(id, given) => id < declarations.size and every field in given {
-      field.0 < declarations[id].members.size and is_indexed(field.1, declarations)
-    }
-    :list(items) => every item in items { is_indexed(item, declarations) }
-    :map(pairs) => every pair in pairs { is_indexed(pair.1, declarations) }
-    :case(_, _, some(payload)) => is_indexed(payload, declarations)
+    :record(id, given) => id < counts.size
+      and every field in given { field.0 < counts[id] and is_indexed(field.1, counts) }
+    :list(items) => every item in items { is_indexed(item, counts) }
+    :map(pairs) => every pair in pairs { is_indexed(pair.1, counts) }
+    :case(_, _, some(payload)) => is_indexed(payload, counts)
     :case(_, _, none) | :absent | :bool(_) | :integer(_) | :float(_) | :text(_) | :bytes(_) => true
   }
 }

@@ -89,3 +89,20 @@ test "damaged texts give a schema that can be walked, or distinct mistakes at re
     check_texts(texts)
   }
 }
+
+test "a text that's at every limit of nesting at once is read and written out" {
+  deep_type = "{"list<".repeat(99)}u8{">".repeat(99)}"
+  schema = schemanote.parse(drawn_schemas.sources_of([
+    """
+      namespace a{".a".repeat(99)};
+      variant Nest<T> \{ 1 leaf: T; 2 deeper: Nest<T?>; }
+      {"record R \{".repeat(100)}
+      1 lists: {deep_type} = {"[".repeat(99)}7{"]".repeat(99)};
+      2 cases: Nest<u8> = {".deeper(".repeat(98)}.leaf(7){")".repeat(98)};
+      {"}".repeat(100)}
+      """,
+  ]))
+
+  write_out(schema)
+  expect schema.full_name(100) == "a{".a".repeat(99)}{".R".repeat(100)}"
+}

@@ -34,6 +34,12 @@ test "a nested declaration has numbers of its own, and ranges may overlap" {
 
 expect kinds_in(`record A { 1 a: u8; 1 b u8; }`) == ["duplicate_number", "syntax"]
 
+test "a message cuts a name that's declared elsewhere at 200 bytes" {
+  (size, ending) = each((200, ""), (201, "…"))
+  expect mistakes_in("enum A \{ 0 {"a".repeat(size)};\n0 b; }")
+    == ["2:1 duplicate_number: the number 0 is already used by `{"a".repeat(200)}{ending}`"]
+}
+
 type Small = Int where 0 <= it <= 12
 
 test "the mistakes are those that comparing every pair finds" (

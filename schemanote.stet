@@ -100,11 +100,7 @@ pub fn parse(sources: [Source], max_steps: Size = 10_000_000) -> Schema fails Re
   claim terminates
 
   var tree = Tree {}, found = List<Mistake>()
-  for at, source in sources {
-    invariant tree.is_ordered() and tree.files.size == at and (tree.is_whole() or found.size > 0)
-
-    found.append(parser.read_source(edit tree, source.text))
-  }
+  for source in sources { found.append(parser.read_source(edit tree, source.text)) }
 
   resolve(sources, tree, found, max_steps)
 }

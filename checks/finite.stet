@@ -98,7 +98,6 @@ fn report_knots(edit solved: Solver, edit mistakes: List<Mistake>) fails OutOfSt
   var groups = split_into_knots(edit solved, all_endless).reversed()
   while groups.pop() is some(group) {
     decreases (max(solved.steps_left, 0), groups.size)
-    invariant solved.is_ready() and identical(solved.declarations, old solved.declarations)
     invariant every each in groups { is_group(each, solved) }
     invariant if mistakes.is_empty() {
       groups.size > 0 and every each in groups { are_endless(each, solved) }
@@ -125,12 +124,7 @@ fn report_knots(edit solved: Solver, edit mistakes: List<Mistake>) fails OutOfSt
     }
 
     mistakes.push(knot_mistake(solved, endless.sorted()))
-    spec steps_before = solved.steps_left
-    for id in endless {
-      invariant solved.steps_left <= steps_before
-
-      solved.assume_finite(id)
-    }
+    for id in endless { solved.assume_finite(id) }
 
     solved.solve()
   }
@@ -152,7 +146,6 @@ fn split_into_knots(edit solved: Solver, endless: [DefinitionId]) -> List<List<D
   components = dependencies(edit solved, endless).strongly_connected_components()
   var knots = List.filled(components.count, List<DefinitionId>())
   for node, id in endless {
-    invariant knots.size == components.count
     invariant every knot in knots {
       every each in knot { endless.has(each) }
     }

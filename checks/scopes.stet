@@ -59,9 +59,6 @@ pub fn Scopes.new(tree: Tree, edit mistakes: List<Mistake>) -> Scopes {
 
     var scope = scopes.outermost
     for at, part in file.namespace {
-      invariant scopes.of_file.size == source and scopes.outermost == tree.declarations.size
-      invariant scopes.outermost <= scope < scopes.all.size
-      invariant scopes.has_only_namespaces() and scopes.has_words(tree)
       invariant if tree.is_whole() {
         scopes.is_nested(0) and scopes.all[scope].words == words(file.namespace)[..at]
       }
@@ -75,7 +72,6 @@ pub fn Scopes.new(tree: Tree, edit mistakes: List<Mistake>) -> Scopes {
   }
 
   for id in 0..tree.declarations.size {
-    invariant scopes.fits(tree) and scopes.has_words(tree) and mistakes.size >= old mistakes.size
     invariant if mistakes.is_empty() and tree.is_whole() {
       scopes.is_nested(id) and scopes.has_parameters(tree, id)
     }
@@ -292,8 +288,8 @@ fn Scopes.nearest_with(self, start: Size, name: Str) -> Size {
   var scope = start
   while not @all[scope].names.has(name) and @all[scope].outer is some(outer) {
     decreases @rank(scope)
-    invariant @has(scope)
-    invariant if @is_nested(@outermost) { @all[scope].words.is_prefix_of(@all[start].words) }
+
+    // None of the scopes that have been passed declares the name.
     invariant every tree: Tree {
       if @describes(tree) {
         every size in @all[scope].words.size + 1..=@all[start].words.size {

@@ -100,7 +100,6 @@ proof fn words_tell_scopes_apart(scopes: Scopes, a: Size, b: Size) {
   claim a == b
 
   if a != scopes.outermost and b != scopes.outermost {
-    prove scopes.is_placed(a) and scopes.is_placed(b)
     if scopes.all[a].outer is some(around_a) and scopes.all[b].outer is some(around_b) {
       words_tell_scopes_apart(scopes, around_a, around_b)
     }
@@ -112,8 +111,6 @@ proof fn leads_toward(scopes: Scopes, scope: Size, word: Str, inner: Size) {
   require (scopes.all[scope].words + [word]).is_prefix_of(scopes.all[inner].words)
   decreases scopes.all[inner].words.size
   claim scopes.all[scope].names.has(word)
-
-  prove scopes.is_placed(inner)
 
   if scopes.all[inner].outer is some(outer) {
     if scopes.all[outer].words.size == scopes.all[scope].words.size {

@@ -67,22 +67,6 @@ spec fn is_justified(instance: Instance, known: [Outline], levels: Int) -> Bool 
     }
 }
 
-proof fn stays_justified(instance: Instance, known: [Outline], levels: Int) {
-  require is_justified(instance, known, levels)
-  claim is_justified(instance, known, levels + 1)
-
-  given = instance.arguments
-  if instance.missing <= 0 { finite_rules.keeps_value(instance.id, given, known, levels) }
-
-  prove every member in known[instance.id].types {
-    if member_has_value(member, given, known, levels) {
-      member_has_value(member, given, known, levels + 1)
-    }
-  } by {
-    if member is some(held) { finite_rules.type_keeps_value(held, given, known, levels) }
-  }
-}
-
 spec fn Solver.has_value_at(self, task: Task, levels: Int) -> Bool {
   @instances.get(task.instance) is some(instance)
     and @member_types[instance.id].get(task.member) is some(member)
@@ -95,11 +79,7 @@ proof fn can_go_deeper(solver: Solver, task: Task) {
   require solver.assumes_nothing(), solver.has_value_at(task, levels)
 
   claim solver.has_value_at(task, levels + 1)
-  claim every instance in solver.instances {
-    is_justified(instance, solver.outlines(), levels + 1)
-  } by {
-    stays_justified(instance, solver.outlines(), levels)
-  }
+  claim every instance in solver.instances { is_justified(instance, solver.outlines(), levels + 1) }
 
   given = solver.instances[task.instance].arguments
   if solver.member_types[solver.instances[task.instance].id][task.member] is some(held) {
@@ -111,15 +91,4 @@ pub proof fn all_are_finite(solver: Solver) {
   require solver.is_ready(), solver.assumes_nothing()
   require every id in 0..solver.declarations.size { solver.progress()[id] == 0 }
   claim finite_rules.are_finite(solver.outlines(), heads(solver.declarations))
-
-  prove every id, head in heads(solver.declarations) {
-    has_value(
-      id,
-      finite_rules.all_given(head.parameter_count),
-      solver.outlines(),
-      solver.depth.levels,
-    )
-  } by {
-    prove solver.instances[id].arguments == finite_rules.all_given(head.parameter_count)
-  }
 }

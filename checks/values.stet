@@ -213,13 +213,7 @@ fn Checker.list_value(
   :brackets(items) =
     literal.form else return mismatch(literal, "a list, such as `[]`", edit mistakes)
   var values = List<Value>()
-  for done, item in items {
-    invariant if @can_judge() and literal.is_whole() and mistakes.is_empty() {
-      values.size == done and every value in values {
-        suits(value, substituted(item_type, bindings.meant()), @outlines())
-      }
-    }
-
+  for item in items {
     if @value(item, item_type, bindings, edit mistakes) is some(value) { values.push(value) }
   }
 

@@ -48,8 +48,10 @@ pub type Schema {
   pub readonly definitions: List<Definition>,
   scopes: Scopes,
 }
+  // No member's number or name repeats, or is reserved.
   claim every definition in @definitions { rules.is_well_numbered(definition) }
   claim every definition in @definitions { rules.is_well_named(definition) }
+  // Every type is linked.
   claim every definition in @definitions {
     rules.are_linked(
       rules.types_in(definition.body),
@@ -57,6 +59,7 @@ pub type Schema {
       definition.parameters.size,
     )
   }
+  // Every default and every annotation's value is of its type.
   claim every definition in @definitions {
     value_rules.has_suitable_defaults(definition.body, value_rules.outlines(@definitions))
   }
@@ -66,7 +69,9 @@ pub type Schema {
   claim every file in @files {
     value_rules.are_well_applied(file.annotations, value_rules.outlines(@definitions))
   }
+  // Every type has a finite value.
   claim finite_rules.are_finite(value_rules.outlines(@definitions), rules.heads(@definitions))
+  // Following parents always ends, at one of the files.
   claim every id, definition in @definitions {
     definition.position.source < @files.size
       and if definition.parent is some(parent) { parent < id }

@@ -16,6 +16,8 @@ pub type Meaning = scalar(Scalar) | list | map | parameter(Size) | definition(De
 type Target = namespace(Size) | definition(DefinitionId) | parameter(Size) | disputed
 
 type Entry { target: Target, position: Position }
+
+// `words` is the scope's full name.
 type Scope { outer: Size?, names: Map<Text, Entry> = Map(), words: ProofOnly<List<Text>> }
 
 // A declaration's scope has the declaration's index. The outermost scope and the namespaces follow.

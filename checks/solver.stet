@@ -40,6 +40,7 @@ pub type Solver {
   instances_of: List<Map<List<Bool>, Size>>,
   is_assumed: List<Bool>,
   queue: Deque<Task> = Deque(),
+  // It's an i128 so that no proof has to bound how far below 0 one member can take it.
   pub readonly steps_left: i128,
   // Whatever is known to be finite has a value that's no deeper than this.
   depth: ProofOnly<Depth> = proof_only(Depth { levels: 1 }),

@@ -30,7 +30,7 @@ pub type Checker {
 
 // Says what the parameters of the type being checked stand for. Each argument is written in terms
 // of `outer`. Substituting them instead could double a recursive generic type's size at every
-// level.
+// level. `count` is how many parameters there are, even if they have no arguments.
 type Bindings { arguments: [Type], outer: read Bindings?, count: ProofOnly<Size> }
 
 pub fn Checker.new(declarations: [Declaration], member_types: [List<Type?>]) -> Checker {

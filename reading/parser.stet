@@ -25,6 +25,7 @@ type Parser {
   tree: Tree,
   mistakes: List<Mistake> = [],
   // How many more braces the text opens than it closes, apart from those that are accounted for.
+  // It's an i128 so that no proof has to bound it.
   unclosed_braces: i128,
   // Where the last skip stopped, if it found no semicolon. It may have passed a closing brace.
   unsure_at: Size? = none,

@@ -86,6 +86,10 @@ expect refusals(`list<u8> = [1, "a", 300]`) == [
 
 expect refusals(`Point = {}`) == ["9 this `Point` lacks `x` and 1 other field"]
 expect refusals(`Point = {x: 1, yy: 2}`) == ["16 `Point` has no field named `yy`"]
+
+expect refusals(`Point = {xx: 1}`)
+  == ["9 this `Point` lacks `x` and 1 other field", "10 `Point` has no field named `xx`"]
+
 expect refusals(`Point = {x: 1, "y": 2}`) == ["16 expected a field's name, but found a quoted text"]
 expect refusals(`Point = {x: 1, y: 2, x: 3}`) == ["22 this field is given twice"]
 expect refusals(`map<u8, u8> = {1: 1, 0x1: 2}`) == ["22 this key is given twice"]

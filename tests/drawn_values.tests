@@ -216,8 +216,16 @@ fn check_drawn_value(edit rng: Rng) -> Bool {
     return false
   }
 
-  field = fields_of(schema_of(text), "User")[0]
+  schema = schema_of(text)
+  field = fields_of(schema, "User")[0]
   expect expected == if is_default { field.default } else { field.annotations[0].value }
+  if is_default {
+    // What the schema writes for the type and the value reads back as the same.
+    expect schema.type_text(plans.size, field.field_type) == type_text
+    again = "record Again<P0> \{ 1 f: {type_text} = {schema.value_text(expected)}; }"
+    expect fields_of(schema_of(text + again), "Again")[0].default == expected
+  }
+
   true
 }
 

@@ -61,6 +61,11 @@ test "a type that a generic type's other case would mend isn't reported, in any 
   expect found.size == 1 and found[0].contains("`Z` has no finite value")
 }
 
+test "an argument of a type that's finite anyway doesn't join two mistakes into one" {
+  text = `record A { 1 a: A; 2 b: Maybe<B>; } record B { 1 b: B; 2 a: A; }`
+  expect kinds_in(text + generics) == ["no_finite_value", "no_finite_value"]
+}
+
 expect kinds_in(`variant V { 1 v: V; 2 w: Unknown; }`) == ["unknown_name"]
 expect kinds_in(`variant V { 1 v: V; 2 ?; }`) == ["syntax"]
 expect kinds_in(`record R { 1 r: R; 2 ?; }`) == ["no_finite_value", "syntax"]

@@ -20,6 +20,19 @@ test "repeated and reserved numbers and names are all reported" {
     ]
 }
 
+test "a mistake points to the range or the name that's reserved" {
+  _ = schema_of("enum A \{\nreserved 1, 5 to 7, \"a\";\n6 a; }") catch refused {
+    expect "{refused}".lines() == [
+      "a:3:1: the number 6 is reserved (see a:2:13)",
+      "a:3:3: the name `a` is reserved (see a:2:21)",
+    ]
+
+    return
+  }
+
+  expect false
+}
+
 test "enums and variants follow the same rules" {
   expect kinds_in("{each("enum", "variant")} A \{ 0 a; 0 b; 1 a; 2 c; reserved 2; }")
     == ["duplicate_number", "duplicate_name", "reserved_number"]

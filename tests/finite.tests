@@ -66,6 +66,16 @@ test "an argument of a type that's finite anyway doesn't join two mistakes into 
   expect kinds_in(text + generics) == ["no_finite_value", "no_finite_value"]
 }
 
+test "an argument that an endless generic type only keeps in an optional isn't blamed" {
+  two = `record Two<P, Q> { 1 p: P; 2 q: Q?; }`
+  expect mistakes_in("record B \{ 1 a: A; }\nrecord A \{ 1 x: Two<A, B>; }\n{two}") == [
+    "2:8 no_finite_value: `A` has no finite value, since each has to hold another, with no list or optional between",
+  ]
+
+  expect kinds_in("record B \{ 1 a: A; 2 b: B; } record A \{ 1 x: Two<A, B>; } {two}")
+    == ["no_finite_value", "no_finite_value"]
+}
+
 expect kinds_in(`variant V { 1 v: V; 2 w: Unknown; }`) == ["unknown_name"]
 expect kinds_in(`variant V { 1 v: V; 2 ?; }`) == ["syntax"]
 expect kinds_in(`record R { 1 r: R; 2 ?; }`) == ["no_finite_value", "syntax"]

@@ -215,15 +215,27 @@ fn mended(plans: [worlds.Plan], mistakes: [Mistake]) -> List<worlds.Plan> {
   changed
 }
 
+// Each field that the mistake lists has to hold each type that it lists.
+fn check_is_one_knot(plans: [worlds.Plan], fields: [(Int, Int)]) {
+  holdings = worlds.Holdings.new(plans)
+  for (id, at) in fields {
+    field_type = plans[id].members[at] else panic("a case with no payload is finite")
+    held = holdings.of(field_type, List.filled(plans[id].parameter_count, true))
+    expect fields.all(((other, _)) => held.has(:declaration(other)))
+  }
+}
+
 fn check_knots(plans: [worlds.Plan]) {
   var mistakes = List<Mistake>()
   _ = schema_of(worlds.world_text(plans)) catch refused { mistakes = refused.mistakes }
   expect mistakes.is_empty() == worlds.endless_plans(plans).is_empty()
   expect worlds.endless_plans(mended(plans, mistakes)).is_empty()
   for at, found in mistakes {
-    still_endless = worlds.endless_plans(mended(plans, mistakes[..at] + mistakes[at + 1..]))
+    alone = mended(plans, mistakes[..at] + mistakes[at + 1..])
+    still_endless = worlds.endless_plans(alone)
     expect found.kind is :no_finite_value and not found.related.is_empty()
     expect found.related.any(field => still_endless.has(field.line - 1))
+    check_is_one_knot(alone, found.related.map(field => worlds.member_at(plans, field)))
   }
 }
 

@@ -1,7 +1,7 @@
 // Draws small sets of declarations that use each other, for the tests that compare with a model.
 
 import random { Rng }
-import schemanote { Scalar, Type }
+import schemanote { Position, Scalar, Type }
 
 pub type Kind = record | variant | enum
 
@@ -101,33 +101,87 @@ pub fn world_text(plans: [Plan]) -> Text {
   text
 }
 
-// Tries to build a value of every declaration with every mix of finite and endless arguments, until
-// nothing new is built. Lists those that are never built, even from finite arguments.
-pub fn endless_plans(plans: [Plan]) -> List<Int> {
-  var built = Set<(Int, List<Bool>)>(), known_count = -1
-  while built.size > known_count {
-    known_count = built.size
-    for id, plan in plans {
-      for bits in 0..(1 << plan.parameter_count) {
-        given = List.filled_by(plan.parameter_count, at => (bits >> at) % 2 == 1)
-        ready =
-          plan.members.count(member => member.map(held => is_built(held, given, built)) else true)
-        if ready >= if plan.kind is :record { plan.members.size } else { 1 } {
-          built.add((id, given))
-        }
-      }
+// Returns the index of the declaration and of the member whose name is at a position.
+pub fn member_at(plans: [Plan], position: Position) -> (Int, Int) {
+  digit = world_text(plans).lines()[position.line - 1][position.column]
+  (position.line - 1, digit.to_digit(10) else panic("a member's name is m and a digit"))
+}
+
+// A declaration, and which of its arguments have a finite value.
+type Instance = (Int, List<Bool>)
+
+fn instances_in(plans: [Plan]) -> List<Instance> {
+  var all = List<Instance>()
+  for id, plan in plans {
+    for bits in 0..(1 << plan.parameter_count) {
+      all.push((id, List.filled_by(plan.parameter_count, at => (bits >> at) % 2 == 1)))
     }
   }
 
+  all
+}
+
+// Tries to build a value of every instance, until nothing new is built.
+fn built_in(plans: [Plan]) -> Set<Instance> {
+  var built = Set<Instance>(), known_count = -1
+  while built.size > known_count {
+    known_count = built.size
+    for (id, given) in instances_in(plans) {
+      members = plans[id].members
+      ready = members.count(member => member.map(held => is_built(held, given, built)) else true)
+      if ready >= if plans[id].kind is :record { members.size } else { 1 } { built.add((id, given)) }
+    }
+  }
+
+  built
+}
+
+// Lists the declarations that are never built, even from finite arguments.
+pub fn endless_plans(plans: [Plan]) -> List<Int> {
+  built = built_in(plans)
   List
     .filled_by(plans.size, id => id)
     .filter(id => not built.has((id, List.filled(plans[id].parameter_count, true))))
 }
 
-fn is_built(held: Type, given: [Bool], built: Set<(Int, List<Bool>)>) -> Bool {
+fn is_built(held: Type, given: [Bool], built: Set<Instance>) -> Bool {
   match held {
     :scalar(_) | :list(_) | :map(_, _) | :optional(_) => true
     :parameter(place) => given[place]
     :named(id, arguments) => built.has((id, arguments.map(each => is_built(each, given, built))))
   }
+}
+
+pub type Part = declaration(Int) | argument(Int)
+
+// Says which endless parts a value of each instance would have to hold, at any depth.
+pub type Holdings { built: Set<Instance>, parts: Map<Instance, Set<Part>> = Map() }
+
+pub fn Holdings.new(plans: [Plan]) -> Holdings {
+  var holdings = Holdings { built: built_in(plans) }
+  loop {
+    before = copy holdings.parts
+    for (id, given) in instances_in(plans) {
+      for member in plans[id].members {
+        found = holdings.of(member else continue, given)
+        holdings.parts.get_or_insert((id, given), Set()).add_all(found)
+      }
+    }
+
+    if holdings.parts == before { return holdings }
+  }
+}
+
+pub fn Holdings.of(self, held: Type, given: [Bool]) -> Set<Part> {
+  var found = Set<Part>()
+  if is_built(held, given, @built) { return found }
+  if held is :parameter(place) { found.add(:argument(place)) }
+  :named(id, arguments) = held else return found
+  found.add(:declaration(id))
+  inner = @parts.get((id, arguments.map(each => is_built(each, given, @built)))) else return found
+  for part in inner {
+    if part is :argument(place) { found.add_all(@of(arguments[place], given)) } else { found.add(part) }
+  }
+
+  found
 }

@@ -143,7 +143,7 @@ fn split_into_knots(edit solved: Solver, endless: [DefinitionId]) -> List<List<D
     }
   }
 
-  components = dependencies(edit solved, endless).strongly_connected_components()
+  components = graph.Graph.of_lists(solved.holdings(endless)).strongly_connected_components()
   var knots = List.filled(components.count, List<DefinitionId>())
   for node, id in endless {
     invariant every knot in knots {
@@ -157,38 +157,6 @@ fn split_into_knots(edit solved: Solver, endless: [DefinitionId]) -> List<List<D
 
   knots.retain(knot => not knot.is_empty())
   knots
-}
-
-// The first nodes are the endless declarations. The others are instances of generic types, since
-// `Either<A, Z>` depends on whatever would mend either of its cases.
-fn dependencies(edit solved: Solver, endless: [DefinitionId]) -> graph.Graph fails OutOfSteps {
-  proved require solved.is_ready() and is_group(endless, solved)
-  claim solved.is_ready() and identical(solved.declarations, old solved.declarations)
-  claim solved.progress() == (old solved).progress() and solved.steps_left <= old solved.steps_left
-  claim if fails OutOfSteps(stopped) { stopped.id < solved.declarations.size }
-  claim if succeeds { result.node_count >= endless.size }
-
-  var instances = copy endless, nodes = Map<Size, Int>(), holds = graph.Graph.new()
-  for node, id in endless { nodes[id] = node }
-  while instances.get(holds.node_count) is some(instance) {
-    decreases (max(endless.size - holds.node_count, 0), max(solved.steps_left, 0))
-    invariant instances.size >= endless.size and every at, each in instances {
-      solved.has_instance(each) and (at < endless.size or each >= solved.declarations.size)
-    }
-
-    for cause in solved.causes(instance) {
-      if cause >= solved.declarations.size and not nodes.has(cause) {
-        nodes[cause] = instances.size
-        instances.push(cause)
-      }
-
-      if nodes.get(cause) is some(node) { holds.add(node) }
-    }
-
-    holds.end_node()
-  }
-
-  holds
 }
 
 fn knot_mistake(solved: Solver, knot: [DefinitionId]) -> Mistake {

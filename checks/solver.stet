@@ -5,7 +5,7 @@
 // which of its arguments have one, so each such combination that's used is solved as an *instance*.
 // Everything starts as endless, and becomes finite once its members show that it is.
 
-part solver_proofs
+part holdings, solver_proofs
 
 must only panic explicitly
 
@@ -255,62 +255,4 @@ pub fn Solver.is_waiting(self, id: DefinitionId, member: Size) -> Bool {
   proved require @is_ready() and id < @declarations.size and member < @declarations[id].members.size
 
   @instances[id].members[member] is :waiting
-}
-
-// Lists the endless instances that, if they were mended, might make an endless one finite.
-pub fn Solver.causes(edit self, instance: Size) -> List<Size> fails OutOfSteps {
-  proved require @is_ready() and @has_instance(instance)
-  claim @instances == old @instances
-  claim if fails OutOfSteps(stopped) { stopped.id < @declarations.size }
-  claim if succeeds {
-    @steps_left >= 0 and every cause in result { @has_instance(cause) }
-  }
-
-  claim if instance >= @declarations.size { @steps_left < old @steps_left }
-
-  id = @instances[instance].id
-  var causes = List<Size>()
-  if instance != id {
-    @count_members(id)
-    if not @is_finite(id) { causes.push(id) }
-  }
-
-  member_types = @member_types
-  for member in member_types[id] {
-    if member is some(member_type) { _ = @add_causes(member_type, instance, edit causes) }
-  }
-
-  if @steps_left < 0 { fail OutOfSteps { id } }
-  causes
-}
-
-// Returns whether the type is finite in the instance, and adds nothing if it is.
-fn Solver.add_causes(
-  edit self,
-  member_type: Type,
-  instance: Size,
-  edit causes: List<Size>,
-) -> Bool {
-  proved require @admits(member_type, instance) and every cause in causes { @has_instance(cause) }
-  claim @instances == old @instances
-  claim every cause in causes { @has_instance(cause) }
-
-  match member_type {
-    :scalar(_) | :list(_) | :map(_, _) | :optional(_) => true
-    :parameter(place) => @instances[instance].arguments[place]
-    :named(id, arguments) => {
-      before = causes.size
-      known = arguments.map(argument => @add_causes(argument, instance, edit causes))
-      @steps_left -= known.size
-
-      // An instance is only missing if its member was found finite without it.
-      if @instances_of[id].get(known) is some(held) and @instances[held].missing > 0 {
-        causes.push(held)
-        return false
-      }
-
-      causes.truncate(before)
-      true
-    }
-  }
 }

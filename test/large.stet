@@ -42,6 +42,12 @@ fn main() {
     each_of(n => "record R{n} \{ 1 own: R{n}; 2 next: R{min(n + 1, count - 1)}; }"),
     count,
   )
+  check(
+    "a cycle through a chain of generic types",
+    each_of(n => "record R{n}<T> \{ 1 next: R{n + 1}<T>; }")
+      + "record R{count}<T> \{ 1 t: T; } record A \{ 1 a: R0<A>; }",
+    1,
+  )
 
   // Each mistake takes about 700,000 steps to find, and the last says that the steps ran out.
   check(

@@ -129,7 +129,9 @@ fn built_in(plans: [Plan]) -> Set<Instance> {
     for (id, given) in instances_in(plans) {
       members = plans[id].members
       ready = members.count(member => member.map(held => is_built(held, given, built)) else true)
-      if ready >= if plans[id].kind is :record { members.size } else { 1 } { built.add((id, given)) }
+      if ready >= if plans[id].kind is :record { members.size } else { 1 } {
+        built.add((id, given))
+      }
     }
   }
 
@@ -180,7 +182,11 @@ pub fn Holdings.of(self, held: Type, given: [Bool]) -> Set<Part> {
   found.add(:declaration(id))
   inner = @parts.get((id, arguments.map(each => is_built(each, given, @built)))) else return found
   for part in inner {
-    if part is :argument(place) { found.add_all(@of(arguments[place], given)) } else { found.add(part) }
+    if part is :argument(place) {
+      found.add_all(@of(arguments[place], given))
+    } else {
+      found.add(part)
+    }
   }
 
   found

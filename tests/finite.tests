@@ -76,6 +76,14 @@ test "an argument that an endless generic type only keeps in an optional isn't b
     == ["no_finite_value", "no_finite_value"]
 }
 
+test "an endless generic type doesn't hide a cycle through its other fields" {
+  node = `record Node<T> { 1 value: T; 2 next: Node<T>; }`
+  expect mistakes_in("{node}\nrecord A \{ 1 n: Node<A>; }\nrecord B \{ 1 n: Node<u8>; }") == [
+    "1:8 no_finite_value: `Node` has no finite value, since each has to hold another, with no list or optional between",
+    "2:8 no_finite_value: `A` has no finite value, since each has to hold another, with no list or optional between",
+  ]
+}
+
 expect kinds_in(`variant V { 1 v: V; 2 w: Unknown; }`) == ["unknown_name"]
 expect kinds_in(`variant V { 1 v: V; 2 ?; }`) == ["syntax"]
 expect kinds_in(`record R { 1 r: R; 2 ?; }`) == ["no_finite_value", "syntax"]

@@ -211,13 +211,12 @@ test "just the endless types are refused, and mending those that are named is en
   expect endless.is_empty()
 }
 
-// Returns the world with the declarations that the mistakes list turned into empty records.
+// Returns the world with just the fields that the mistakes list made finite, as an author would.
 fn mended(plans: [worlds.Plan], mistakes: [Mistake]) -> List<worlds.Plan> {
   var changed = copy plans
   for position in mistakes.flat_map(found => found.related) {
-    edit plan = changed[position.line - 1]
-    plan.kind = :record
-    plan.members = []
+    (id, at) = worlds.member_at(plans, position)
+    changed[id].members[at] = :scalar(:u8)
   }
 
   changed

@@ -39,6 +39,6 @@ the owner is most likely to want another way.
 - A field whose type has a mistake isn't checked for its default or for being finite.
 - Types that have to hold each other are one mistake, which lists the fields that take part. A type
   that's only endless because it holds one of them isn't reported, even if it holds it through a
-  generic type.
+  generic type. One that would still be endless once the listed fields are mended is.
 - If `max_steps` runs out, the endless types that haven't been reported by then aren't.
 - A message cuts a name that's declared elsewhere at 200 bytes.

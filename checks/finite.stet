@@ -124,7 +124,7 @@ fn report_knots(edit solved: Solver, edit mistakes: List<Mistake>) fails OutOfSt
     }
 
     mistakes.push(knot_mistake(solved, endless.sorted()))
-    for id in endless { solved.assume_finite(id) }
+    for id in endless { solved.assume_mended(id) }
 
     solved.solve()
   }

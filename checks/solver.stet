@@ -39,6 +39,8 @@ pub type Solver {
   instances: List<Instance> = [],
   instances_of: List<Map<List<Bool>, Size>>,
   is_assumed: List<Bool>,
+  // Each declaration and member that has been reported, and so counts as finite.
+  mended: Set<(DefinitionId, Size)> = Set(),
   queue: Deque<Task> = Deque(),
   // It's an i128 so that no proof has to bound how far below 0 one member can take it.
   pub readonly steps_left: i128,
@@ -59,7 +61,8 @@ pub type Solver {
       and @steps_left <= old @steps_left
       and @instances.size >= old @instances.size
   }
-  claim every method except [assume_finite] { @is_assumed == old @is_assumed }
+  claim every method { @is_assumed == old @is_assumed }
+  claim every method except [assume_mended] { @mended == old @mended }
   claim every method {
     every at, was in old @instances {
       @instances[at].id == was.id and @instances[at].arguments == was.arguments
@@ -142,7 +145,9 @@ pub fn Solver.solve(edit self) fails OutOfSteps {
     member_types = @member_types
 
     // A member with no type is a case with no payload, or has a mistake of its own.
-    if member_types[id][task.member] is some(member_type) and not @evaluate(member_type, task) {
+    if member_types[id][task.member] is some(member_type)
+        and not @mended.has((id, task.member))
+        and not @evaluate(member_type, task) {
       @set_waiting(task)
     } else {
       @set_finite(task)
@@ -214,23 +219,30 @@ fn Solver.wake_those_waiting(edit self, instance: Size) {
   proved require instance < @instances.size
   claim @progress() == (old self).progress()
 
-  for task in replace(edit @instances[instance].waiting, []) {
-    edit state = @instances[task.instance].members[task.member]
-    if state is :waiting {
-      state = :queued
-      @queue.push_back(task)
-    }
+  for task in replace(edit @instances[instance].waiting, []) { @wake(task) }
+}
+
+fn Solver.wake(edit self, task: Task) {
+  proved require @has_task(task)
+  claim @progress() == (old self).progress()
+
+  edit state = @instances[task.instance].members[task.member]
+  if state is :waiting {
+    state = :queued
+    @queue.push_back(task)
   }
 }
 
-// Treats a declaration as mended, whatever its arguments. Call `solve` to see what follows.
-pub fn Solver.assume_finite(edit self, id: DefinitionId) {
-  proved require id < @declarations.size
+// Treats the members that keep a declaration endless as mended, whatever its arguments. Its other
+// members may still hold an endless argument. Call `solve` to see what follows.
+pub fn Solver.assume_mended(edit self, id: DefinitionId) {
+  proved require @is_ready() and id < @declarations.size
 
-  @is_assumed[id] = true
-  for instance in @instances_of[id].values() {
-    @instances[instance].missing = 0
-    @wake_those_waiting(instance)
+  instances = @instances_of[id].values()
+  for member in 0..@member_types[id].size {
+    if not @is_waiting(id, member) { continue }
+    @mended.add((id, member))
+    for instance in instances { @wake(Task { instance, member }) }
   }
 }
 

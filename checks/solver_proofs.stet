@@ -7,7 +7,7 @@ pub spec fn can_be_judged(declaration: Declaration) -> Bool {
     and (declaration.members.size > 0 or declaration.kind is not some(:enum | :variant))
 }
 
-pub spec fn Solver.assumes_nothing(self) -> Bool { not @is_assumed.has(true) }
+pub spec fn Solver.assumes_nothing(self) -> Bool { not @is_assumed.has(true) and @mended.size == 0 }
 
 pub spec fn Solver.outlines(self) -> [Outline] { values.outlines(@declarations, @member_types) }
 

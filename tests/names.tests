@@ -23,6 +23,18 @@ test "types are linked across texts" {
   expect schema.find(each("shop", "Page", "shop.Page.T", "", "shop..Page")) is none
 }
 
+test "a type is written with a leading dot where a nearer name hides it" {
+  schema = schema_of(`
+    record Item {}
+    record T {}
+    record Order<T> { record Item {} 1 a: .Item; 2 b: Item; 3 c: list<.T>; 4 d: T; }
+    `)
+
+  owner = try schema.find("Order")
+  expect fields_of(schema, "Order").map(field => schema.type_text(owner, field.field_type))
+    == [".Item", "Order.Item", "list<.T>", "T"]
+}
+
 expect schemanote.parse([]).definitions.is_empty() and schema_of("").definitions.is_empty()
 
 test "a refusal names each mistake's text, in order" {

@@ -151,11 +151,30 @@ fn linked_name(schema: Schema) -> Text {
   schema.full_name(annotations[0].definition)
 }
 
+fn texts_of(all: [Named], use: Use) -> List<Text> {
+  all.filter(named => named.outer is none).map(named => item_text(all, named.source, use))
+}
+
+// Puts what the schema writes for the type in the place of the use, which has to mean the same.
+fn check_reads_back(all: [Named], use: Use, schema: Schema) {
+  target = schema.find(linked_name(schema)) else return
+  owner = schema.find(all[use.user].path.join(".")) else panic("the user is a definition")
+  written = schema.type_text(owner, :named(target, []))
+  again = Use {
+    ..use,
+    is_absolute: written.starts_with("."),
+    words: written.trim_prefix(".").split('.').map(word => copy word),
+  }
+
+  reread = schemanote.parse(texts_of(all, again).map(text => Source { name: "a", text }))
+  expect linked_name(reread) == linked_name(schema)
+}
+
 // Returns the kind of the mistake, or else "accepted".
 fn check_drawn_use(edit rng: Rng) -> Text? {
   all = draw_names(edit rng)
   use = try draw_use(edit rng, all)
-  texts = all.filter(named => named.outer is none).map(named => item_text(all, named.source, use))
+  texts = texts_of(all, use)
   has_clash = all.any(
     named => named.kind is not :namespace and all.count(other => declares(other, named.path)) > 1
   )
@@ -169,6 +188,7 @@ fn check_drawn_use(edit rng: Rng) -> Text? {
   }
 
   expect not has_clash and linked_name(schema) == meant(all, use).path.join(".")
+  if use.role is :member_type | :key_type { check_reads_back(all, use, schema) }
   for named in all {
     full_name = named.path.join(".")
     expect schema.find(full_name).map(id => schema.full_name(id))

@@ -71,6 +71,8 @@ pub type Schema {
   }
   // Every type has a finite value.
   claim finite_rules.are_finite(value_rules.outlines(@definitions), rules.heads(@definitions))
+  // Each definition has a scope.
+  claim every id in 0..@definitions.size { @scopes.has(id) }
   // Following parents always ends, at one of the files.
   claim every id, definition in @definitions {
     definition.position.source < @files.size
@@ -187,7 +189,7 @@ fn resolve(
   Schema { files, definitions, scopes: names }
 }
 
-// Returns the definition with a full name such as "shop.Order.Line".
+// Returns the definition with a full name such as "shop.Order.Line", which may have a leading dot.
 pub fn Schema.find(self, full_name: Str) -> DefinitionId? { @scopes.find(full_name) }
 
 // Returns a definition's name after those of its namespace and the definitions around it.
@@ -207,7 +209,7 @@ pub fn Schema.full_name(self, id: DefinitionId) -> Text {
 }
 
 // Writes a type that's used in the definition `owner`, with full names, as in
-// "list<shop.Page<T>>?".
+// "list<shop.Page<T>>?". A name that would mean something else there gets a leading dot.
 pub fn Schema.type_text(self, owner: DefinitionId, shown: Type) -> Text {
   match shown {
     :scalar(scalar) => scalar.name
@@ -215,10 +217,16 @@ pub fn Schema.type_text(self, owner: DefinitionId, shown: Type) -> Text {
     :map(key, value) => "map<{@type_text(owner, key)}, {@type_text(owner, value)}>"
     :optional(inner) => "{@type_text(owner, inner)}?"
     :parameter(place) => item_at(item_at(@definitions, owner).parameters, place)
-    :named(id, arguments) if arguments.is_empty() => @full_name(id)
+    :named(id, arguments) if arguments.is_empty() => @name_in(owner, id)
     :named(id, arguments) =>
-      "{@full_name(id)}<{arguments.map(argument => @type_text(owner, argument)).join(", ")}>"
+      "{@name_in(owner, id)}<{arguments.map(argument => @type_text(owner, argument)).join(", ")}>"
   }
+}
+
+fn Schema.name_in(self, owner: DefinitionId, id: DefinitionId) -> Text {
+  if owner >= @definitions.size { not_of_this_schema() }
+  name = @full_name(id)
+  if @scopes.hides(owner, name.cut('.').0) { ".{name}" } else { name }
 }
 
 // Writes one of this schema's values in the notation.

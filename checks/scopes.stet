@@ -274,6 +274,13 @@ pub fn Scopes.look_up(self, start: Size, path: NamePath, edit mistakes: List<Mis
   none
 }
 
+// Says whether the name means something nearer in `start` than it does in the outermost scope.
+pub fn Scopes.hides(self, start: Size, name: Str) -> Bool {
+  proved require @has(start)
+
+  @nearest_with(start, name) != @outermost
+}
+
 // Returns the nearest scope that has the name, or else the outermost one.
 fn Scopes.nearest_with(self, start: Size, name: Str) -> Size {
   proved require @has(start)
@@ -328,10 +335,10 @@ fn unknown(path: NamePath, index: Size, take related: List<Position>) -> Mistake
   Mistake { kind: :unknown_name, position: part.position, message, related }
 }
 
-// Returns the definition with a full name such as "shop.Order.Line".
+// Returns the definition with a full name such as "shop.Order.Line", which may have a leading dot.
 pub fn Scopes.find(self, full_name: Str) -> DefinitionId? {
   var scope = @outermost
-  for part in full_name.split('.') {
+  for part in full_name.trim_prefix(".").split('.') {
     match (try @all[scope].names.get(part)).target {
       :definition(inner) | :namespace(inner) => scope = inner
       :parameter(_) | :disputed => return none

@@ -33,6 +33,7 @@ test "a type is written with a leading dot where a nearer name hides it" {
   owner = try schema.find("Order")
   expect fields_of(schema, "Order").map(field => schema.type_text(owner, field.field_type))
     == [".Item", "Order.Item", "list<.T>", "T"]
+  expect schema.find(".Item") == 0
 }
 
 expect schemanote.parse([]).definitions.is_empty() and schema_of("").definitions.is_empty()

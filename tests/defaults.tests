@@ -181,6 +181,8 @@ test "a value is written as it would be in a schema" {
   expect schema_of(text_with("u8")).value_text(default_of("{field_type} = {written}")) == written
 }
 
+expect schema_of("").value_text(default_of("f64 = -0.0")) == "-0"
+
 test "any text, integer or finite float reads back as it was written" (
   text: Text,
   whole: u64,

@@ -197,3 +197,29 @@ test "any text, integer or finite float reads back as it was written" (
       and back.bits() == bits
   }
 }
+
+// Lists the first two and the last float of every exponent, with either sign.
+fn edge_floats(exponent_bits: Int, fraction_bits: Int, from_bits: fn(u64) -> F64) -> List<F64> {
+  var floats = List<F64>()
+  for exponent in 0..(1 << exponent_bits) - 1 {
+    for fraction in [0, 1, (1 << fraction_bits) - 1] {
+      float = from_bits(u64((exponent << fraction_bits) + fraction))
+      floats.append([float, -float])
+    }
+  }
+
+  floats
+}
+
+test "each kind of float, at each edge, reads back with the same bits" {
+  (name, floats) = each(
+    ("f32", edge_floats(8, 23, bits => F64(F32.from_bits(u32(bits))))),
+    ("f64", edge_floats(11, 52, bits => F64.from_bits(bits))),
+  )
+
+  written = schema_of("").value_text(:list(floats.map(float => :float(float))))
+  :list(read_back) = default_of("list<{name}> = {written}") else panic("it's a list")
+  for at, float in floats {
+    expect read_back[at] is :float(back) and back.bits() == float.bits()
+  }
+}

@@ -235,6 +235,8 @@ pub fn Schema.value_text(self, value: Value) -> Text {
     :absent => "none"
     :bool(truth) => "{truth}"
     :integer(number) => "{number}"
+    // A string leaves out the sign of a zero.
+    :float(number) if number.bits() == (-0.0).bits() => "-0"
     :float(number) => "{number}"
     :text(text) => "\"{literals.escaped(text)}\""
     :bytes(bytes) => "[{bytes.map(byte => "{byte}").join(", ")}]"

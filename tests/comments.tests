@@ -52,3 +52,22 @@ test "a comment is attached to what's directly below it, or before it on its lin
   expect schema.definitions[2].body is :enum(cases) and cases.all(case => case.comment == "")
   expect schema.definitions[3].body is :variant([cash]) and cash.comment == "Coins too."
 }
+
+test "a comment on an item's line is attached, however the item goes on" {
+  schema = schema_of(`
+    record Order  // What was asked for.
+    {
+      1 tags: list<text> = [  // Its labels.
+        "new",  // Inside a value.
+      ];
+      2 note: text  // For the packer.
+        = "";  // Often empty.
+    }
+    enum Size { 0 small; };  // On one line.
+    `)
+
+  expect schema.definitions.map(definition => definition.comment)
+    == ["What was asked for.", "On one line."]
+  expect fields_of(schema, "Order").map(field => field.comment)
+    == ["Its labels.", "For the packer.\nOften empty."]
+}

@@ -28,6 +28,9 @@ type Writer {
   drawn: Drawn = Drawn {},
   position: Position = Position { source: 0, line: 1, column: 1 },
   line_end: Text = "\n",
+  // The line of the name of the item that's being written, and the comment that ended it early.
+  name_line: Int? = none,
+  name_comment: Text? = none,
 }
 
 const namespaces: List<Text> = ["one", "", "one.two"]
@@ -69,7 +72,14 @@ fn Writer.end_line(edit self) {
 
 // Writes a token after a drawn gap, and returns its position. It leaves no blank line.
 fn Writer.put(edit self, token: Str) -> Position {
-  if @position.column > 1 and @rng.below(6) == 0 { @end_line() }
+  if @position.column > 1 and @rng.below(6) == 0 {
+    if @name_line == @position.line and @rng.below(2) == 0 {
+      @name_comment = @comment()
+    } else {
+      @end_line()
+    }
+  }
+
   needs_gap = token.size > 1 or token[0].is_digit()
   if (needs_gap and @position.column > 1) or @rng.below(3) == 0 {
     @add([" ", "\t", "   "][@rng.below(3)])
@@ -77,6 +87,12 @@ fn Writer.put(edit self, token: Str) -> Position {
 
   position = @position
   @add(token)
+  position
+}
+
+fn Writer.put_name(edit self, name: Str) -> Position {
+  position = @put(name)
+  @name_line = position.line
   position
 }
 
@@ -93,6 +109,14 @@ fn Writer.comment(edit self) -> Text {
 
 fn Writer.trailing_comment(edit self, edit lines: List<Text>) {
   if @rng.below(4) == 0 { lines.push(@comment()) }
+}
+
+// Follows an item's last token, or its opening brace. An extra semicolon changes nothing.
+fn Writer.end_item(edit self, edit lines: List<Text>) {
+  @name_line = none
+  if @name_comment.take() is some(said) { lines.push(said) }
+  if @rng.below(8) == 0 { @add(";") }
+  @trailing_comment(edit lines)
 }
 
 // Returns an item's annotations, and the lines of its comment so far.
@@ -138,8 +162,10 @@ fn Writer.file(edit self, source: Size) {
   if not file.namespace.is_empty() {
     (annotations, above) = @preface()
     var lines = above
-    @puts(["namespace", file.namespace, ";"])
-    @trailing_comment(edit lines)
+    @puts(["namespace"])
+    _ = @put_name(file.namespace)
+    @puts([";"])
+    @end_item(edit lines)
     file = File { ..file, annotations, comment: lines.join("\n") }
   }
 
@@ -154,7 +180,7 @@ fn Writer.begin(edit self, keyword: Str, name: Str, edit lines: List<Text>) -> S
   (annotations, above) = @preface()
   lines = above
   @puts([keyword])
-  position = @put(name)
+  position = @put_name(name)
   id = @drawn.definitions.size
   @drawn.definitions.push(Definition {
     name,
@@ -176,7 +202,7 @@ fn Writer.annotation_declaration(edit self, name: Str, taken: Type?) {
   id = @begin("annotation", name, edit lines)
   if taken is some(held) { @puts([":", worlds.type_text(held, @names)]) }
   @puts([";"])
-  @trailing_comment(edit lines)
+  @end_item(edit lines)
   @drawn.definitions[id].body = :annotation(taken)
   @drawn.definitions[id].comment = lines.join("\n")
 }
@@ -188,7 +214,7 @@ fn Writer.declaration(edit self) {
   parameters = List.filled_by(plan.parameter_count, place => "P{place}")
   if not parameters.is_empty() { @puts([worlds.in_angles(parameters)]) }
   @puts(["\{"])
-  @trailing_comment(edit lines)
+  @end_item(edit lines)
 
   inside = Home { source: @position.source, parent: id }
   for at, member in plan.members {
@@ -204,7 +230,10 @@ fn Writer.declaration(edit self) {
   }
 
   while @is_next(inside) { @declaration() }
-  @puts(["}"])
+  is_on_one_line = @put("}").line == @drawn.definitions[id].position.line
+  var after = List<Text>()
+  @end_item(edit after)
+  if is_on_one_line { lines.append(after) }
   body: Body = match plan.kind {
     :record => :record(fields)
     :variant => :variant(cases)
@@ -222,7 +251,7 @@ fn Writer.member(edit self, at: Int, payload: Type?, is_field: Bool) -> (Case, V
   number = 100 * @rng.below(5) + 10 * at
   written: Text = pick(edit @rng, ["{number}", "0{number}", "0x{number.hex(1)}"])
   @puts([written])
-  position = @put("m{at}")
+  position = @put_name("m{at}")
   if payload is some(held) {
     @puts([":", worlds.type_text(held, @names)])
 
@@ -237,7 +266,7 @@ fn Writer.member(edit self, at: Int, payload: Type?, is_field: Bool) -> (Case, V
   }
 
   @puts([";"])
-  @trailing_comment(edit lines)
+  @end_item(edit lines)
   (
     Case { number, name: "m{at}", payload, annotations, comment: lines.join("\n"), position },
     default,

@@ -32,8 +32,10 @@ the owner is most likely to want another way.
   has to give that field, even if the argument is an optional.
 - A map's value can't repeat a key, nor a record's a field, and an item can't repeat an annotation.
 - An annotation on a declaration is looked up outside that declaration.
-- A comment after a declaration's `{` is attached to it. One after its `}` only is if the declaration
-  is on one line.
+- An item's line is the one with its name. A comment after its `;`, or after a declaration's `{`, is
+  attached too. One after a `}` only is if the declaration is on one line. Any other comment inside
+  an item, as among the lines of a long value, is dropped.
+- An extra `;` between items is ignored.
 - LF, CR LF and CR each end a line. A tab is one column, and a leading byte-order mark is ignored.
 - After a syntax mistake, the rest of that one field, case or line of reservations isn't checked.
 - A field whose type has a mistake isn't checked for its default or for being finite.

@@ -148,10 +148,10 @@ fn Parser.namespace(edit self) {
   parts = @dotted_names("a namespace's name")
   if parts.get(max_nesting) is some(part) { fail too_deep(part.position) }
   @end_item()
-  comment = @trailing_comment()
+  comment_lines = @comments_beside(parts[0])
   edit file = @tree.files[@peek().position.source]
   file.namespace = parts
-  file.preface.add_comment(comment)
+  file.preface.comment_lines.append(comment_lines)
 }
 
 // It recovers from any mistake in a body, or between a name and a body.
@@ -181,7 +181,7 @@ fn Parser.declaration(edit self, parent: Size?, take preface: Preface) {
     if not @skip_to_body(id) { return }
   }
 
-  @add_trailing_comment(id)
+  @attach_comments(id)
   loop {
     decreases @tokens.items.size - @at
 
@@ -193,7 +193,7 @@ fn Parser.declaration(edit self, parent: Size?, take preface: Preface) {
   }
 
   // After a longer declaration, a comment is more likely to say "end of Order" than what it's for.
-  if @tokens.items[@at - 1].position.line == name.position.line { @add_trailing_comment(id) }
+  if @tokens.items[@at - 1].position.line == name.position.line { @attach_comments(id) }
 }
 
 // Reads what follows the name in an annotation's declaration.
@@ -204,7 +204,7 @@ fn Parser.annotation_type(edit self, id: Size) {
   @tree.declarations[id].has_broken_head = true  // This stays if a step below fails.
   type_name: TypeName? = if @eat(":") { @type_name() } else { none }
   @end_item()
-  @add_trailing_comment(id)
+  @attach_comments(id)
   edit declaration = @tree.declarations[id]
   declaration.has_broken_head = false
   if type_name is not none {
@@ -262,7 +262,7 @@ fn Parser.member(edit self, id: Size, take preface: Preface) {
     fail problem
   }
 
-  member.preface.add_comment(@trailing_comment())
+  member.preface.comment_lines.append(@comments_beside(member.name))
   @tree.declarations[id].members.push(member)
 }
 

@@ -34,10 +34,6 @@ pub data AnnotationUse { path: NamePath, argument: Literal? }
 // What's attached to a namespace, a declaration or a member.
 pub data Preface { annotations: List<AnnotationUse> = [], comment_lines: List<Text> = [] }
 
-pub fn Preface.add_comment(edit self, take line: Text?) {
-  if take line is some(text) { @comment_lines.push(text) }
-}
-
 // A field or a case. All of them are written alike, and the declaration's kind says which parts one
 // may have. A broken member had a syntax mistake, and holds the parts that came before it.
 pub data Member {

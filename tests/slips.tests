@@ -33,6 +33,18 @@ test "a text that's cut off anywhere has at most one syntax mistake for each ope
   }
 }
 
+test "a name with a hyphen or an accent isn't taken for the name before it" {
+  text = each(
+    `enum E { 0 in-progress; 1 in-review; }`,
+    `record A { 1 größe: u8; 2 grün: u8; }`,
+    `record order-line {} record order-state {}`,
+  )
+
+  expect kinds_in(text) == ["syntax", "syntax"]
+}
+
+expect kinds_in(`record text-block {} record A { 1 a: text = 5; }`) == ["syntax", "bad_value"]
+
 // Each is a line of one record, and doesn't depend on any other.
 const planted: List<(Text, Text)> = [
   ("1 a u8;", "syntax"),

@@ -45,6 +45,44 @@ test "a name with a hyphen or an accent isn't taken for the name before it" {
 
 expect kinds_in(`record text-block {} record A { 1 a: text = 5; }`) == ["syntax", "bad_value"]
 
+// Each stem is also a name that means something in the text.
+table Stem | text: Str {
+  field    | "a"
+  reserved | "old"
+  nested   | "N"
+  built_in | "u8"
+  keyword  | "record"
+}
+
+table Stray | text: Str {
+  hyphen    | "-"
+  accent    | "é"
+  ideograph | "名"
+}
+
+table Role   | before: Str    | after: Str {
+  field      | "1 "           | ": u8;"
+  case       | "enum E \{ 1 " | "; 2 a; }"
+  record     | "record "      | " \{}"
+  parameter  | "record G<N, " | "> \{}"
+  annotation | "annotation "  | ": u8;"
+  field_type | "1 b: "        | ";"
+  default    | "1 b: u8 = "   | ";"
+}
+
+test "a stray character in any name is a mistake on its line, and changes no other" (
+  stem: Stem,
+  first: (Stray, u8),
+  others: List<(Stray, u8)>,
+  role: Role,
+) {
+  name = stem.text + ([first] + others).map(((stray, tail)) => "{stray.text}{tail}").join("")
+  top = `record A { reserved "old"; 2 a: u8 = 256; 3 n: N<u8>; record N {}`
+  found = mistakes_in("{top}\n{role.before}{name}{role.after}\n}")
+  expect found.size == 3 and found[..2] == mistakes_in("{top}}")
+  expect found[2].starts_with("2:") and found[2].contains(" syntax: ")
+}
+
 // Each is a line of one record, and doesn't depend on any other.
 const planted: List<(Text, Text)> = [
   ("1 a u8;", "syntax"),

@@ -166,7 +166,7 @@ fn Parser.declaration(edit self, parent: Size?, take preface: Preface) {
   if kind is none { @mistakes.push(@expected(declaration_words)) }
   @at += 1
   id = @tree.declarations.size
-  name = @name("a name")
+  name = @declared_name("a name")
   @tree.declarations.push(Declaration {
     kind,
     name,
@@ -218,7 +218,7 @@ fn Parser.head(edit self, id: Size) {
 
   if @tree.declarations[id].kind is not some(:enum) and @eat("<") {
     loop {
-      parameter = @name("a type parameter")
+      parameter = @declared_name("a type parameter")
       @tree.declarations[id].parameters.push(parameter)
       if @ends_list(">") { break }
     }
@@ -255,7 +255,7 @@ fn Parser.member(edit self, id: Size, take preface: Preface) {
     @mistakes.push(syntax_mistake(position, "`{@peek().text}` needs a number before it"))
   }
 
-  var member = Member { number, name: @name("a name"), preface }
+  var member = Member { number, name: @declared_name("a name"), preface }
   @member_parts(edit member, @tree.declarations[id].kind) catch problem {
     member.is_broken = true
     @tree.declarations[id].members.push(member)
@@ -296,7 +296,7 @@ fn Parser.reserved(edit self, id: Size) {
     if @peek().kind is :quoted {
       quoted = @next().text
       name = Name { text: quoted[1..quoted.size - 1], position }
-      if tokens.is_word(name.text) {
+      if tokens.is_name(name.text) {
         @tree.declarations[id].reserved_names.push(name)
       } else {
         @mistakes.push(syntax_mistake(position, "no field or case could have this name"))
@@ -368,8 +368,16 @@ fn Parser.dotted_names(edit self, wanted: Str) -> List<Name> {
   parts
 }
 
+// Reads a use of a name.
 fn Parser.name(edit self, wanted: Str) -> Name {
+  if @peek().kind is :word and not tokens.is_name(@peek().text) { fail not_a_name(@peek()) }
+  @declared_name(wanted)
+}
+
+// One that has a stray character is reported and kept, so that the rest of its item is checked.
+fn Parser.declared_name(edit self, wanted: Str) -> Name {
   if @peek().kind is not :word { fail @expected(wanted) }
+  if not tokens.is_name(@peek().text) { @mistakes.push(not_a_name(@peek())) }
   token = @next()
   Name { text: token.text, position: token.position }
 }
@@ -421,6 +429,11 @@ fn Parser.expected(self, wanted: Str) -> Mistake {
 
 fn syntax_mistake(position: Position, take message: Text) -> Mistake {
   Mistake { kind: :syntax, position, message }
+}
+
+fn not_a_name(token: Token) -> Mistake {
+  message = "{quote(token.text)} can't be a name, which has only ASCII letters, digits and `_`"
+  syntax_mistake(token.position, message)
 }
 
 fn too_deep(position: Position) -> Mistake {

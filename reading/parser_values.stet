@@ -9,7 +9,7 @@ fn Parser.literal(edit self) -> Literal {
 
   position = @peek().position
   form: Form = if @peek().kind is :word {
-    :word(@next().text)
+    :word(@name("a value").text)
   } else if @peek().kind is :number {
     @number_form()
   } else if @peek().kind is :quoted {

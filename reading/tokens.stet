@@ -3,10 +3,12 @@
 // This never fails. A character that has no use becomes a token too, so that the parser can say
 // what it expected there.
 
+import unicode
 import ../model { Position }
 
-// A number is anything that starts like one, such as `1x`. Whoever reads it decides if it's valid.
-// A `quoted` token includes its quotes, and an `unclosed` one runs to the end of its line.
+// A word or a number is anything that starts like one, such as `in-progress` or `1x`. Whoever reads
+// it decides if it's valid. A `quoted` token includes its quotes, and an `unclosed` one runs to the
+// end of its line.
 pub type TokenKind = word | number | quoted | unclosed | symbol | end
 
 pub type Token {
@@ -46,7 +48,7 @@ pub spec fn Tokens.are_of(self, source: Int) -> Bool {
 const word_bytes = ascii_set_where(c => c is 'a'..='z' | 'A'..='Z' | '0'..='9' | '_')
 const line_breaks = ascii_set("\r\n")
 
-pub fn is_word(text: Str) -> Bool {
+pub fn is_name(text: Str) -> Bool {
   not text.is_empty() and not text[0].is_digit() and text.skip(0, word_bytes) == text.size
 }
 
@@ -109,13 +111,27 @@ fn measure(rest: Str) -> (TokenKind, Size) {
   if first.is_digit() or (first == '-' and rest.get(1) is some('0'..='9')) {
     (:number, number_size(rest))
   } else if word_bytes.has(first) {
-    (:word, rest.skip(0, word_bytes))
+    (:word, word_size(rest))
   } else if first == '"' {
     measure_quoted(rest)
   } else {
     (:symbol, rest.first_chars(1).size)
   }
 }
+
+// A word runs on over what no name may have but an author may try, or `in-progress` and `in-review`
+// would both seem to declare `in`.
+fn word_size(rest: Str) -> Size {
+  var size = rest.skip(0, word_bytes)
+  while rest[size..].chars.first() is some(char) and (char == '-' or is_letter(char)) {
+    size = rest.skip(size + char.utf8_size(), word_bytes)
+  }
+
+  size
+}
+
+// A message repeats a word, so this leaves out the letters that can't be seen.
+fn is_letter(char: Char) -> Bool { unicode.is_letter(char) and not char.is_unsafe_to_print() }
 
 fn number_size(rest: Str) -> Size {
   for at in 1..rest.size {

@@ -134,3 +134,5 @@ test "whichever tokens are swapped for others, each mistake is at a place in the
     return
   }
 }
+
+expect kinds_in("@nope namespace a;\nnamespace b;") == ["unknown_name", "syntax"]

@@ -136,3 +136,37 @@ test "whichever tokens are swapped for others, each mistake is at a place in the
 }
 
 expect kinds_in("@nope namespace a;\nnamespace b;") == ["unknown_name", "syntax"]
+
+// Each is an item of a text, and has one mistake of its own. A namespace has to come first.
+const outer_items: List<Text> = [
+  "@nope namespace a;",
+  "@nope record A \{}",
+  "record B \{ 1 b: B; }",
+  "annotation c: list;",
+  "@c(1) annotation d: Missing;",
+  "enum E \{ 0 a; 0 b; }",
+]
+
+const outer_slips: List<Text> = [
+  "namespace b;",
+  "namespace b..c;",
+  "@c(1) namespace b;",
+  "import \"other\";",
+  "struct S \{}",
+  "record \{}",
+  "record T<U \{}",
+  "annotation e: ;",
+  "}",
+  "# a comment",
+  "1 f: u8;",
+  "@;",
+]
+
+test "a broken item between the others hides none of their mistakes, and adds only its own" {
+  at = each(1..=outer_items.size)
+  with_line = (outer_items[..at] + [each(outer_slips)] + outer_items[at..]).join("\n")
+  without = (outer_items[..at] + [""] + outer_items[at..]).join("\n")
+  found = mistakes_in(with_line)
+  expect found.size == outer_items.size + 1 and found[at].starts_with("{at + 1}:")
+  expect found[..at] + found[at + 1..] == mistakes_in(without)
+}

@@ -115,7 +115,7 @@ fn Parser.top_item(edit self) {
   preface = @preface()
   start = @at
   if @starts_namespace() {
-    @tree.files[@peek().position.source].preface = preface
+    if not @is_past_namespace { @tree.files[@peek().position.source].preface = preface }
     is_misspelled = @peek().text != "namespace"
     @namespace() catch mistake {
       @mistakes.push(mistake)

@@ -255,7 +255,7 @@ fn Parser.member(edit self, id: Size, take preface: Preface) {
     @mistakes.push(syntax_mistake(position, "`{@peek().text}` needs a number before it"))
   }
 
-  var member = Member { number, name: @declared_name("a name"), preface }
+  var member = Member { number, name: @declared_name("a name", id), preface }
   @member_parts(edit member, @tree.declarations[id].kind) catch problem {
     member.is_broken = true
     @tree.declarations[id].members.push(member)
@@ -368,18 +368,31 @@ fn Parser.dotted_names(edit self, wanted: Str) -> List<Name> {
   parts
 }
 
+fn Parser.word(edit self, wanted: Str) -> Name {
+  if @peek().kind is not :word { fail @expected(wanted) }
+  token = @next()
+  Name { text: token.text, position: token.position }
+}
+
 // Reads a use of a name.
 fn Parser.name(edit self, wanted: Str) -> Name {
-  if @peek().kind is :word and not tokens.is_name(@peek().text) { fail not_a_name(@peek()) }
-  @declared_name(wanted)
+  name = @word(wanted)
+  if not tokens.is_name(name.text) { fail not_a_name(name) }
+  name
 }
 
 // One that has a stray character is reported and kept, so that the rest of its item is checked.
-fn Parser.declared_name(edit self, wanted: Str) -> Name {
-  if @peek().kind is not :word { fail @expected(wanted) }
-  if not tokens.is_name(@peek().text) { @mistakes.push(not_a_name(@peek())) }
-  token = @next()
-  Name { text: token.text, position: token.position }
+// Its stem may be what was meant, so uses of that aren't reported. A member has an `owner`.
+fn Parser.declared_name(edit self, wanted: Str, owner: Size? = none) -> Name {
+  proved require @has(owner)
+
+  name = @word(wanted)
+  if tokens.is_name(name.text) { return name }
+  @mistakes.push(not_a_name(name))
+  stem = tokens.stem(name.text)
+  @tree.lost_names.add(stem)
+  if owner is some(id) { @tree.declarations[id].skipped_words.add(stem) }
+  name
 }
 
 // Reads what follows an item of a list, which may have a comma after its last one.
@@ -431,9 +444,9 @@ fn syntax_mistake(position: Position, take message: Text) -> Mistake {
   Mistake { kind: :syntax, position, message }
 }
 
-fn not_a_name(token: Token) -> Mistake {
-  message = "{quote(token.text)} can't be a name, which has only ASCII letters, digits and `_`"
-  syntax_mistake(token.position, message)
+fn not_a_name(word: Name) -> Mistake {
+  message = "{quote(word.text)} can't be a name, which has only ASCII letters, digits and `_`"
+  syntax_mistake(word.position, message)
 }
 
 fn too_deep(position: Position) -> Mistake {

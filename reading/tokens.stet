@@ -52,6 +52,9 @@ pub fn is_name(text: Str) -> Bool {
   not text.is_empty() and not text[0].is_digit() and text.skip(0, word_bytes) == text.size
 }
 
+// Returns a word up to its first character that no name may have.
+pub fn stem(word: Str) -> Str { word[..word.skip(0, word_bytes)] }
+
 pub fn split(source: Size, text: Str) -> Tokens {
   claim never panics
   claim terminates

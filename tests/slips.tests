@@ -45,6 +45,19 @@ test "a name with a hyphen or an accent isn't taken for the name before it" {
 
 expect kinds_in(`record text-block {} record A { 1 a: text = 5; }`) == ["syntax", "bad_value"]
 
+test "a name's uses aren't blamed for a stray character after its declaration" {
+  stray = each("-", "é")
+  text = each(
+    "record A{stray} \{} record B \{ 1 a: A; }",
+    "record A<T{stray}> \{ 1 t: T; }",
+    "annotation a{stray}; @a record A \{}",
+    "enum E \{ 0 a{stray}; } record A \{ 1 e: E = .a; }",
+    "record P \{ 1 x{stray}: u8; } record A \{ 1 p: P = \{x: 1}; }",
+  )
+
+  expect kinds_in(text) == ["syntax"]
+}
+
 // Each stem is also a name that means something in the text.
 table Stem | text: Str {
   field    | "a"

@@ -8,6 +8,13 @@ the owner is most likely to want another way.
   So `Outer.Inner` means one type wherever it's written.
 - **Are annotations free-form?** Here they're declared and typed, so a misspelled one is caught.
 - **Is an empty enum or variant allowed?** Here it's refused, since it has no value at all.
+- **How far does "every independent mistake" go after a stray brace?** Here the parser guesses, and
+  a `{` that's never closed can hide the mistakes in the rest of its declaration, or of its text if
+  it's outside any. A stray `}` or `;` inside a field can add false ones. The text is still refused.
+  Relying on indentation more would help, but would mislead on texts that aren't indented.
+- **Is a default with a bad value also checked for never ending?** Here it isn't, so in
+  `record A { 1 next: A? = {n: 300}; 2 n: u8 = 0; }` that's only reported once the 300 is mended.
+  Reporting both would take following values that are partly wrong.
 
 ## Rules that must always hold
 1. Every type that I name in an accepted schema is exactly one definition, and it's the nearest one.
@@ -20,6 +27,7 @@ the owner is most likely to want another way.
 
 ## Other rules that a user would notice
 - A name is ASCII letters, digits and underscores, and doesn't start with a digit. Case matters.
+  One that goes on with a hyphen or another alphabet's letter is one mistake wherever it's written.
 - A keyword can be a name. A built-in type's name can be a field's or a namespace's, but can't be
   declared as a type, a type parameter or an annotation.
 - Types, annotations, type parameters and namespaces share the names of a scope. Fields and cases

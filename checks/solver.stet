@@ -144,7 +144,8 @@ pub fn Solver.solve(edit self) fails OutOfSteps {
 
     member_types = @member_types
 
-    // A member with no type is a case with no payload, or has a mistake of its own.
+    // A member with no type is a case with no payload, or has a mistake of its own, as a
+    // mended one does.
     if member_types[id][task.member] is some(member_type)
         and not @mended.has((id, task.member))
         and not @evaluate(member_type, task) {

@@ -1,20 +1,9 @@
 # Notes
 
 ## Open questions about the spec
-SPEC.md gives no grammar, so the notation is this package's own. These choices are the ones that
-the owner is most likely to want another way.
-- **Do texts import each other?** Here they don't. All the texts of one call see each other's names.
-- **Can a nested type use its outer type's parameters?** Here it can't, and trying to is a mistake.
-  So `Outer.Inner` means one type wherever it's written.
-- **Are annotations free-form?** Here they're declared and typed, so a misspelled one is caught.
-- **Is an empty enum or variant allowed?** Here it's refused, since it has no value at all.
-- **How far does "every independent mistake" go after a stray brace?** Here the parser guesses, and
-  a `{` that's never closed can hide the mistakes in the rest of its declaration, or of its text if
-  it's outside any. A stray `}` or `;` inside a field can add false ones. The text is still refused.
-  Relying on indentation more would help, but would mislead on texts that aren't indented.
-- **Is a default with a bad value also checked for never ending?** Here it isn't, so in
-  `record A { 1 next: A? = {n: 300}; 2 n: u8 = 0; }` that's only reported once the 300 is mended.
-  Reporting both would take following values that are partly wrong.
+- **Should moving a field to another number be a break?** By the listed breaks it isn't, if the
+  field can be filled and its old number is reserved, as from `1 n: u8 = 0;` to
+  `2 n: u8 = 0; reserved 1;`. Each version reads the other's data, but takes `n` as 0.
 
 ## Rules that must always hold
 1. Every type that I name in an accepted schema is exactly one definition, and it's the nearest one.
@@ -22,10 +11,20 @@ the owner is most likely to want another way.
 3. Every type in an accepted schema has a finite value, and no type that has one is called endless.
 4. Every default that my generator gets is a finite value of its field's type.
 5. I'm told of all my independent mistakes at once, each at its place, and of none that only
-   follows from another.
+   follows from another, apart from where the rules below say otherwise.
 6. No text crashes the program that reads it.
+7. If no break hurts old data, my new version reads every old value. If none hurts old readers, my
+   old version reads every new value of a type that both have.
+8. After any series of releases with no break that hurts old data or history, the last reads the
+   data of them all.
+9. My schema compared with itself has no breaks.
 
 ## Other rules that a user would notice
+- Texts don't import each other. All the texts of one call see each other's names.
+- A nested type can't use its outer type's parameters, and trying to is a mistake. So `Outer.Inner`
+  means one type wherever it's written.
+- Annotations are declared and typed, so a misspelled one is a mistake.
+- An enum or a variant with no cases is refused, since it has no value at all.
 - A name is ASCII letters, digits and underscores, and doesn't start with a digit. Case matters.
   One that goes on with a hyphen or another alphabet's letter is one mistake wherever it's written.
 - A keyword can be a name. A built-in type's name can be a field's or a namespace's, but can't be
@@ -46,9 +45,38 @@ the owner is most likely to want another way.
 - An extra `;` between items is ignored.
 - LF, CR LF and CR each end a line. A tab is one column, and a leading byte-order mark is ignored.
 - After a syntax mistake, the rest of that one field, case or line of reservations isn't checked.
+- After a stray brace the parser guesses where to go on. A `{` that's never closed can hide the
+  mistakes in the rest of its declaration, or of its text if it's outside any. A stray `}` or `;`
+  inside a field can add false ones. The text is still refused.
 - A field whose type has a mistake isn't checked for its default or for being finite.
+- A default with a bad value isn't also checked for never ending. So in
+  `record A { 1 next: A? = {n: 300}; 2 n: u8 = 0; }` that's only reported once the 300 is mended.
+- A record's value that has at least as many unknown fields as missing ones is only told of the
+  unknown ones, since each may be a missing one, misspelled. With fewer, it's told of both, and all
+  the missing ones are counted. A key that isn't a name is unknown too, and each repeat of an unknown
+  key counts.
 - Types that have to hold each other are one mistake, which lists the fields that take part. A type
   that's only endless because it holds one of them isn't reported, even if it holds it through a
   generic type. One that would still be endless once the listed fields are mended is.
 - If `max_steps` runs out, the endless types that haven't been reported by then aren't.
 - A message cuts a name that's declared elsewhere at 200 bytes.
+
+### Comparing versions
+- Data carries the numbers of fields and cases, and no names. A writer stores every field. A reader
+  skips an unknown field, fails on an unknown case, and fills a missing field that has a default or
+  is declared optional. So it can't fill a `T`, even if the argument is an optional.
+- Types pair by full name, after renames, members by number, and parameters by place. The breaks are
+  the nine that README.md lists, and nothing else is one.
+- A declared annotation isn't a type. It's never compared, isn't a type's partner, and doesn't make
+  a rename fit.
+- A rename's names may have a leading dot. The empty name is the outermost scope, so a rename can
+  put types in a namespace or take them out of one.
+- A rename that fits a type isn't refused because a longer one applies there, or because the new
+  version lacks its new name. Renames apply to old names only, so two types can swap names.
+- A refusal names one rename. That's the first that fits no type or repeats an old name, or else the
+  later of two that give two types one name.
+- A type that changes both its kind and its count of parameters has one break.
+- A run of numbers that stop being reserved is ordered by its first number. It's at the type in both
+  versions, even if a member now has one of those numbers.
+- A break's line starts at its new position, if it has one, says what it hurts, and points to its old
+  position. Its message keeps the last 200 bytes of a longer full name.

@@ -90,6 +90,12 @@ expect refusals(`Point = {x: 1, yy: 2}`) == ["16 `Point` has no field named `yy`
 expect refusals(`Point = {xx: 1}`)
   == ["9 this `Point` lacks `x` and 1 other field", "10 `Point` has no field named `xx`"]
 
+test "as many unknown fields as missing ones hide those, even if they repeat" {
+  other = each("yy", "xx")
+  expect refusals("Point = \{xx: 1, {other}: 2}")
+    == ["10 `Point` has no field named `xx`", "17 `Point` has no field named `{other}`"]
+}
+
 expect refusals(`Point = {x: 1, "y": 2}`) == ["16 expected a field's name, but found a quoted text"]
 expect refusals(`Point = {x: 1, y: 2, x: 3}`) == ["22 this field is given twice"]
 expect refusals(`map<u8, u8> = {1: 1, 0x1: 2}`) == ["22 this key is given twice"]
@@ -133,6 +139,11 @@ test "a default that holds itself is refused" {
   expect mistakes_in("record A \{ 1 f: {field}; } {others}") == [
     "1:14 endless_default: the default of `f` never ends, since the fields that it leaves out lead back to it",
   ]
+}
+
+test "a default is only checked for never ending once its value is good" {
+  (number, kind) = each((300, "bad_value"), (30, "endless_default"))
+  expect kinds_in("record A \{ 1 next: A? = \{n: {number}}; 2 n: u8 = 0; }") == [kind]
 }
 
 expect kinds_in(`record A { 1 next: A? = {next: {next: none}}; }`).is_empty()

@@ -1,11 +1,13 @@
-// Parses a notation for records, enums and variants with numbered fields into a resolved schema.
-// README.md describes the notation, and model.stet the parts of a Schema.
+// Parses a notation for records, enums and variants with numbered fields into a resolved schema,
+// and compares versions of one. README.md describes the notation, and model.stet the parts of a
+// Schema.
 
 pub module
 
 must only panic explicitly
 
 import ./assembly
+import ./breaks
 import ./checks/annotations
 import ./checks/default_cycles
 import ./checks/finite
@@ -13,6 +15,8 @@ import ./checks/members
 import ./checks/scopes { Scopes }
 import ./checks/types
 import ./checks/values
+import ./comparing/differences
+import ./comparing/pairing
 import ./finite_rules
 import ./mistakes
 import ./model
@@ -25,11 +29,14 @@ import ./value_rules
 
 pub type Annotation = model.Annotation
 pub type Body = model.Body
+pub type Break = breaks.Break
+pub type BreakKind = breaks.BreakKind
 pub type Case = model.Case
 pub type Definition = model.Definition
 pub type DefinitionId = model.DefinitionId
 pub type Field = model.Field
 pub type File = model.File
+pub type Hurts = breaks.Hurts
 pub type Mistake = mistakes.Mistake
 pub type MistakeKind = mistakes.MistakeKind
 pub type NumberRange = model.NumberRange
@@ -94,8 +101,10 @@ Refused is Shown {
 }
 
 // Writes a position as "shop.schema:3:14".
-pub fn Refused.place(self, position: Position) -> Text {
-  "{item_at(@source_names, position.source)}:{position.line}:{position.column}"
+pub fn Refused.place(self, position: Position) -> Text { place_in(@source_names, position) }
+
+fn place_in(source_names: [Text], position: Position) -> Text {
+  "{item_at(source_names, position.source)}:{position.line}:{position.column}"
 }
 
 // Reads the sources as one schema, in which each can use the others' names.
@@ -255,6 +264,36 @@ pub fn Schema.value_text(self, value: Value) -> Text {
         ".{item_at(cases, index).name}"
       }
     }
+  }
+}
+
+// The breaks are in the order of the old types, then of their numbers, and then of BreakKind. As
+// text, it has a line for each.
+pub data Comparison {
+  old_source_names: List<Text>,
+  new_source_names: List<Text>,
+  breaks: List<Break>,
+}
+
+Comparison is Shown {
+  fn text(self) -> Text { @breaks.map(found => @line(found)).join("\n") }
+}
+
+// Writes a break as "new.schema:3:14: …, which hurts old data (see old.schema:3:14)".
+pub fn Comparison.line(self, found: Break) -> Text {
+  old_place = place_in(@old_source_names, found.old_position)
+  words = "{found.message}, which hurts {found.hurts}"
+  position = found.new_position else return "{old_place}: {words}"
+  "{place_in(@new_source_names, position)}: {words} (see {old_place})"
+}
+
+// Finds everything that a new version of a schema breaks.
+pub fn compare(old_schema: Schema, new_schema: Schema) -> Comparison {
+  partners = pairing.pair(old_schema, new_schema)
+  Comparison {
+    old_source_names: old_schema.files.map(file => copy file.name),
+    new_source_names: new_schema.files.map(file => copy file.name),
+    breaks: differences.find(old_schema, new_schema, partners),
   }
 }
 

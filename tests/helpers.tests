@@ -1,4 +1,4 @@
-import schemanote { Field, Schema, Source }
+import schemanote { Comparison, Field, Schema, Source }
 
 pub fn schema_of(text: Str) -> Schema { schemanote.parse([Source { name: "a", text }]) }
 
@@ -22,4 +22,20 @@ pub fn fields_of(schema: Schema, full_name: Str) -> List<Field> {
   id = schema.find(full_name) else panic("the test names a definition")
   :record(fields) = schema.definitions[id].body else panic("the test names a record")
   fields
+}
+
+pub fn comparison_of(old_text: Str, new_text: Str) -> Comparison {
+  schemanote.compare(
+    schemanote.parse([Source { name: "old", text: old_text }]),
+    schemanote.parse([Source { name: "new", text: new_text }]),
+  )
+}
+
+pub fn break_lines(old_text: Str, new_text: Str) -> List<Text> {
+  "{comparison_of(old_text, new_text)}".lines().map(line => copy line)
+}
+
+// Lists each break as "kind: what it hurts".
+pub fn break_kinds(old_text: Str, new_text: Str) -> List<Text> {
+  comparison_of(old_text, new_text).breaks.map(found => "{found.kind.name}: {found.hurts}")
 }

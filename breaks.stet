@@ -1,0 +1,35 @@
+// What an author is told about a new version of a schema.
+
+import ./model { Position }
+
+// README.md says when each is reported.
+pub type BreakKind = removed_type | changed_form
+
+// A break hurts at least one of these.
+pub data Hurts {
+  // The new version can't read it rightly.
+  old_data: Bool = false,
+  // They can't read new data rightly.
+  old_readers: Bool = false,
+  // Other releases' data is at risk.
+  history: Bool = false,
+}
+
+Hurts is Shown {
+  fn text(self) -> Text {
+    [(@old_data, "old data"), (@old_readers, "old readers"), (@history, "history")]
+      .filter(((is_hurt, _)) => is_hurt)
+      .map(((_, name)) => name)
+      .join(" and ")
+  }
+}
+
+// Each position is the member's if that version has it, and otherwise the type's. There's no new
+// one if the type is gone.
+pub data Break {
+  kind: BreakKind,
+  hurts: Hurts,
+  message: Text,
+  old_position: Position,
+  new_position: Position?,
+}

@@ -1,0 +1,44 @@
+// Writes the parts of a schema that a break's message names.
+
+must only panic explicitly
+
+import ../model { Definition, DefinitionId }
+import ../schemanote { Schema }
+
+const max_name_size = 200
+
+// A long full name is cut, since many messages may repeat it. It's the end that's kept, because
+// that's what tells apart the types of one namespace.
+pub fn type_name(schema: Schema, id: DefinitionId) -> Text {
+  var name = "", at = id
+  loop {
+    definition = schema.definitions[at]
+    name = joined(definition.name, name)
+    at = definition.parent else {
+      name = joined(schema.files[definition.position.source].namespace, name)
+      break
+    }
+  }
+
+  if name.size <= max_name_size { name } else { "…{name.last_bytes(max_name_size)}" }
+}
+
+// Keeps one byte too many of a long name, to show that it's long.
+fn joined(outer: Str, inner: Str) -> Text {
+  kept = outer.last_bytes(max_name_size + 1 - inner.size)
+  if kept.is_empty() or inner.is_empty() { "{kept}{inner}" } else { "{kept}.{inner}" }
+}
+
+// Writes such as "a record with 2 type parameters".
+pub fn form(definition: Definition) -> Text {
+  noun = match definition.body {
+    :record(_) => "a record"
+    :enum(_) => "an enum"
+    :variant(_) => "a variant"
+    :annotation(_) => "an annotation"
+  }
+
+  count = definition.parameters.size
+  if count == 0 { return noun }
+  "{noun} with {count.with_noun("type parameter", "type parameters")}"
+}

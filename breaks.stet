@@ -33,3 +33,14 @@ pub data Break {
   old_position: Position,
   new_position: Position?,
 }
+
+// From a type's or a namespace's old full name to its new one. The outermost scope's name is empty.
+pub data Rename { old_name: Text, new_name: Text }
+
+pub type RenameProblem = fits_no_type | repeated | shared_name
+
+pub data BadRename { rename: Rename, problem: RenameProblem, message: Text }
+
+BadRename is Shown {
+  fn text(self) -> Text { @message }
+}

@@ -28,6 +28,7 @@ import ./rules
 import ./value_rules
 
 pub type Annotation = model.Annotation
+pub type BadRename = breaks.BadRename
 pub type Body = model.Body
 pub type Break = breaks.Break
 pub type BreakKind = breaks.BreakKind
@@ -41,6 +42,8 @@ pub type Mistake = mistakes.Mistake
 pub type MistakeKind = mistakes.MistakeKind
 pub type NumberRange = model.NumberRange
 pub type Position = model.Position
+pub type Rename = breaks.Rename
+pub type RenameProblem = breaks.RenameProblem
 pub type Scalar = model.Scalar
 pub type Type = model.Type
 pub type Value = model.Value
@@ -287,9 +290,11 @@ pub fn Comparison.line(self, found: Break) -> Text {
   "{place_in(@new_source_names, position)}: {words} (see {old_place})"
 }
 
-// Finds everything that a new version of a schema breaks.
-pub fn compare(old_schema: Schema, new_schema: Schema) -> Comparison {
-  partners = pairing.pair(old_schema, new_schema)
+// Finds everything that a new version of a schema breaks. Types pair by full name, after the
+// renames. A rename carries along what's inside, and the longest that fits applies.
+pub fn compare(old_schema: Schema, new_schema: Schema, renames: [Rename] = []) -> Comparison
+    fails BadRename {
+  partners = pairing.pair(old_schema, new_schema, renames)
   Comparison {
     old_source_names: old_schema.files.map(file => copy file.name),
     new_source_names: new_schema.files.map(file => copy file.name),

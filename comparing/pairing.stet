@@ -2,8 +2,10 @@
 
 must only panic explicitly
 
+import ../breaks { BadRename, Rename, RenameProblem }
 import ../model { DefinitionId }
 import ../schemanote { Schema }
+import ./wording
 
 // `forward` has the partner of each old definition, and `backward` that of each new one. An
 // annotation has none.
@@ -12,19 +14,42 @@ pub data Pairing { forward: List<DefinitionId?>, backward: List<DefinitionId?> }
 // Stands for a full name. Writing each one out would copy a long namespace for every type in it.
 type NameId = Size
 
+// The name of a type or a namespace, and what the renames make of it. `rename` is the index of the
+// one that applies.
+type Naming { name: NameId, renamed: NameId, rename: Size? }
+
 const outermost: NameId = 0
 
-// Has the id of each name that's been seen, by the name that it's inside and its last part.
-type Names { ids: Map<(NameId, Text), NameId> = Map() }
+type Names {
+  // Each name that's been seen, by the name that it's inside and its last part.
+  ids: Map<(NameId, Text), NameId> = Map(),
+  // What each rename does, by its old name.
+  renamings: Map<NameId, Naming> = Map(),
+  // The indexes of the renames that fit a type, even if a longer one applies to it.
+  fitting: Set<Size> = Set(),
+}
 
-pub fn pair(earlier: Schema, later: Schema) -> Pairing {
+pub fn pair(earlier: Schema, later: Schema, renames: [Rename]) -> Pairing fails BadRename {
   var names = Names {}, new_types = Map<NameId, DefinitionId>()
-  for id, name in names.of_types(later) { new_types[name else continue] = id }
 
+  // The new types are named first, so that no rename applies to them.
+  for id, naming in names.of_types(later) { new_types[naming?.name else continue] = id }
+
+  is_first = List.filled_by(renames.size, at => names.add_rename(renames[at], at))
+  old_types = names.of_types(earlier)
+  for at, rename in renames {
+    if not is_first[at] {
+      fail refusal(rename, :repeated, "repeats another's old name")
+    }
+
+    if not names.fitting.has(at) { fail refusal(rename, :fits_no_type, "fits no old type") }
+  }
+
+  refuse_shared_names(earlier, old_types, renames)
   var forward = List<DefinitionId?>()
   var backward: List<DefinitionId?> = List.filled(later.definitions.size, none)
-  for id, name in names.of_types(earlier) {
-    partner = name.map(known => new_types.get(known)) else none
+  for id, naming in old_types {
+    partner = naming.map(known => new_types.get(known.renamed)) else none
     forward.push(partner)
     if partner is some(new_id) { backward[new_id] = id }
   }
@@ -32,9 +57,40 @@ pub fn pair(earlier: Schema, later: Schema) -> Pairing {
   Pairing { forward, backward }
 }
 
-// Returns the name of each definition that's a type.
-fn Names.of_types(edit self, schema: Schema) -> List<NameId?> {
-  var named = List<NameId?>(), namespaces = Map<Size, NameId>()
+fn refuse_shared_names(earlier: Schema, old_types: [Naming?], renames: [Rename]) fails BadRename {
+  var owners = Map<NameId, (DefinitionId, Size?)>()
+  for id, old_type in old_types {
+    naming = old_type else continue
+    (other, other_rename) = owners.get_or_insert(naming.renamed, (id, naming.rename))
+    if other == id { continue }
+    applied = [other_rename, naming.rename].filter_map(at => at).sorted()
+    blamed = applied.last() else panic("two types have different names unless one is renamed")
+    helper = if applied.size > 1 { ", with {wording.rename(renames[applied[0]])}," } else { "" }
+    types = "`{wording.type_name(earlier, other)}` and `{wording.type_name(earlier, id)}`"
+    fail BadRename {
+      rename: renames[blamed],
+      problem: :shared_name,
+      message: "{wording.rename(renames[blamed])}{helper} gives {types} one name",
+    }
+  }
+}
+
+fn refusal(rename: Rename, problem: RenameProblem, why: Str) -> BadRename {
+  BadRename { rename, problem, message: "{wording.rename(rename)} {why}" }
+}
+
+// Returns false if an earlier one has the same old name.
+fn Names.add_rename(edit self, rename: Rename, at: Size) -> Bool {
+  name = @id_of(rename.old_name)
+  if @renamings.has(name) { return false }
+  renamed = @id_of(rename.new_name)
+  @renamings[name] = Naming { name, renamed, rename: at }
+  true
+}
+
+// Names each definition that's a type.
+fn Names.of_types(edit self, schema: Schema) -> List<Naming?> {
+  var named = List<Naming?>(), namespaces = Map<Size, Naming>()
   for definition in schema.definitions {
     if definition.body is :annotation(_) {
       named.push(none)
@@ -45,22 +101,44 @@ fn Names.of_types(edit self, schema: Schema) -> List<NameId?> {
     outer = if definition.parent is some(parent) {
       named[parent] else panic("nothing is nested in an annotation")
     } else {
-      namespaces.get_or_insert_by(source, () => @of_path(schema.files[source].namespace))
+      namespaces.get_or_insert_by(source, () => @of_namespace(schema.files[source].namespace))
     }
 
-    named.push(@inside(outer, definition.name))
+    named.push(@enter(outer, definition.name))
   }
 
   named
 }
 
-fn Names.of_path(edit self, path: Str) -> NameId {
+fn Names.of_namespace(edit self, namespace: Str) -> Naming {
+  var naming = @renaming_of(outermost)
+    else Naming { name: outermost, renamed: outermost, rename: none }
+  for part in parts_of(namespace) { naming = @enter(naming, part) }
+  naming
+}
+
+// A name's own rename is longer than any that applies to what it's in, so that one wins.
+fn Names.enter(edit self, outer: Naming, part: Str) -> Naming {
+  name = @id_inside(outer.name, part)
+  if @renaming_of(name) is some(renaming) { return renaming }
+  renamed = if outer.rename is none { name } else { @id_inside(outer.renamed, part) }
+  Naming { name, renamed, rename: outer.rename }
+}
+
+// Only a type's name, and those that it's inside, are looked up here.
+fn Names.renaming_of(edit self, name: NameId) -> Naming? {
+  renaming = try @renamings.get(name)
+  if renaming.rename is some(at) { @fitting.add(at) }
+  renaming
+}
+
+fn Names.id_of(edit self, full_name: Str) -> NameId {
   var name = outermost
-  for part in parts_of(path) { name = @inside(name, part) }
+  for part in parts_of(full_name.trim_prefix(".")) { name = @id_inside(name, part) }
   name
 }
 
-fn Names.inside(edit self, outer: NameId, part: Str) -> NameId {
+fn Names.id_inside(edit self, outer: NameId, part: Str) -> NameId {
   @ids.get_or_insert((outer, part), @ids.size + 1)
 }
 

@@ -1,7 +1,8 @@
-// Writes the parts of a schema that a break's message names.
+// Writes the things that a comparison's messages name.
 
 must only panic explicitly
 
+import ../breaks { Rename }
 import ../model { Definition, DefinitionId }
 import ../schemanote { Schema }
 
@@ -42,3 +43,5 @@ pub fn form(definition: Definition) -> Text {
   if count == 0 { return noun }
   "{noun} with {count.with_noun("type parameter", "type parameters")}"
 }
+
+pub fn rename(shown: Rename) -> Text { "the rename of `{shown.old_name}` to `{shown.new_name}`" }

@@ -1,4 +1,4 @@
-import schemanote { Comparison, Field, Schema, Source }
+import schemanote { Comparison, Field, Rename, Schema, Source }
 
 pub fn schema_of(text: Str) -> Schema { schemanote.parse([Source { name: "a", text }]) }
 
@@ -24,18 +24,21 @@ pub fn fields_of(schema: Schema, full_name: Str) -> List<Field> {
   fields
 }
 
-pub fn comparison_of(old_text: Str, new_text: Str) -> Comparison {
+pub fn comparison_of(old_text: Str, new_text: Str, renames: [Rename] = []) -> Comparison {
   schemanote.compare(
     schemanote.parse([Source { name: "old", text: old_text }]),
     schemanote.parse([Source { name: "new", text: new_text }]),
+    renames,
   )
 }
 
-pub fn break_lines(old_text: Str, new_text: Str) -> List<Text> {
-  "{comparison_of(old_text, new_text)}".lines().map(line => copy line)
+pub fn break_lines(old_text: Str, new_text: Str, renames: [Rename] = []) -> List<Text> {
+  "{comparison_of(old_text, new_text, renames)}".lines().map(line => copy line)
 }
 
 // Lists each break as "kind: what it hurts".
 pub fn break_kinds(old_text: Str, new_text: Str) -> List<Text> {
   comparison_of(old_text, new_text).breaks.map(found => "{found.kind.name}: {found.hurts}")
 }
+
+pub fn rename(old_name: Str, new_name: Str) -> Rename { Rename { old_name, new_name } }

@@ -3,7 +3,15 @@
 import ./model { Position }
 
 // README.md says when each is reported.
-pub type BreakKind = removed_type | changed_form
+pub type BreakKind =
+  | removed_type
+  | changed_form
+  | added_field
+  | removed_field
+  | added_case
+  | removed_case
+  | moved_name
+  | lost_default
 
 // A break hurts at least one of these.
 pub data Hurts {
@@ -30,6 +38,8 @@ pub data Break {
   kind: BreakKind,
   hurts: Hurts,
   message: Text,
+  // The number of the field or the case, if it's about one.
+  number: Int?,
   old_position: Position,
   new_position: Position?,
 }

@@ -2,18 +2,20 @@
 
 must only panic explicitly
 
-import ../breaks { Break, Hurts }
-import ../model { Definition, DefinitionId }
+import ../breaks { Break, BreakKind, Hurts }
+import ../mistakes { quote }
 import ../schemanote { Schema }
 import ./pairing { Pairing }
+import ./sides { Member, Side }
 import ./wording
 
-// A type as one version has it.
-type Side { schema: read Schema, id: DefinitionId, definition: read Definition }
-
+// An old type and its partner.
 type Pair { was: Side, now: Side }
 
+const old_data = Hurts { old_data: true }
+const old_readers = Hurts { old_readers: true }
 const both = Hurts { old_data: true, old_readers: true }
+const history = Hurts { history: true }
 
 pub fn find(earlier: Schema, later: Schema, partners: Pairing) -> List<Break> {
   var found = List<Break>()
@@ -24,8 +26,9 @@ pub fn find(earlier: Schema, later: Schema, partners: Pairing) -> List<Break> {
     } else {
       found.push(Break {
         kind: :removed_type,
-        hurts: Hurts { old_data: true },
+        hurts: old_data,
         message: "the new version has no type for `{wording.type_name(earlier, id)}`",
+        number: none,
         old_position: definition.position,
         new_position: none,
       })
@@ -35,14 +38,6 @@ pub fn find(earlier: Schema, later: Schema, partners: Pairing) -> List<Break> {
   found
 }
 
-fn Side.new(schema: Schema, id: DefinitionId) -> Side {
-  Side { schema, id, definition: schema.definitions[id] }
-}
-
-fn Side.is_record(self) -> Bool { @definition.body is :record(_) }
-
-fn Side.name(self) -> Text { "`{wording.type_name(@schema, @id)}`" }
-
 fn Pair.breaks(self) -> List<Break> {
   if @was.is_record() != @now.is_record()
       or @was.definition.parameters.size != @now.definition.parameters.size {
@@ -50,15 +45,84 @@ fn Pair.breaks(self) -> List<Break> {
     return [@at_type(:changed_form, both, change)]
   }
 
-  []
+  var found = List<Break>()
+  for was in @was.members {
+    found.append(if @now.member(was.number) is some(now) { @kept(was, now) } else { @removed(was) })
+  }
+
+  for now in @now.members {
+    if @was.member(now.number) is none { found.append(@added(now)) }
+  }
+
+  // The sort is stable, and each number's breaks were found in the order of their kinds.
+  found.sort_by(each => each.number else 0)
+  found
 }
 
-fn Pair.at_type(self, kind: breaks.BreakKind, hurts: Hurts, change: Str) -> Break {
+fn Pair.added(self, now: Member) -> List<Break> {
+  if not @now.is_record() {
+    return [@at_member(:added_case, old_readers, now, "is added")]
+  }
+
+  if now.can_be_filled() { return [] }
+  [@at_member(:added_field, old_data, now, "is added, and is required")]
+}
+
+fn Pair.removed(self, was: Member) -> List<Break> {
+  var found = List<Break>()
+  if not @was.is_record() {
+    found.push(@at_member(:removed_case, old_data, was, "is removed"))
+  } else if not was.can_be_filled() {
+    found.push(@at_member(:removed_field, old_readers, was, "is removed, and was required"))
+  }
+
+  found
+}
+
+fn Pair.kept(self, was: Member, now: Member) -> List<Break> {
+  if @moved_name(was, now) is some(change) { return [@at_member(:moved_name, both, was, change)] }
+  var found = List<Break>()
+  if was.has_default and not now.can_be_filled() {
+    found.push(@at_member(:lost_default, history, now, "loses its default"))
+  }
+
+  found
+}
+
+// A name that moves to another number shows that this one has come to mean something else.
+fn Pair.moved_name(self, was: Member, now: Member) -> Text? {
+  if was.name == now.name { return none }
+  evidence = if @now.number_of(was.name) is some(number) {
+    "{quote(was.name)} is now {number}"
+  } else {
+    "{quote(now.name)} was {try @was.number_of(now.name)}"
+  }
+
+  "is renamed {quote(now.name)}, while {evidence}"
+}
+
+fn Pair.at_type(self, kind: BreakKind, hurts: Hurts, change: Str) -> Break {
   Break {
     kind,
     hurts,
-    message: "{@now.name()} {change}",
+    message: "{@name()} {change}",
+    number: none,
     old_position: @was.definition.position,
     new_position: @now.definition.position,
   }
 }
+
+fn Pair.at_member(self, kind: BreakKind, hurts: Hurts, member: Member, change: Str) -> Break {
+  noun = if @now.is_record() { "field" } else { "case" }
+  number = member.number
+  Break {
+    kind,
+    hurts,
+    message: "{noun} {number} {quote(member.name)} of {@name()} {change}",
+    number,
+    old_position: @was.member(number)?.position else @was.definition.position,
+    new_position: @now.member(number)?.position else @now.definition.position,
+  }
+}
+
+fn Pair.name(self) -> Text { "`{wording.type_name(@now.schema, @now.id)}`" }

@@ -14,6 +14,7 @@ test "a type that's gone has only an old position" {
       kind: :removed_type,
       hurts: Hurts { old_data: true },
       message: "the new version has no type for `B`",
+      number: none,
       old_position: Position { source: 0, line: 1, column: 20 },
       new_position: none,
     },

@@ -11,6 +11,7 @@ pub type BreakKind =
   | added_case
   | removed_case
   | moved_name
+  | changed_type
   | lost_default
 
 // A break hurts at least one of these.

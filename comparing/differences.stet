@@ -7,10 +7,11 @@ import ../mistakes { quote }
 import ../schemanote { Schema }
 import ./pairing { Pairing }
 import ./sides { Member, Side }
+import ./widening { reads_as }
 import ./wording
 
 // An old type and its partner.
-type Pair { was: Side, now: Side }
+type Pair { was: Side, now: Side, partners: read Pairing }
 
 const old_data = Hurts { old_data: true }
 const old_readers = Hurts { old_readers: true }
@@ -22,7 +23,7 @@ pub fn find(earlier: Schema, later: Schema, partners: Pairing) -> List<Break> {
   for id, definition in earlier.definitions {
     if definition.body is :annotation(_) { continue }
     if partners.forward[id] is some(partner) {
-      found.append(Pair { was: Side(earlier, id), now: Side(later, partner) }.breaks())
+      found.append(Pair { was: Side(earlier, id), now: Side(later, partner), partners }.breaks())
     } else {
       found.push(Break {
         kind: :removed_type,
@@ -82,6 +83,11 @@ fn Pair.removed(self, was: Member) -> List<Break> {
 fn Pair.kept(self, was: Member, now: Member) -> List<Break> {
   if @moved_name(was, now) is some(change) { return [@at_member(:moved_name, both, was, change)] }
   var found = List<Break>()
+  hurts = @hurt_by_types(was, now)
+  if hurts.old_data or hurts.old_readers {
+    found.push(@at_member(:changed_type, hurts, now, @type_change(was, now)))
+  }
+
   if was.has_default and not now.can_be_filled() {
     found.push(@at_member(:lost_default, history, now, "loses its default"))
   }
@@ -99,6 +105,30 @@ fn Pair.moved_name(self, was: Member, now: Member) -> Text? {
   }
 
   "is renamed {quote(now.name)}, while {evidence}"
+}
+
+fn Pair.hurt_by_types(self, was: Member, now: Member) -> Hurts {
+  match (was.held, now.held) {
+    (some(old_type), some(new_type)) => Hurts {
+      old_data: not reads_as(old_type, new_type, @partners.forward),
+      old_readers: not reads_as(new_type, old_type, @partners.backward),
+    }
+    (none, none) => Hurts {}
+    else => both
+  }
+}
+
+fn Pair.type_change(self, was: Member, now: Member) -> Text {
+  (old_text, new_text) = (held_text(@was, was), held_text(@now, now))
+  if old_text != new_text { return "changes from {old_text} to {new_text}" }
+
+  // That takes a rename, or a parameter's name in a new place.
+  "is still written {new_text}, but a name in that now means another type"
+}
+
+fn held_text(side: Side, member: Member) -> Text {
+  held = member.held else return "no payload"
+  "`{wording.type_text(side.schema, side.id, held)}`"
 }
 
 fn Pair.at_type(self, kind: BreakKind, hurts: Hurts, change: Str) -> Break {

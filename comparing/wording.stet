@@ -3,7 +3,7 @@
 must only panic explicitly
 
 import ../breaks { Rename }
-import ../model { Definition, DefinitionId }
+import ../model { Definition, DefinitionId, Type }
 import ../schemanote { Schema }
 
 const max_name_size = 200
@@ -21,6 +21,10 @@ pub fn type_name(schema: Schema, id: DefinitionId) -> Text {
     }
   }
 
+  cut(name)
+}
+
+fn cut(name: Str) -> Text {
   if name.size <= max_name_size { name } else { "…{name.last_bytes(max_name_size)}" }
 }
 
@@ -45,3 +49,17 @@ pub fn form(definition: Definition) -> Text {
 }
 
 pub fn rename(shown: Rename) -> Text { "the rename of `{shown.old_name}` to `{shown.new_name}`" }
+
+// Writes a type that's used in the definition `owner`. Unlike Schema.type_text, it cuts long names.
+pub fn type_text(schema: Schema, owner: DefinitionId, shown: Type) -> Text {
+  match shown {
+    :scalar(scalar) => scalar.name
+    :list(item) => "list<{type_text(schema, owner, item)}>"
+    :map(key, item) => "map<{type_text(schema, owner, key)}, {type_text(schema, owner, item)}>"
+    :optional(inner) => "{type_text(schema, owner, inner)}?"
+    :parameter(place) => cut(schema.definitions[owner].parameters[place])
+    :named(id, arguments) if arguments.is_empty() => type_name(schema, id)
+    :named(id, arguments) =>
+      "{type_name(schema, id)}<{arguments.map(each => type_text(schema, owner, each)).join(", ")}>"
+  }
+}

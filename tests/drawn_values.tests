@@ -41,7 +41,7 @@ fn substituted(held: Type, arguments: [Type]) -> Type {
 }
 
 // Works out an integer type's least and greatest numbers from its name.
-fn bounds(scalar: Scalar) -> (i128, i128)? {
+pub fn bounds(scalar: Scalar) -> (i128, i128)? {
   bits = try scalar.name.trim_start_chars(ascii_set("iu")).to_int()
   var count: i128 = 1
   for _ in 0..bits { count *= 2 }

@@ -25,6 +25,13 @@ test "a rename carries along what's inside" {
   expect break_lines(shop, shop.replace("Order", "Sale"), [rename("shop.Order", "shop.Sale")]) == []
 }
 
+test "a use of a type with no partner is a break too" {
+  expect break_lines(shop, store, [rename("shop", "store")]) == [
+    "new:1:35: field 1 `lines` of `store.Order` changes from `list<shop.Order.Line>` to `list<store.Item>`, which hurts old data and old readers (see old:1:34)",
+    "old:1:60: the new version has no type for `shop.Order.Line`, which hurts old data",
+  ]
+}
+
 test "the longest rename that fits applies, in either order" {
   renames = [rename("shop", "store"), rename("shop.Order.Line", "store.Item")]
   expect break_lines(shop, store, each(copy renames[..], renames.reversed())) == []

@@ -13,6 +13,8 @@ pub type BreakKind =
   | moved_name
   | changed_type
   | lost_default
+  | unreserved_number
+  | dropped_reservation
 
 // A break hurts at least one of these.
 pub data Hurts {
@@ -39,7 +41,7 @@ pub data Break {
   kind: BreakKind,
   hurts: Hurts,
   message: Text,
-  // The number of the field or the case, if it's about one.
+  // The number of the field or the case that it's about, or the first of a run that was reserved.
   number: Int?,
   old_position: Position,
   new_position: Position?,

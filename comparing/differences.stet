@@ -55,6 +55,11 @@ fn Pair.breaks(self) -> List<Break> {
     if @was.member(now.number) is none { found.append(@added(now)) }
   }
 
+  for run in @was.reserved.dropped_by(@now.reserved) {
+    change = "no longer reserves {wording.numbers(run)}"
+    found.push(@at_type(:dropped_reservation, history, change, run.first))
+  }
+
   // The sort is stable, and each number's breaks were found in the order of their kinds.
   found.sort_by(each => each.number else 0)
   found
@@ -75,6 +80,11 @@ fn Pair.removed(self, was: Member) -> List<Break> {
     found.push(@at_member(:removed_case, old_data, was, "is removed"))
   } else if not was.can_be_filled() {
     found.push(@at_member(:removed_field, old_readers, was, "is removed, and was required"))
+  }
+
+  if not @now.reserved.has(was.number) {
+    change = "is removed, and its number isn't reserved"
+    found.push(@at_member(:unreserved_number, history, was, change))
   }
 
   found
@@ -131,12 +141,12 @@ fn held_text(side: Side, member: Member) -> Text {
   "`{wording.type_text(side.schema, side.id, held)}`"
 }
 
-fn Pair.at_type(self, kind: BreakKind, hurts: Hurts, change: Str) -> Break {
+fn Pair.at_type(self, kind: BreakKind, hurts: Hurts, change: Str, number: Int? = none) -> Break {
   Break {
     kind,
     hurts,
     message: "{@name()} {change}",
-    number: none,
+    number,
     old_position: @was.definition.position,
     new_position: @now.definition.position,
   }

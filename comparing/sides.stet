@@ -4,6 +4,7 @@ must only panic explicitly
 
 import ../model { Body, Definition, DefinitionId, Position, Type }
 import ../schemanote { Schema }
+import ./reservations { Reservations }
 
 // A field or a case. `held` is a field's type, or a case's payload.
 pub data Member { number: Int, name: Str, held: read Type?, has_default: Bool, position: Position }
@@ -13,6 +14,7 @@ pub type Side {
   pub readonly id: DefinitionId,
   pub readonly definition: read Definition,
   pub readonly members: List<Member>,
+  pub readonly reserved: Reservations,
   indexes: Map<Int, Size>,
   numbers: Map<Str, Int>,
 }
@@ -26,7 +28,15 @@ pub fn Side.new(schema: Schema, id: DefinitionId) -> Side {
     numbers[member.name] = member.number
   }
 
-  Side { schema, id, definition, members, indexes, numbers }
+  Side {
+    schema,
+    id,
+    definition,
+    members,
+    reserved: Reservations(definition.reserved),
+    indexes,
+    numbers,
+  }
 }
 
 fn members_of(body: Body) -> List<Member> {

@@ -5,6 +5,7 @@ must only panic explicitly
 import ../breaks { Rename }
 import ../model { Definition, DefinitionId, Type }
 import ../schemanote { Schema }
+import ./reservations { Run }
 
 const max_name_size = 200
 
@@ -62,4 +63,10 @@ pub fn type_text(schema: Schema, owner: DefinitionId, shown: Type) -> Text {
     :named(id, arguments) =>
       "{type_name(schema, id)}<{arguments.map(each => type_text(schema, owner, each)).join(", ")}>"
   }
+}
+
+// Writes a run of numbers as a reservation would.
+pub fn numbers(run: Run) -> Text {
+  if run.first == run.last { return "{run.first}" }
+  if run.last == Int.max_value() { "{run.first} to max" } else { "{run.first} to {run.last}" }
 }

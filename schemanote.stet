@@ -294,6 +294,8 @@ pub fn Comparison.line(self, found: Break) -> Text {
 // renames. A rename carries along what's inside, and the longest that fits applies.
 pub fn compare(old_schema: Schema, new_schema: Schema, renames: [Rename] = []) -> Comparison
     fails BadRename {
+  claim terminates
+
   partners = pairing.pair(old_schema, new_schema, renames)
   Comparison {
     old_source_names: old_schema.files.map(file => copy file.name),

@@ -19,6 +19,8 @@ const both = Hurts { old_data: true, old_readers: true }
 const history = Hurts { history: true }
 
 pub fn find(earlier: Schema, later: Schema, partners: Pairing) -> List<Break> {
+  proved require partners.fits(earlier.definitions, later.definitions)
+
   var found = List<Break>()
   for id, definition in earlier.definitions {
     if definition.body is :annotation(_) { continue }
@@ -91,6 +93,8 @@ fn Pair.removed(self, was: Member) -> List<Break> {
 }
 
 fn Pair.kept(self, was: Member, now: Member) -> List<Break> {
+  proved require @was.links(was) and @now.links(now)
+
   if @moved_name(was, now) is some(change) { return [@at_member(:moved_name, both, was, change)] }
   var found = List<Break>()
   hurts = @hurt_by_types(was, now)
@@ -129,6 +133,8 @@ fn Pair.hurt_by_types(self, was: Member, now: Member) -> Hurts {
 }
 
 fn Pair.type_change(self, was: Member, now: Member) -> Text {
+  proved require @was.links(was) and @now.links(now)
+
   (old_text, new_text) = (held_text(@was, was), held_text(@now, now))
   if old_text != new_text { return "changes from {old_text} to {new_text}" }
 
@@ -137,6 +143,8 @@ fn Pair.type_change(self, was: Member, now: Member) -> Text {
 }
 
 fn held_text(side: Side, member: Member) -> Text {
+  proved require side.links(member)
+
   held = member.held else return "no payload"
   "`{wording.type_text(side.schema, side.id, held)}`"
 }

@@ -3,13 +3,29 @@
 must only panic explicitly
 
 import ../breaks { BadRename, Rename, RenameProblem }
-import ../model { DefinitionId }
+import ../model { Definition, DefinitionId }
 import ../schemanote { Schema }
 import ./wording
 
 // `forward` has the partner of each old definition, and `backward` that of each new one. An
 // annotation has none.
 pub data Pairing { forward: List<DefinitionId?>, backward: List<DefinitionId?> }
+
+// Only types have partners, and a new type is the partner of the old one that it has.
+pub spec fn Pairing.fits(self, earlier: [Definition], later: [Definition]) -> Bool {
+  @forward.size == earlier.size
+    and @backward.size == later.size
+    and (every id, partner in @forward {
+      if partner is some(other) {
+        other < later.size and is_type(earlier[id]) and is_type(later[other])
+      }
+    })
+    and every id, partner in @backward {
+      if partner is some(other) { other < earlier.size and @forward[other] == id }
+    }
+}
+
+pub spec fn is_type(definition: Definition) -> Bool { definition.body is not :annotation(_) }
 
 // Stands for a full name. Writing each one out would copy a long namespace for every type in it.
 type NameId = Size
@@ -30,10 +46,18 @@ type Names {
 }
 
 pub fn pair(earlier: Schema, later: Schema, renames: [Rename]) -> Pairing fails BadRename {
+  claim if succeeds { result.fits(earlier.definitions, later.definitions) }
+
   var names = Names {}, new_types = Map<NameId, DefinitionId>()
 
   // The new types are named first, so that no rename applies to them.
-  for id, naming in names.of_types(later) { new_types[naming?.name else continue] = id }
+  for id, naming in names.of_types(later) {
+    invariant every _, known in new_types {
+      known < later.definitions.size and is_type(later.definitions[known])
+    }
+
+    new_types[naming?.name else continue] = id
+  }
 
   is_first = List.filled_by(renames.size, at => names.add_rename(renames[at], at))
   old_types = names.of_types(earlier)
@@ -46,11 +70,13 @@ pub fn pair(earlier: Schema, later: Schema, renames: [Rename]) -> Pairing fails 
   }
 
   refuse_shared_names(earlier, old_types, renames)
-  var forward = List<DefinitionId?>()
+  forward: List<DefinitionId?> = old_types.map(naming => new_types.get(try naming?.renamed))
   var backward: List<DefinitionId?> = List.filled(later.definitions.size, none)
-  for id, naming in old_types {
-    partner = naming.map(known => new_types.get(known.renamed)) else none
-    forward.push(partner)
+  for id, partner in forward {
+    invariant backward.size == later.definitions.size and every new_id, known in backward {
+      if known is some(old_id) { old_id < forward.size and forward[old_id] == new_id }
+    }
+
     if partner is some(new_id) { backward[new_id] = id }
   }
 
@@ -58,19 +84,24 @@ pub fn pair(earlier: Schema, later: Schema, renames: [Rename]) -> Pairing fails 
 }
 
 fn refuse_shared_names(earlier: Schema, old_types: [Naming?], renames: [Rename]) fails BadRename {
+  proved require old_types.size == earlier.definitions.size
+
   var owners = Map<NameId, (DefinitionId, Size?)>()
   for id, old_type in old_types {
     naming = old_type else continue
     (other, other_rename) = owners.get_or_insert(naming.renamed, (id, naming.rename))
     if other == id { continue }
-    applied = [other_rename, naming.rename].filter_map(at => at).sorted()
+    applied = [other_rename, naming.rename]
+      .filter_map(at => at)
+      .sorted()
+      .map(at => renames.get(at) else panic("a naming's rename is one of these"))
     blamed = applied.last() else panic("two types have different names unless one is renamed")
-    helper = if applied.size > 1 { ", with {wording.rename(renames[applied[0]])}," } else { "" }
+    helper = if applied.size > 1 { ", with {wording.rename(applied[0])}," } else { "" }
     types = "`{wording.type_name(earlier, other)}` and `{wording.type_name(earlier, id)}`"
     fail BadRename {
-      rename: renames[blamed],
+      rename: blamed,
       problem: :shared_name,
-      message: "{wording.rename(renames[blamed])}{helper} gives {types} one name",
+      message: "{wording.rename(blamed)}{helper} gives {types} one name",
     }
   }
 }
@@ -90,6 +121,9 @@ fn Names.add_rename(edit self, rename: Rename, at: Size) -> Bool {
 
 // Names each definition that's a type.
 fn Names.of_types(edit self, schema: Schema) -> List<Naming?> {
+  claim result.size == schema.definitions.size
+    and every id, naming in result { (naming is not none) == is_type(schema.definitions[id]) }
+
   var named = List<Naming?>(), namespaces = Map<Size, Naming>()
   for definition in schema.definitions {
     if definition.body is :annotation(_) {

@@ -3,6 +3,7 @@
 must only panic explicitly
 
 import ../model { Body, Definition, DefinitionId, Position, Type }
+import ../rules { heads, is_linked }
 import ../schemanote { Schema }
 import ./reservations { Reservations }
 
@@ -18,8 +19,20 @@ pub type Side {
   indexes: Map<Int, Size>,
   numbers: Map<Str, Int>,
 }
+  claim @id < @schema.definitions.size and identical(@definition, @schema.definitions[@id])
+  claim every member in @members { @links(member) }
+  claim every _, at in @indexes { at < @members.size }
+
+// The member's type, if it has one, means something in this definition.
+pub spec fn Side.links(self, member: Member) -> Bool {
+  if member.held is some(held) {
+    is_linked(held, heads(@schema.definitions), @definition.parameters.size)
+  }
+}
 
 pub fn Side.new(schema: Schema, id: DefinitionId) -> Side {
+  proved require id < schema.definitions.size
+
   definition = schema.definitions[id]
   members = members_of(definition.body)
   var indexes = Map<Int, Size>(), numbers = Map<Str, Int>()

@@ -4,6 +4,7 @@ must only panic explicitly
 
 import ../breaks { Rename }
 import ../model { Definition, DefinitionId, Type }
+import ../rules { heads, is_linked }
 import ../schemanote { Schema }
 import ./reservations { Run }
 
@@ -12,8 +13,12 @@ const max_name_size = 200
 // A long full name is cut, since many messages may repeat it. It's the end that's kept, because
 // that's what tells apart the types of one namespace.
 pub fn type_name(schema: Schema, id: DefinitionId) -> Text {
+  proved require id < schema.definitions.size
+
   var name = "", at = id
   loop {
+    decreases at
+
     definition = schema.definitions[at]
     name = joined(definition.name, name)
     at = definition.parent else {
@@ -53,6 +58,9 @@ pub fn rename(shown: Rename) -> Text { "the rename of `{shown.old_name}` to `{sh
 
 // Writes a type that's used in the definition `owner`. Unlike Schema.type_text, it cuts long names.
 pub fn type_text(schema: Schema, owner: DefinitionId, shown: Type) -> Text {
+  proved require owner < schema.definitions.size
+    and is_linked(shown, heads(schema.definitions), schema.definitions[owner].parameters.size)
+
   match shown {
     :scalar(scalar) => scalar.name
     :list(item) => "list<{type_text(schema, owner, item)}>"

@@ -47,6 +47,18 @@ pub data Break {
   new_position: Position?,
 }
 
+pub spec fn spare_old_data(found: [Break]) -> Bool {
+  every each in found { not each.hurts.old_data }
+}
+
+pub spec fn spare_old_readers(found: [Break]) -> Bool {
+  every each in found { not each.hurts.old_readers }
+}
+
+pub spec fn spare_history(found: [Break]) -> Bool {
+  every each in found { not each.hurts.history }
+}
+
 // From a type's or a namespace's old full name to its new one. The outermost scope's name is empty.
 pub data Rename { old_name: Text, new_name: Text }
 

@@ -1,9 +1,16 @@
 // Finds what breaks between each old type and its partner.
 
+part differences_proofs
+
 must only panic explicitly
 
-import ../breaks { Break, BreakKind, Hurts }
+import ../breaks { Break, BreakKind, Hurts, spare_history, spare_old_data, spare_old_readers }
 import ../mistakes { quote }
+import ../model { Definition }
+import ../release_rules {
+  has_slot, can_read, can_read_all, held_widens, is_type, keeps_all_history, keeps_history,
+}
+import ../rules { is_reserved }
 import ../schemanote { Schema }
 import ./pairing { Pairing }
 import ./sides { Member, Side }
@@ -20,9 +27,31 @@ const history = Hurts { history: true }
 
 pub fn find(earlier: Schema, later: Schema, partners: Pairing) -> List<Break> {
   proved require partners.fits(earlier.definitions, later.definitions)
+  claim if spare_old_data(result) {
+    can_read_all(earlier.definitions, later.definitions, partners.forward)
+      and every id, definition in earlier.definitions {
+        is_type(definition) == (partners.forward[id] is not none)
+      }
+  }
+
+  claim if spare_old_readers(result) {
+    can_read_all(later.definitions, earlier.definitions, partners.backward)
+  }
+
+  claim if spare_old_data(result) and spare_history(result) {
+    keeps_all_history(earlier.definitions, later.definitions, partners.forward)
+  }
 
   var found = List<Break>()
   for id, definition in earlier.definitions {
+    invariant every done in 0..id {
+      if partners.forward[done] is some(partner) {
+        accounts_for(found, earlier.definitions[done], later.definitions[partner], partners)
+      } else {
+        not is_type(earlier.definitions[done]) or not spare_old_data(found)
+      }
+    }
+
     if definition.body is :annotation(_) { continue }
     if partners.forward[id] is some(partner) {
       found.append(Pair { was: Side(earlier, id), now: Side(later, partner), partners }.breaks())
@@ -42,6 +71,8 @@ pub fn find(earlier: Schema, later: Schema, partners: Pairing) -> List<Break> {
 }
 
 fn Pair.breaks(self) -> List<Break> {
+  claim accounts_for(result, @was.definition, @now.definition, @partners)
+
   if @was.is_record() != @now.is_record()
       or @was.definition.parameters.size != @now.definition.parameters.size {
     change = "changes from {wording.form(@was.definition)} to {wording.form(@now.definition)}"
@@ -49,18 +80,20 @@ fn Pair.breaks(self) -> List<Break> {
   }
 
   var found = List<Break>()
-  for was in @was.members {
+  for at, was in @was.members {
+    invariant every i in 0..at { @accounts_for_old(found, @was.members[i]) }
+
     found.append(if @now.member(was.number) is some(now) { @kept(was, now) } else { @removed(was) })
   }
 
-  for now in @now.members {
+  for at, now in @now.members {
+    invariant every was in @was.members { @accounts_for_old(found, was) }
+    invariant every i in 0..at { @accounts_for_new(found, @now.members[i]) }
+
     if @was.member(now.number) is none { found.append(@added(now)) }
   }
 
-  for run in @was.reserved.dropped_by(@now.reserved) {
-    change = "no longer reserves {wording.numbers(run)}"
-    found.push(@at_type(:dropped_reservation, history, change, run.first))
-  }
+  found.append(@dropped_reservations())
 
   // The sort is stable, and each number's breaks were found in the order of their kinds.
   found.sort_by(each => each.number else 0)
@@ -68,19 +101,23 @@ fn Pair.breaks(self) -> List<Break> {
 }
 
 fn Pair.added(self, now: Member) -> List<Break> {
+  claim @accounts_for_added(result, now)
+
   if not @now.is_record() {
     return [@at_member(:added_case, old_readers, now, "is added")]
   }
 
-  if now.can_be_filled() { return [] }
+  if now.can_be_filled { return [] }
   [@at_member(:added_field, old_data, now, "is added, and is required")]
 }
 
 fn Pair.removed(self, was: Member) -> List<Break> {
+  claim @accounts_for_removed(result, was)
+
   var found = List<Break>()
   if not @was.is_record() {
     found.push(@at_member(:removed_case, old_data, was, "is removed"))
-  } else if not was.can_be_filled() {
+  } else if not was.can_be_filled {
     found.push(@at_member(:removed_field, old_readers, was, "is removed, and was required"))
   }
 
@@ -93,7 +130,9 @@ fn Pair.removed(self, was: Member) -> List<Break> {
 }
 
 fn Pair.kept(self, was: Member, now: Member) -> List<Break> {
-  proved require @was.links(was) and @now.links(now)
+  proved require @was.admits(was) and @now.admits(now)
+  proved require @was.is_record() == @now.is_record()
+  claim @accounts_for_kept(result, was, now)
 
   if @moved_name(was, now) is some(change) { return [@at_member(:moved_name, both, was, change)] }
   var found = List<Break>()
@@ -102,11 +141,26 @@ fn Pair.kept(self, was: Member, now: Member) -> List<Break> {
     found.push(@at_member(:changed_type, hurts, now, @type_change(was, now)))
   }
 
-  if was.has_default and not now.can_be_filled() {
+  if was.has_default and not now.can_be_filled {
     found.push(@at_member(:lost_default, history, now, "loses its default"))
   }
 
   found
+}
+
+fn Pair.dropped_reservations(self) -> List<Break> {
+  claim if spare_history(result) {
+    every number: Int {
+      if is_reserved(number, @was.definition.reserved) {
+        is_reserved(number, @now.definition.reserved)
+      }
+    }
+  }
+
+  @was.reserved.dropped_by(@now.reserved).map(run => {
+    change = "no longer reserves {wording.numbers(run)}"
+    @at_type(:dropped_reservation, history, change, run.first)
+  })
 }
 
 // A name that moves to another number shows that this one has come to mean something else.
@@ -133,7 +187,7 @@ fn Pair.hurt_by_types(self, was: Member, now: Member) -> Hurts {
 }
 
 fn Pair.type_change(self, was: Member, now: Member) -> Text {
-  proved require @was.links(was) and @now.links(now)
+  proved require @was.admits(was) and @now.admits(now)
 
   (old_text, new_text) = (held_text(@was, was), held_text(@now, now))
   if old_text != new_text { return "changes from {old_text} to {new_text}" }
@@ -143,7 +197,7 @@ fn Pair.type_change(self, was: Member, now: Member) -> Text {
 }
 
 fn held_text(side: Side, member: Member) -> Text {
-  proved require side.links(member)
+  proved require side.admits(member)
 
   held = member.held else return "no payload"
   "`{wording.type_text(side.schema, side.id, held)}`"

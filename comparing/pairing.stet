@@ -4,6 +4,7 @@ must only panic explicitly
 
 import ../breaks { BadRename, Rename, RenameProblem }
 import ../model { Definition, DefinitionId }
+import ../release_rules { is_type }
 import ../schemanote { Schema }
 import ./wording
 
@@ -24,8 +25,6 @@ pub spec fn Pairing.fits(self, earlier: [Definition], later: [Definition]) -> Bo
       if partner is some(other) { other < earlier.size and @forward[other] == id }
     }
 }
-
-pub spec fn is_type(definition: Definition) -> Bool { definition.body is not :annotation(_) }
 
 // Stands for a full name. Writing each one out would copy a long namespace for every type in it.
 type NameId = Size

@@ -3,12 +3,21 @@
 must only panic explicitly
 
 import ../model { Body, Definition, DefinitionId, Position, Type }
-import ../rules { heads, is_linked }
+import ../release_rules { Slot, has_slot, slots }
+import ../rules { heads, is_linked, is_reserved }
 import ../schemanote { Schema }
 import ./reservations { Reservations }
 
 // A field or a case. `held` is a field's type, or a case's payload.
-pub data Member { number: Int, name: Str, held: read Type?, has_default: Bool, position: Position }
+pub data Member {
+  number: Int,
+  name: Str,
+  held: read Type?,
+  has_default: Bool,
+  // A reader can fill in the field where data lacks it.
+  can_be_filled: Bool,
+  position: Position,
+}
 
 pub type Side {
   pub readonly schema: read Schema,
@@ -20,14 +29,29 @@ pub type Side {
   numbers: Map<Str, Int>,
 }
   claim @id < @schema.definitions.size and identical(@definition, @schema.definitions[@id])
-  claim every member in @members { @links(member) }
-  claim every _, at in @indexes { at < @members.size }
-
-// The member's type, if it has one, means something in this definition.
-pub spec fn Side.links(self, member: Member) -> Bool {
-  if member.held is some(held) {
-    is_linked(held, heads(@schema.definitions), @definition.parameters.size)
+  claim every member in @members { @admits(member) }
+  claim are_slots(@members, slots(@definition.body))
+  claim every number, at in @indexes { at < @members.size and @members[at].number == number }
+  claim every at, member in @members { @indexes.get(member.number) == at }
+  claim every number: Int {
+    @reserved.include(number) == is_reserved(number, @definition.reserved)
   }
+
+pub spec fn are_slots(members: [Member], known: [Slot]) -> Bool {
+  members.size == known.size and every at, member in members {
+    member.number == known[at].number
+      and member.held == known[at].held
+      and member.can_be_filled == known[at].can_be_filled
+  }
+}
+
+// The member could be one of this definition's.
+pub spec fn Side.admits(self, member: Member) -> Bool {
+  member.can_be_filled
+      == (member.has_default or (@is_record() and member.held is some(:optional(_))))
+    and if member.held is some(held) {
+      is_linked(held, heads(@schema.definitions), @definition.parameters.size)
+    }
 }
 
 pub fn Side.new(schema: Schema, id: DefinitionId) -> Side {
@@ -53,12 +77,15 @@ pub fn Side.new(schema: Schema, id: DefinitionId) -> Side {
 }
 
 fn members_of(body: Body) -> List<Member> {
+  claim are_slots(result, slots(body))
+
   match body {
     :record(fields) => fields.map(field => Member {
       number: field.number,
       name: field.name,
       held: field.field_type,
       has_default: field.default is not none,
+      can_be_filled: field.default is not none or field.field_type is :optional(_),
       position: field.position,
     })
     :enum(cases) | :variant(cases) => cases.map(case => Member {
@@ -66,6 +93,7 @@ fn members_of(body: Body) -> List<Member> {
       name: case.name,
       held: case.payload,
       has_default: false,
+      can_be_filled: false,
       position: case.position,
     })
     :annotation(_) => []
@@ -74,9 +102,14 @@ fn members_of(body: Body) -> List<Member> {
 
 pub fn Side.is_record(self) -> Bool { @definition.body is :record(_) }
 
-pub fn Side.member(self, number: Int) -> read Member? { @members[try @indexes.get(number)] }
+pub fn Side.member(self, number: Int) -> read Member? {
+  claim (result is not none) == has_slot(@definition, number)
+  claim if result is some(found) { found.number == number and @admits(found) }
+  claim every member in @members {
+    if member.number == number { identical(result, some(member)) }
+  }
+
+  @members[try @indexes.get(number)]
+}
 
 pub fn Side.number_of(self, name: Str) -> Int? { @numbers.get(name) }
-
-// Says whether a reader can fill in the field where data lacks it.
-pub fn Member.can_be_filled(self) -> Bool { @has_default or @held is some(:optional(_)) }

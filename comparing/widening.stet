@@ -3,10 +3,13 @@
 must only panic explicitly
 
 import ../model { DefinitionId, Scalar, Type }
+import ../release_rules { scalar_widens, widens }
 
 // `partners` has the reader's definition for each of the writer's. What's inside a named type isn't
 // looked at, since a break in there is reported there.
 pub fn reads_as(written: Type, wanted: Type, partners: [DefinitionId?]) -> Bool {
+  claim result == widens(written, wanted, partners)
+
   match (written, wanted) {
     (:optional(inner), :optional(wider)) | (:list(inner), :list(wider)) =>
       reads_as(inner, wider, partners)
@@ -31,6 +34,8 @@ pub fn reads_as(written: Type, wanted: Type, partners: [DefinitionId?]) -> Bool 
 }
 
 fn holds_all_of(wider: Scalar, scalar: Scalar) -> Bool {
+  claim result == scalar_widens(scalar, wider)
+
   wider == scalar or match wider {
     :u16 => scalar is :u8
     :u32 => scalar is :u8 | :u16

@@ -1,0 +1,41 @@
+// What the proofs know of a Pair, from the breaks that weren't found.
+
+part of differences
+
+// `found` has a break for each way in which the pair of definitions falls short.
+spec fn accounts_for(found: [Break], was: Definition, now: Definition, partners: Pairing) -> Bool {
+  (if spare_old_data(found) { can_read(was, now, partners.forward) })
+    and (if spare_old_readers(found) { can_read(now, was, partners.backward) })
+    and if spare_old_data(found) and spare_history(found) { keeps_history(was, now) }
+}
+
+// The same, for a member that both versions have.
+spec fn Pair.accounts_for_kept(self, found: [Break], was: Member, now: Member) -> Bool {
+  (if spare_old_data(found) { held_widens(was.held, now.held, @partners.forward) })
+    and (if spare_old_readers(found) { held_widens(now.held, was.held, @partners.backward) })
+    and if spare_old_data(found) and spare_history(found) and was.can_be_filled {
+      now.can_be_filled
+    }
+}
+
+spec fn Pair.accounts_for_removed(self, found: [Break], was: Member) -> Bool {
+  (if spare_old_data(found) { @was.is_record() })
+    and (if spare_old_readers(found) { not @was.is_record() or was.can_be_filled })
+    and if spare_history(found) { is_reserved(was.number, @now.definition.reserved) }
+}
+
+spec fn Pair.accounts_for_added(self, found: [Break], now: Member) -> Bool {
+  (if spare_old_data(found) { not @now.is_record() or now.can_be_filled })
+    and if spare_old_readers(found) { @now.is_record() }
+}
+
+spec fn Pair.accounts_for_old(self, found: [Break], was: Member) -> Bool {
+  (has_slot(@now.definition, was.number) or @accounts_for_removed(found, was))
+    and every now in @now.members {
+      if now.number == was.number { @accounts_for_kept(found, was, now) }
+    }
+}
+
+spec fn Pair.accounts_for_new(self, found: [Break], now: Member) -> Bool {
+  has_slot(@was.definition, now.number) or @accounts_for_added(found, now)
+}

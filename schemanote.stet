@@ -294,6 +294,14 @@ pub fn Comparison.line(self, found: Break) -> Text {
 // renames. A rename carries along what's inside, and the longest that fits applies.
 pub fn compare(old_schema: Schema, new_schema: Schema, renames: [Rename] = []) -> Comparison
     fails BadRename {
+  // proved.stet says what follows from this for data.
+  claim if succeeds {
+    pairing.pair(old_schema, new_schema, renames) returns chosen
+      and differences.accounts_for_all(
+        result.breaks, old_schema.definitions, new_schema.definitions, chosen,
+      )
+  }
+
   claim terminates
 
   partners = pairing.pair(old_schema, new_schema, renames)

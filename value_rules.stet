@@ -39,7 +39,7 @@ pub spec fn without_optionals(held: Type) -> Type {
   if held is :optional(inner) { without_optionals(inner) } else { held }
 }
 
-spec fn can_hold(scalar: Scalar, number: Int) -> Bool {
+pub spec fn can_hold(scalar: Scalar, number: Int) -> Bool {
   match scalar {
     :i8 => -(1 << 7) <= number < (1 << 7)
     :i16 => -(1 << 15) <= number < (1 << 15)

@@ -27,20 +27,7 @@ const history = Hurts { history: true }
 
 pub fn find(earlier: Schema, later: Schema, partners: Pairing) -> List<Break> {
   proved require partners.fits(earlier.definitions, later.definitions)
-  claim if spare_old_data(result) {
-    can_read_all(earlier.definitions, later.definitions, partners.forward)
-      and every id, definition in earlier.definitions {
-        is_type(definition) == (partners.forward[id] is not none)
-      }
-  }
-
-  claim if spare_old_readers(result) {
-    can_read_all(later.definitions, earlier.definitions, partners.backward)
-  }
-
-  claim if spare_old_data(result) and spare_history(result) {
-    keeps_all_history(earlier.definitions, later.definitions, partners.forward)
-  }
+  claim accounts_for_all(result, earlier.definitions, later.definitions, partners)
 
   var found = List<Break>()
   for id, definition in earlier.definitions {

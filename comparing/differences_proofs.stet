@@ -1,8 +1,26 @@
-// What the proofs know of a Pair, from the breaks that weren't found.
+// What the proofs know of two versions, from the breaks that weren't found.
 
 part of differences
 
-// `found` has a break for each way in which the pair of definitions falls short.
+// `found` has a break for each way in which the two versions fall short of suiting each other.
+pub spec fn accounts_for_all(
+  found: [Break],
+  earlier: [Definition],
+  later: [Definition],
+  partners: Pairing,
+) -> Bool {
+  (if spare_old_data(found) {
+    can_read_all(earlier, later, partners.forward) and every id, definition in earlier {
+      if is_type(definition) { partners.forward[id] is not none }
+    }
+  })
+    and (if spare_old_readers(found) { can_read_all(later, earlier, partners.backward) })
+    and if spare_old_data(found) and spare_history(found) {
+      keeps_all_history(earlier, later, partners.forward)
+    }
+}
+
+// The same, for a type and its partner.
 spec fn accounts_for(found: [Break], was: Definition, now: Definition, partners: Pairing) -> Bool {
   (if spare_old_data(found) { can_read(was, now, partners.forward) })
     and (if spare_old_readers(found) { can_read(now, was, partners.backward) })

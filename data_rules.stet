@@ -93,6 +93,58 @@ pub spec fn matches(stored: Data, wanted: Type, known: [Definition], how: Match)
   }
 }
 
+pub proof fn matches_less(
+  stored: Data,
+  wanted: Type,
+  known: [Definition],
+  how: Match,
+  looser: Match,
+) {
+  require (how is :written or looser is :readable) and matches(stored, wanted, known, how)
+  claim matches(stored, wanted, known, looser)
+
+  match (stored, without_optionals(wanted)) {
+    (:list(items), :list(item_type)) => {
+      prove every item in items { matches(item, item_type, known, looser) } by {
+        matches_less(item, item_type, known, how, looser)
+      }
+    }
+    (:map(pairs), :map(key, item)) => {
+      prove every pair in pairs {
+        matches(pair.0, key, known, looser) and matches(pair.1, item, known, looser)
+      } by {
+        matches_less(pair.0, key, known, how, looser)
+        matches_less(pair.1, item, known, how, looser)
+      }
+    }
+    (:record(fields), :named(id, arguments)) => {
+      prove every field in fields {
+        every slot in slots(known[id].body) {
+          if slot.number == field.0 and slot.held is some(held) {
+            matches(field.1, substituted(held, arguments), known, looser)
+          }
+        }
+      } by {
+        if slot.held is some(inner) {
+          matches_less(field.1, substituted(inner, arguments), known, how, looser)
+        }
+      }
+    }
+    (:case(number, some(payload)), :named(id, arguments)) => {
+      prove every slot in slots(known[id].body) {
+        if slot.number == number and slot.held is some(held) {
+          matches(payload, substituted(held, arguments), known, looser)
+        }
+      } by {
+        if slot.held is some(inner) {
+          matches_less(payload, substituted(inner, arguments), known, how, looser)
+        }
+      }
+    }
+    else => {}
+  }
+}
+
 pub spec fn are_all_linked(known: [Definition]) -> Bool {
   every definition in known {
     every slot in slots(definition.body) {

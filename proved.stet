@@ -140,6 +140,12 @@ proof fn is_inherited(series: [Release], writer: Int, reader: Int, stored: Data)
   }
 }
 
+// A schema has no breaks with itself, given that each type is paired with itself.
+pub proof fn none_with_itself(schema: Schema) {
+  require pair(schema, schema, []) returns chosen and chosen.is_identity(schema.definitions)
+  claim if compare(schema, schema, []) returns found { found.breaks.is_empty() }
+}
+
 proof fn is_sound(schema: Schema) {
   claim are_all_linked(schema.definitions) and data_rules.avoids_reserved(schema.definitions)
 }

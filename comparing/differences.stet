@@ -6,11 +6,11 @@ must only panic explicitly
 
 import ../breaks { Break, BreakKind, Hurts, spare_history, spare_old_data, spare_old_readers }
 import ../mistakes { quote }
-import ../model { Definition }
+import ../model { Definition, Type }
 import ../release_rules {
-  has_slot, can_read, can_read_all, held_widens, is_type, keeps_all_history, keeps_history,
+  has_slot, can_read, can_read_all, held_widens, is_type, keeps_all_history, keeps_history, widens,
 }
-import ../rules { is_reserved }
+import ../rules { heads, is_linked, is_reserved }
 import ../schemanote { Schema }
 import ./pairing { Pairing }
 import ./sides { Member, Side }
@@ -28,6 +28,9 @@ const history = Hurts { history: true }
 pub fn find(earlier: Schema, later: Schema, partners: Pairing) -> List<Break> {
   proved require partners.fits(earlier.definitions, later.definitions)
   claim accounts_for_all(result, earlier.definitions, later.definitions, partners)
+  claim if identical(earlier, later) and partners.is_identity(earlier.definitions) {
+    result.is_empty()
+  }
 
   var found = List<Break>()
   for id, definition in earlier.definitions {
@@ -59,6 +62,7 @@ pub fn find(earlier: Schema, later: Schema, partners: Pairing) -> List<Break> {
 
 fn Pair.breaks(self) -> List<Break> {
   claim accounts_for(result, @was.definition, @now.definition, @partners)
+  claim if @is_unchanged() { result.is_empty() }
 
   if @was.is_record() != @now.is_record()
       or @was.definition.parameters.size != @now.definition.parameters.size {
@@ -120,7 +124,9 @@ fn Pair.kept(self, was: Member, now: Member) -> List<Break> {
   proved require @was.admits(was) and @now.admits(now)
   proved require @was.is_record() == @now.is_record()
   claim @accounts_for_kept(result, was, now)
+  claim if @is_unchanged() and identical(was, now) { result.is_empty() }
 
+  proof reads_as_itself(self, was)
   if @moved_name(was, now) is some(change) { return [@at_member(:moved_name, both, was, change)] }
   var found = List<Break>()
   hurts = @hurt_by_types(was, now)
@@ -136,6 +142,7 @@ fn Pair.kept(self, was: Member, now: Member) -> List<Break> {
 }
 
 fn Pair.dropped_reservations(self) -> List<Break> {
+  claim if @is_unchanged() { result.is_empty() }
   claim if spare_history(result) {
     every number: Int {
       if is_reserved(number, @was.definition.reserved) {

@@ -57,3 +57,37 @@ spec fn Pair.accounts_for_old(self, found: [Break], was: Member) -> Bool {
 spec fn Pair.accounts_for_new(self, found: [Break], now: Member) -> Bool {
   has_slot(@was.definition, now.number) or @accounts_for_added(found, now)
 }
+
+spec fn Pair.is_unchanged(self) -> Bool {
+  identical(@was.definition, @now.definition) and @partners.is_identity(@was.schema.definitions)
+}
+
+proof fn reads_as_itself(pair: Pair, member: Member) {
+  require pair.was.admits(member)
+  claim if pair.is_unchanged() { held_widens(member.held, member.held, pair.partners.forward) }
+
+  if pair.is_unchanged() and member.held is some(held) {
+    widens_to_itself(
+      held, pair.was.schema.definitions, pair.was.definition.parameters.size, pair.partners,
+    )
+  }
+}
+
+proof fn widens_to_itself(held: Type, known: [Definition], count: Int, partners: Pairing) {
+  require is_linked(held, heads(known), count) and partners.is_identity(known)
+  claim widens(held, held, partners.forward)
+
+  match held {
+    :scalar(_) | :parameter(_) => {}
+    :list(inner) | :optional(inner) => widens_to_itself(inner, known, count, partners)
+    :map(key, item) => {
+      widens_to_itself(key, known, count, partners)
+      widens_to_itself(item, known, count, partners)
+    }
+    :named(_, own) => {
+      prove every each in own { widens(each, each, partners.forward) } by {
+        widens_to_itself(each, known, count, partners)
+      }
+    }
+  }
+}

@@ -26,6 +26,13 @@ pub spec fn Pairing.fits(self, earlier: [Definition], later: [Definition]) -> Bo
     }
 }
 
+// Each type is its own partner.
+pub spec fn Pairing.is_identity(self, known: [Definition]) -> Bool {
+  @backward == @forward and @forward.size == known.size and every id, definition in known {
+    if is_type(definition) { @forward[id] == id }
+  }
+}
+
 // Stands for a full name. Writing each one out would copy a long namespace for every type in it.
 type NameId = Size
 

@@ -50,7 +50,11 @@ pub fn Reservations.dropped_by(self, later: Reservations) -> List<Run> {
     covers(result, number) == (@include(number) and not later.include(number))
   }
 
-  gaps(@free + gaps(later.free))
+  claim result.is_empty() or (@include(result[0].first) and not later.include(result[0].first))
+
+  dropped = gaps(@free + gaps(later.free))
+  prove dropped.is_empty() or covers(dropped, dropped[0].first)
+  dropped
 }
 
 // Returns the longest runs of numbers that are in none of the given ones, in order.

@@ -30,6 +30,7 @@ pub type Side {
 }
   claim @id < @schema.definitions.size and identical(@definition, @schema.definitions[@id])
   claim every member in @members { @admits(member) }
+  claim identical(@members, members_of(@definition.body))
   claim are_slots(@members, slots(@definition.body))
   claim every number, at in @indexes { at < @members.size and @members[at].number == number }
   claim every at, member in @members { @indexes.get(member.number) == at }

@@ -275,6 +275,7 @@ pub spec fn avoids_reserved(known: [Definition]) -> Bool {
   }
 }
 
+// By induction on the data. A member's two types still correspond once their arguments are put in.
 pub proof fn carries(stored: Data, from: Type, to: Type, step: Step) {
   require step.is_safe() and corresponds(from, to, step.writer, step.reader, step.partners)
   require matches(stored, from, step.writer, step.before)
@@ -338,6 +339,7 @@ pub proof fn carries(stored: Data, from: Type, to: Type, step: Step) {
   }
 }
 
+// Putting arguments in keeps each side linked, and keeps the one reading as the other.
 proof fn corresponds_when_substituted(
   from: Type,
   to: Type,

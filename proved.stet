@@ -93,6 +93,7 @@ pub proof fn all_data_is_read(series: [Release], writer: Size, stored: Data) {
     matches(stored, last.used, last.schema.definitions, :readable)
   }
 
+  // What's written counts as inherited, each release keeps it so, and what's inherited is readable.
   if are_safe(series) {
     matches_less(
       stored,
@@ -146,6 +147,7 @@ pub proof fn none_with_itself(schema: Schema) {
   claim if compare(schema, schema, []) returns found { found.breaks.is_empty() }
 }
 
+// A step from one version to another needs this of both, and Schema's own claims give it.
 proof fn is_sound(schema: Schema) {
   claim are_all_linked(schema.definitions) and data_rules.avoids_reserved(schema.definitions)
 }

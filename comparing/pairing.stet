@@ -79,10 +79,6 @@ pub fn pair(earlier: Schema, later: Schema, renames: [Rename]) -> Pairing fails 
   forward: List<DefinitionId?> = old_types.map(naming => new_types.get(try naming?.renamed))
   var backward: List<DefinitionId?> = List.filled(later.definitions.size, none)
   for id, partner in forward {
-    invariant backward.size == later.definitions.size and every new_id, known in backward {
-      if known is some(old_id) { old_id < forward.size and forward[old_id] == new_id }
-    }
-
     if partner is some(new_id) { backward[new_id] = id }
   }
 

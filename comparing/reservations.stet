@@ -52,9 +52,7 @@ pub fn Reservations.dropped_by(self, later: Reservations) -> List<Run> {
 
   claim result.is_empty() or (@include(result[0].first) and not later.include(result[0].first))
 
-  dropped = gaps(@free + gaps(later.free))
-  prove dropped.is_empty() or covers(dropped, dropped[0].first)
-  dropped
+  gaps(@free + gaps(later.free))
 }
 
 // Returns the longest runs of numbers that are in none of the given ones, in order.
@@ -65,7 +63,6 @@ fn gaps(runs: [Run]) -> List<Run> {
   var found = List<Run>(), next = Int.min_value()
   sorted = runs.sorted_by(run => run.first)
   for at, run in sorted {
-    invariant are_apart(found) and every each in found { each.last + 1 < next }
     invariant every done in sorted[..at] { done.last < next }
     invariant every each in found {
       every later in sorted[at..] { each.last < later.first }

@@ -53,8 +53,8 @@
   `record A { 1 next: A? = {n: 300}; 2 n: u8 = 0; }` that's only reported once the 300 is mended.
 - A record's value that has at least as many unknown fields as missing ones is only told of the
   unknown ones, since each may be a missing one, misspelled. With fewer, it's told of both, and all
-  the missing ones are counted. A key that isn't a name is unknown too, and each repeat of an unknown
-  key counts.
+  the missing ones are counted. A key that isn't a name is unknown too, and each repeat of an
+  unknown key counts.
 - Types that have to hold each other are one mistake, which lists the fields that take part. A type
   that's only endless because it holds one of them isn't reported, even if it holds it through a
   generic type. One that would still be endless once the listed fields are mended is.
@@ -78,5 +78,5 @@
 - A type that changes both its kind and its count of parameters has one break.
 - A run of numbers that stop being reserved is ordered by its first number. It's at the type in both
   versions, even if a member now has one of those numbers.
-- A break's line starts at its new position, if it has one, says what it hurts, and points to its old
-  position. Its message keeps the last 200 bytes of a longer full name.
+- A break's line starts at its new position, if it has one, says what it hurts, and points to its
+  old position. Its message keeps the last 200 bytes of a longer full name.

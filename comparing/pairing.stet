@@ -12,7 +12,7 @@ import ./wording
 // annotation has none.
 pub data Pairing { forward: List<DefinitionId?>, backward: List<DefinitionId?> }
 
-// Only types have partners, and a new type is the partner of the old one that it has.
+// Only types have partners, and `forward` leads back from wherever `backward` leads.
 pub spec fn Pairing.fits(self, earlier: [Definition], later: [Definition]) -> Bool {
   @forward.size == earlier.size
     and @backward.size == later.size

@@ -1,9 +1,9 @@
 # Notes
 
 ## Open questions about the spec
-- **Should moving a field to another number be a break?** By the listed breaks it isn't, if the
-  field can be filled and its old number is reserved, as from `1 n: u8 = 0;` to
-  `2 n: u8 = 0; reserved 1;`. Each version reads the other's data, but takes `n` as 0.
+- **May recursion go through a list that has a length?** SPEC.md allows recursion through a list,
+  but refuses a type with no finite value. Such a list is never empty, so rule 3 decides, and
+  `record A { 1 a: list<A, 2>; }` is refused.
 
 ## Rules that must always hold
 1. Every type that I name in an accepted schema is exactly one definition, and it's the nearest one.
@@ -18,6 +18,9 @@
 8. After any series of releases with no break that hurts old data or history, the last reads the
    data of them all.
 9. My schema compared with itself has no breaks.
+10. Every default or annotation's value that my generator gets has just as many items in each list
+    as that list's length says.
+11. Every schema that was accepted before lists had lengths is still accepted, and means the same.
 
 ## Other rules that a user would notice
 - Texts don't import each other. All the texts of one call see each other's names.
@@ -34,6 +37,11 @@
 - An integer is decimal, even with leading zeros, or hex after `0x`.
 - A float is written in decimal and rounded to the nearest value, which may be zero. One that's too
   large is refused, and there's no way to write infinity or NaN.
+- A list's length is an integer from 1 to 4294967295. Any other number there is one mistake, at that
+  number, and so is a length on another type. The type's arguments are still checked. A length after
+  an unknown name is only a mistake if no list could have it, since the name may be `list`, misspelled.
+- A list's value with the wrong count of items is one mistake, at its `[`, which gives both counts.
+  Its items are still checked.
 - Reserved ranges may overlap. One that runs backward is refused.
 - A field whose type is a parameter can't have a default, apart from such as `none` or `[]`. A value
   has to give that field, even if the argument is an optional.
@@ -67,6 +75,11 @@
   is declared optional. So it can't fill a `T`, even if the argument is an optional.
 - Types pair by full name, after renames, members by number, and parameters by place. The breaks are
   the nine that README.md lists, and nothing else is one.
+- A list with a length reads as one with the same length or with none. One with no length never
+  reads as one with a length.
+- A field that's removed while its name has another number in the new version gets break 5 at its old
+  number, as well as its other breaks. An author who means to drop its values uses a new name. A
+  removed case doesn't get that break.
 - A declared annotation isn't a type. It's never compared, isn't a type's partner, and doesn't make
   a rename fit.
 - A rename's names may have a leading dot. The empty name is the outermost scope, so a rename can

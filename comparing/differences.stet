@@ -112,6 +112,11 @@ fn Pair.removed(self, was: Member) -> List<Break> {
     found.push(@at_member(:removed_field, old_readers, was, "is removed, and was required"))
   }
 
+  // Its stored values would be silently lost. A case's aren't, since a reader fails on them.
+  if @was.is_record() and @now.number_of(was.name) is some(number) {
+    found.push(@at_member(:moved_name, both, was, "moves to number {number}"))
+  }
+
   if not @now.reserved.has(was.number) {
     change = "is removed, and its number isn't reserved"
     found.push(@at_member(:unreserved_number, history, was, change))

@@ -48,6 +48,12 @@ fn main() {
     count,
   )
   check(
+    "every field moved to a new number",
+    "record A \{ {each_of(n => "{n} f{n}: u8?;")} }",
+    "record A \{ reserved 0 to {count - 1}; {each_of(n => "{count + n} f{n}: u8?;")} }",
+    count,
+  )
+  check(
     "every field removed among many reservations",
     "record A \{ {each_of(n => "{3 * n} f{n}: u8?; reserved {3 * n + 1};")} }",
     "record A \{ {each_of(n => "reserved {3 * (count - 1 - n)};")} }",

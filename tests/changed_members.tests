@@ -1,4 +1,4 @@
-import ./helpers { break_kinds, break_lines }
+import ./helpers { break_kinds, break_lines, comparison_of }
 
 test "a field can come or go only if it can be filled" {
   (field, can_be_filled) = each(
@@ -47,6 +47,37 @@ test "a new name that had another number is a break too" {
     "new:1:12: case 1 `a` of `E` is renamed `b`, while `b` was 2, which hurts old data and old readers (see old:1:12)",
     "new:1:17: case 2 `b` of `E` is renamed `c`, while `b` is now 1, which hurts old data and old readers (see old:1:17)",
   ]
+}
+
+test "a field that can be filled can't move to another number, unless it takes a new name" {
+  old_text = `record A { 1 n: u8 = 0; }`
+  expect break_lines(old_text, `record A { 2 n: u8 = 0; reserved 1; }`) == [
+    "new:1:8: field 1 `n` of `A` moves to number 2, which hurts old data and old readers (see old:1:14)",
+  ]
+  expect break_kinds(old_text, `record A { 2 m: u8 = 0; reserved 1; }`) == []
+}
+
+test "a required field that moves keeps its other breaks" {
+  found = comparison_of(`record A { 1 n: u8; }`, `record A { 2 n: u8; }`).breaks
+  expect found.map(each => (each.number, each.kind, "{each.hurts}")) == [
+    (1, :removed_field, "old readers"),
+    (1, :moved_name, "old data and old readers"),
+    (1, :unreserved_number, "history"),
+    (2, :added_field, "old data"),
+  ]
+}
+
+test "a field that moves onto another's number breaks both numbers" {
+  expect break_lines(`record A { 1 a: u8?; 2 b: u8?; }`, `record A { 2 a: u8?; reserved 1; }`) == [
+    "new:1:8: field 1 `a` of `A` moves to number 2, which hurts old data and old readers (see old:1:14)",
+    "new:1:14: field 2 `b` of `A` is renamed `a`, while `a` was 1, which hurts old data and old readers (see old:1:24)",
+  ]
+}
+
+test "a case that moves is only removed and added" {
+  keyword = each("enum", "variant")
+  expect break_kinds("{keyword} A \{ 1 n; }", "{keyword} A \{ 2 n; reserved 1; }")
+    == ["removed_case: old data", "added_case: old readers"]
 }
 
 test "the types and defaults of members that swap names aren't compared" {

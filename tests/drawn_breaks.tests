@@ -126,6 +126,10 @@ fn findings(was: Definition, now: Definition, pairs: [(Size, Size)]) -> List<Fin
       (some(a), none) => {
         if is_record and is_required(a) { found.push((:removed_field, "old readers", n)) }
         if not is_record { found.push((:removed_case, "old data", n)) }
+        if is_record and news.any((_, each) => each.name == a.name) {
+          found.push((:moved_name, both, n))
+        }
+
         if not reserves(now, n) { found.push((:unreserved_number, "history", n)) }
       }
       (some(a), some(b))

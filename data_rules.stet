@@ -61,7 +61,7 @@ pub spec fn matches(stored: Data, wanted: Type, known: [Definition], how: Match)
     :absent => wanted is :optional(_)
     :bool | :integer(_) | :f32 | :f64 | :text | :bytes =>
       bare is :scalar(scalar) and is_scalar(stored, scalar)
-    :list(items) => bare is :list(item_type)
+    :list(items) => bare is :list(item_type, _)
       and every item in items { matches(item, item_type, known, how) }
     :map(pairs) => bare is :map(key_type, item_type) and every pair in pairs {
       matches(pair.0, key_type, known, how) and matches(pair.1, item_type, known, how)
@@ -104,7 +104,7 @@ pub proof fn matches_less(
   claim matches(stored, wanted, known, looser)
 
   match (stored, without_optionals(wanted)) {
-    (:list(items), :list(item_type)) => {
+    (:list(items), :list(item_type, _)) => {
       prove every item in items { matches(item, item_type, known, looser) } by {
         matches_less(item, item_type, known, how, looser)
       }
@@ -200,7 +200,7 @@ proof fn is_linked_when_substituted(held: Type, arguments: [Type], known: [Defin
 
   match held {
     :scalar(_) | :parameter(_) => {}
-    :list(inner) | :optional(inner) => is_linked_when_substituted(inner, arguments, known)
+    :list(inner, _) | :optional(inner) => is_linked_when_substituted(inner, arguments, known)
     :map(key, item) => {
       is_linked_when_substituted(key, arguments, known)
       is_linked_when_substituted(item, arguments, known)
@@ -232,7 +232,7 @@ proof fn widens_when_substituted(
       widens_when_substituted(from, wide, given, taken, partners)
       widens_to_optional(substituted(from, given), substituted(wide, taken), partners)
     }
-    :list(wide) => if from is :list(item) {
+    :list(wide, _) => if from is :list(item, _) {
       widens_when_substituted(item, wide, given, taken, partners)
     }
     :map(wide_key, wide) => if from is :map(key, item) {
@@ -285,7 +285,7 @@ pub proof fn carries(stored: Data, from: Type, to: Type, step: Step) {
   is_linked_when_bare(from, step.writer)
   is_linked_when_bare(to, step.reader)
   match (stored, without_optionals(from), without_optionals(to)) {
-    (:list(items), :list(narrow), :list(wide)) => {
+    (:list(items), :list(narrow, _), :list(wide, _)) => {
       prove every item in items { matches(item, wide, step.reader, step.after) } by {
         carries(item, narrow, wide, step)
       }

@@ -43,7 +43,7 @@ pub spec fn type_has_value(held: Type, given: [Bool], known: [Outline], levels: 
   decreases (max(levels, 0), size_of(held))
 
   match held {
-    :scalar(_) | :list(_) | :map(_, _) | :optional(_) => true
+    :scalar(_) | :list(_, _) | :map(_, _) | :optional(_) => true
     :parameter(place) => given.get(place) == true
     // Some of the arguments have a value, and those are enough.
     :named(id, arguments) => any used: List<Bool> {

@@ -16,11 +16,16 @@ pub type DefinitionId = Size
 
 pub type Scalar = bool | i8 | i16 | i32 | i64 | u8 | u16 | u32 | u64 | f32 | f64 | text | bytes
 
-// A `parameter` is an index into the parameters of the definition that the type is written in. A
-// `named` type has an argument for each parameter of its definition.
+pub const max_length = 4_294_967_295
+
+pub type Length = Int where 1 <= it <= max_length
+
+// A `list` with a length always has exactly that many items. A `parameter` is an index into the
+// parameters of the definition that the type is written in. A `named` type has an argument for each
+// parameter of its definition.
 pub type Type =
   | scalar(Scalar)
-  | list(Type)
+  | list(Type, Length?)
   | map(Type, Type)
   | optional(Type)
   | parameter(Size)

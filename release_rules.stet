@@ -55,7 +55,7 @@ pub spec fn widens(from: Type, to: Type, partners: [DefinitionId?]) -> Bool {
   match to {
     :optional(wide) => widens(if from is :optional(inner) { inner } else { from }, wide, partners)
     :scalar(wide) => from is :scalar(scalar) and scalar_widens(scalar, wide)
-    :list(wide) => from is :list(item) and widens(item, wide, partners)
+    :list(wide, _) => from is :list(item, _) and widens(item, wide, partners)
     :map(wide_key, wide) =>
       from is :map(key, item) and widens(key, wide_key, partners) and widens(item, wide, partners)
     :parameter(place) => from is :parameter(own) and own == place

@@ -79,7 +79,7 @@ pub spec fn heads(definitions: [Definition]) -> [Head] {
 pub spec fn is_linked(checked: Type, known: [Head], own_count: Int) -> Bool {
   match checked {
     :scalar(_) => true
-    :list(inner) | :optional(inner) => is_linked(inner, known, own_count)
+    :list(inner, _) | :optional(inner) => is_linked(inner, known, own_count)
     :map(key, value) =>
       is_key(key, known) and is_linked(key, known, own_count) and is_linked(value, known, own_count)
     :parameter(place) => place < own_count

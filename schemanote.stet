@@ -38,6 +38,7 @@ pub type DefinitionId = model.DefinitionId
 pub type Field = model.Field
 pub type File = model.File
 pub type Hurts = breaks.Hurts
+pub type Length = model.Length
 pub type Mistake = mistakes.Mistake
 pub type MistakeKind = mistakes.MistakeKind
 pub type NumberRange = model.NumberRange
@@ -225,7 +226,8 @@ pub fn Schema.full_name(self, id: DefinitionId) -> Text {
 pub fn Schema.type_text(self, owner: DefinitionId, shown: Type) -> Text {
   match shown {
     :scalar(scalar) => scalar.name
-    :list(item) => "list<{@type_text(owner, item)}>"
+    :list(item, none) => "list<{@type_text(owner, item)}>"
+    :list(item, some(length)) => "list<{@type_text(owner, item)}, {length}>"
     :map(key, value) => "map<{@type_text(owner, key)}, {@type_text(owner, value)}>"
     :optional(inner) => "{@type_text(owner, inner)}?"
     :parameter(place) => item_at(item_at(@definitions, owner).parameters, place)

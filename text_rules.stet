@@ -73,15 +73,24 @@ pub spec fn is_own_parameter(tree: Tree, owner: Size, path: NamePath, place: Siz
     and path.parts[0].text == tree.declarations[owner].parameters[place].text
 }
 
+// A list has the length that's written, or none if none is. No other type is written with one.
+spec fn has_its_length(written: TypeName, bare: Type) -> Bool {
+  if bare is :list(_, some(length)) {
+    written.length is some(given) and given.value is some(number) and number == length
+  } else {
+    written.length is none
+  }
+}
+
 // `linked` is the type that's written in the declaration `owner`, part for part.
 pub spec fn means(tree: Tree, owner: Size, written: TypeName, linked: Type) -> Bool {
   (path, given) = (written.path, written.arguments)
   bare = if linked is :optional(inner) { inner } else { linked }
-  written.is_optional == (linked is :optional(_)) and match bare {
+  written.is_optional == (linked is :optional(_)) and has_its_length(written, bare) and match bare {
     :optional(_) => false
     :scalar(scalar) => words(path.parts) == [scalar.name] and given.size == 0
     :parameter(place) => is_own_parameter(tree, owner, path, place) and given.size == 0
-    :list(item) =>
+    :list(item, _) =>
       words(path.parts) == ["list"] and given.size == 1 and means(tree, owner, given[0], item)
     :map(key, item) => words(path.parts) == ["map"]
       and given.size == 2

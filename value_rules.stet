@@ -27,7 +27,7 @@ pub spec fn outlines(definitions: [Definition]) -> [Outline] {
 pub spec fn substituted(held: Type, arguments: [Type]) -> Type {
   match held {
     :scalar(_) => held
-    :list(item) => :list(substituted(item, arguments))
+    :list(item, length) => :list(substituted(item, arguments), length)
     :map(key, item) => :map(substituted(key, arguments), substituted(item, arguments))
     :optional(inner) => :optional(substituted(inner, arguments))
     :parameter(place) => if place < arguments.size { arguments[place] } else { held }
@@ -90,7 +90,7 @@ pub spec fn suits(value: Value, wanted: Type, known: [Outline]) -> Bool {
     :absent => wanted is :optional(_)
     :bool(_) | :integer(_) | :float(_) | :text(_) | :bytes(_) =>
       bare is :scalar(scalar) and suits_scalar(value, scalar)
-    :list(items) => bare is :list(item_type)
+    :list(items) => bare is :list(item_type, _)
       and every item in items { suits(item, item_type, known) }
     :map(pairs) => bare is :map(key_type, item_type)
       and has_distinct_keys(pairs)

@@ -168,7 +168,7 @@ fn Search.is_finite(edit self, held: Type, holder: Size) -> Bool {
   proved require @solver.admits(held, holder)
 
   match held {
-    :scalar(_) | :list(_) | :map(_, _) | :optional(_) => true
+    :scalar(_) | :list(_, _) | :map(_, _) | :optional(_) => true
     :parameter(place) => @solver.instances[holder].arguments[place]
     :named(id, arguments) =>
       @instance_of(id, arguments, holder) is some(instance) and @solver.is_finite(instance)

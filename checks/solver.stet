@@ -195,7 +195,7 @@ fn Solver.evaluate(edit self, member_type: Type, task: Task) -> Bool {
   }
 
   match member_type {
-    :scalar(_) | :list(_) | :map(_, _) | :optional(_) => true
+    :scalar(_) | :list(_, _) | :map(_, _) | :optional(_) => true
     :parameter(place) => @instances[task.instance].arguments[place]
     :named(id, arguments) => {
       known = arguments.map(argument => @evaluate(argument, task))

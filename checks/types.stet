@@ -3,7 +3,7 @@
 must only panic explicitly
 
 import ../mistakes { Mistake, quote }
-import ../model { DefinitionId, Type, Position }
+import ../model { DefinitionId, Length, Type, Position, max_length }
 import ../text_rules { means }
 import ../reading/syntax { Declaration, Tree, TypeName }
 import ../rules { Head, are_linked, is_linked }
@@ -92,8 +92,8 @@ fn link(
     arguments.push(link(tree, scopes, owner, argument, edit mistakes))
   }
 
-  meaning = try scopes.look_up(owner, written.path, edit mistakes)
-  if meaning is :definition(id) and declarations[id].kind is some(:annotation) {
+  var found = scopes.look_up(owner, written.path, edit mistakes)
+  if found is some(:definition(id)) and declarations[id].kind is some(:annotation) {
     message = "{quote(written.path.written())} is an annotation, and not a type"
     related: List<Position> = [declarations[id].name.position]
     mistakes.push(Mistake {
@@ -103,11 +103,16 @@ fn link(
       related,
     })
 
-    return none
+    found = none
   }
 
+  length = length_of(written, found, edit mistakes)
+  has_bad_length = written.length is not none and length is none
+  meaning = try found
   wanted = try parameter_count(declarations, meaning)
   if arguments.size != wanted {
+    // The number may stand where the missing argument should, as in `map<text, 3>`.
+    if has_bad_length and arguments.size + 1 == wanted { return none }
     message = "{quote(written.path.written())} takes {wanted.with_noun("type argument", "type arguments")}, but was given {arguments.size}"
     mistakes.push(Mistake { kind: :type_arguments, position: written.path.position, message })
     return none
@@ -116,7 +121,7 @@ fn link(
   linked: Type = match meaning {
     :scalar(scalar) => :scalar(scalar)
     :parameter(place) => :parameter(place)
-    :list => :list(try arguments[0])
+    :list => :list(try arguments[0], length)
     :map => {
       key = try arguments[0]
       if not can_be_key(declarations, key) {
@@ -145,7 +150,24 @@ fn link(
     }
   }
 
+  if has_bad_length { return none }
   if written.is_optional { :optional(linked) } else { linked }
+}
+
+// Returns none if no length is written, or if it has a mistake. A name with no meaning may have
+// been meant as `list`.
+fn length_of(written: TypeName, meaning: Meaning?, edit mistakes: List<Mistake>) -> Length? {
+  given = try written.length
+  message = if meaning is not none | some(:list) {
+    "{quote(written.path.written())} takes no length, and only a list does"
+  } else if given.value is some(number) and 1 <= number <= max_length {
+    return Int(number)
+  } else {
+    "a list's length has to be a whole number from 1 to {max_length}"
+  }
+
+  mistakes.push(Mistake { kind: :type_arguments, position: given.position, message })
+  none
 }
 
 // Returns none if a syntax mistake hides the answer.
@@ -169,6 +191,6 @@ fn can_be_key(declarations: [Declaration], key: Type) -> Bool {
   match key {
     :scalar(scalar) => scalar is not :f32 | :f64
     :named(id, _) => declarations[id].kind is some(:enum)
-    :list(_) | :map(_, _) | :optional(_) | :parameter(_) => false
+    :list(_, _) | :map(_, _) | :optional(_) | :parameter(_) => false
   }
 }

@@ -181,7 +181,7 @@ fn Checker.value(
 
       @value(literal, bindings.arguments[place], outer, edit mistakes)
     }
-    :list(item) => @list_value(literal, item, bindings, edit mistakes)
+    :list(item, _) => @list_value(literal, item, bindings, edit mistakes)
     :map(key, item) => @map_value(literal, key, item, bindings, edit mistakes)
     :named(id, arguments) => {
       inner = Bindings { arguments, outer: bindings, count: proof_only(arguments.size) }
@@ -207,7 +207,7 @@ fn Checker.list_value(
   claim if result is some(value) { is_indexed(value, member_counts(@declarations)) }
   claim if @can_judge() and literal.is_whole() and mistakes.is_empty() {
     result is some(value)
-      and suits(value, :list(substituted(item_type, bindings.meant())), @outlines())
+      and suits(value, :list(substituted(item_type, bindings.meant()), none), @outlines())
   }
 
   :brackets(items) =

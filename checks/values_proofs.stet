@@ -85,7 +85,7 @@ proof fn no_arguments_change_nothing(held: Type) {
 
   match held {
     :scalar(_) | :parameter(_) => {}
-    :list(inner) | :optional(inner) => no_arguments_change_nothing(inner)
+    :list(inner, _) | :optional(inner) => no_arguments_change_nothing(inner)
     :map(key, item) => {
       no_arguments_change_nothing(key)
       no_arguments_change_nothing(item)

@@ -79,7 +79,7 @@ proof fn widens_to_itself(held: Type, known: [Definition], count: Int, partners:
 
   match held {
     :scalar(_) | :parameter(_) => {}
-    :list(inner) | :optional(inner) => widens_to_itself(inner, known, count, partners)
+    :list(inner, _) | :optional(inner) => widens_to_itself(inner, known, count, partners)
     :map(key, item) => {
       widens_to_itself(key, known, count, partners)
       widens_to_itself(item, known, count, partners)

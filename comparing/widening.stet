@@ -11,7 +11,7 @@ pub fn reads_as(written: Type, wanted: Type, partners: [DefinitionId?]) -> Bool 
   claim result == widens(written, wanted, partners)
 
   match (written, wanted) {
-    (:optional(inner), :optional(wider)) | (:list(inner), :list(wider)) =>
+    (:optional(inner), :optional(wider)) | (:list(inner, _), :list(wider, _)) =>
       reads_as(inner, wider, partners)
     (_, :optional(wider)) => reads_as(written, wider, partners)
     (:scalar(scalar), :scalar(wider)) => holds_all_of(wider, scalar)

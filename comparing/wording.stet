@@ -63,7 +63,8 @@ pub fn type_text(schema: Schema, owner: DefinitionId, shown: Type) -> Text {
 
   match shown {
     :scalar(scalar) => scalar.name
-    :list(item) => "list<{type_text(schema, owner, item)}>"
+    :list(item, none) => "list<{type_text(schema, owner, item)}>"
+    :list(item, some(length)) => "list<{type_text(schema, owner, item)}, {length}>"
     :map(key, item) => "map<{type_text(schema, owner, key)}, {type_text(schema, owner, item)}>"
     :optional(inner) => "{type_text(schema, owner, inner)}?"
     :parameter(place) => cut(schema.definitions[owner].parameters[place])

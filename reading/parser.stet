@@ -9,7 +9,7 @@ import ../model { NumberRange, Position }
 import ./literals
 import ./syntax {
   AnnotationUse, Declaration, File, Form, Kind, Literal, Member, MemberNumber, Name, NamePath,
-  Preface, Tree, TypeName,
+  Preface, Tree, TypeName, WrittenLength,
 }
 import ./tokens { Token, Tokens }
 
@@ -345,15 +345,26 @@ fn Parser.type_name(edit self) -> TypeName {
   claim if succeeds { @at > old @at }
 
   path = @path("a type")
-  var arguments = List<TypeName>()
+  var arguments = List<TypeName>(), length: WrittenLength? = none
   if @eat("<") {
-    loop {
+    while length is none {
       arguments.push(@type_name())
       if @ends_list(">") { break }
+      length = @closing_length()
     }
   }
 
-  TypeName { path, arguments, is_optional: @eat("?") }
+  TypeName { path, arguments, length, is_optional: @eat("?") }
+}
+
+// Reads a length and the `>` after it, if there is one. Where a type is left unfinished, the number
+// on the next line may be the next member's.
+fn Parser.closing_length(edit self) -> WrittenLength? {
+  if @peek().kind is not :number or (@peek().starts_line and @starts_item(@at)) { return none }
+  token = @next()
+  _ = @eat(",")
+  @skip(">")
+  WrittenLength { value: literals.integer(token.text), position: token.position }
 }
 
 fn Parser.path(edit self, wanted: Str) -> NamePath {

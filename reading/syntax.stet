@@ -14,7 +14,15 @@ pub fn NamePath.written(self) -> Text {
   "{if @is_absolute { "." } else { "" }}{@parts.map(part => part.text).join(".")}"
 }
 
-pub data TypeName { path: NamePath, arguments: List<TypeName>, is_optional: Bool }
+pub data TypeName {
+  path: NamePath,
+  arguments: List<TypeName>,
+  length: WrittenLength?,
+  is_optional: Bool,
+}
+
+// A number after a type's arguments. It has no value if it isn't whole, or is too large to hold.
+pub data WrittenLength { value: i128?, position: Position }
 
 pub data Literal { form: Form, position: Position }
 

@@ -141,8 +141,9 @@ fn linked_name(schema: Schema) -> Text {
 
     annotations.append(definition.annotations + on_member)
     match held {
-      some(:list(:named(target, _)) | :map(:named(target, _), _)) => return schema.full_name(target)
-      some(:list(:parameter(place))) =>
+      some(:list(:named(target, _), _) | :map(:named(target, _), _)) =>
+        return schema.full_name(target)
+      some(:list(:parameter(place), _)) =>
         return "{schema.full_name(id)}.{definition.parameters[place]}"
       else => {}
     }

@@ -256,7 +256,7 @@ fn Writer.member(edit self, at: Int, payload: Type?, is_field: Bool) -> (Case, V
     @puts([":", worlds.type_text(held, @names)])
 
     // Drawn values leave out lists and optionals, so no default of theirs may lead to another.
-    if is_field and held is :list(_) {
+    if is_field and held is :list(_, none) {
       @puts(["=", "[", "]"])
       default = :list([])
     } else if is_field and held is not :optional(_) and @value(held) is some((text, value)) {

@@ -32,7 +32,7 @@ pub fn written_text(written: Written) -> Text {
 fn substituted(held: Type, arguments: [Type]) -> Type {
   match held {
     :scalar(_) => held
-    :list(item) => :list(substituted(item, arguments))
+    :list(item, length) => :list(substituted(item, arguments), length)
     :map(key, item) => :map(substituted(key, arguments), substituted(item, arguments))
     :optional(inner) => :optional(substituted(inner, arguments))
     :parameter(place) => arguments[place]
@@ -81,7 +81,7 @@ pub fn meaning(written: Written, wanted: Type, plans: [Plan]) -> Value? {
     (:scalar(scalar), _) => scalar_meaning(written, scalar)
     (:optional(_), :word("none")) => :absent
     (:optional(inner), _) => meaning(written, inner, plans)
-    (:list(item), :brackets(items)) => {
+    (:list(item, _), :brackets(items)) => {
       var values = List<Value>()
       for each in items { values.push(try meaning(each, item, plans)) }
       :list(values)
@@ -101,7 +101,7 @@ pub fn meaning(written: Written, wanted: Type, plans: [Plan]) -> Value? {
       for at, member in plans[id].members {
         if entries.first_where(entry => entry.0 == :word("m{at}")) is some(given) {
           fields.push((at, try meaning(given.1, substituted(try member, arguments), plans)))
-        } else if member is not some(:optional(_) | :list(_)) {
+        } else if member is not some(:optional(_) | :list(_, none)) {
           return none
         }
       }
@@ -143,7 +143,7 @@ pub fn draw_value(
     :parameter(_) => pick(edit rng, [Written.word("none"), :whole(0)])
     :optional(_) if count == 0 => :word("none")
     :optional(inner) => draw_value(edit rng, inner, plans, slip_odds, depth)
-    :list(item) =>
+    :list(item, _) =>
       :brackets(List.filled_by(count, _ => draw_value(edit rng, item, plans, slip_odds, depth - 1)))
     :map(key_type, item) => {
       for _ in 0..count {
@@ -158,7 +158,7 @@ pub fn draw_value(
     :named(id, arguments) if plans[id].kind is :record => {
       for at, member in plans[id].members {
         field_type = substituted(member else panic("a field has a type"), arguments)
-        if (slips or field_type is :optional(_) | :list(_)) and rng.below(3) == 0 { continue }
+        if (slips or field_type is :optional(_) | :list(_, none)) and rng.below(3) == 0 { continue }
         name = "m{if slips { rng.below(4) } else { at }}"
         value = draw_value(edit rng, field_type, plans, slip_odds, depth - 1)
         parts.insert(rng.below(parts.size + 1), (:word(name), value))

@@ -130,7 +130,7 @@ fn nudged(edit rng: Rng, held: Type) -> Type {
 
   match held {
     :scalar(_) => :scalar(pick(edit rng, Scalar.all))
-    :list(item) => :list(nudged(edit rng, item))
+    :list(item, length) => :list(nudged(edit rng, item), length)
     :map(key, item) if rng.below(2) == 0 => :map(nudged(edit rng, key), item)
     :map(key, item) => :map(key, nudged(edit rng, item))
     :optional(inner) => :optional(nudged(edit rng, inner))
@@ -176,7 +176,7 @@ fn Version.text_inside(self, parent: Size?) -> Text {
 fn Version.fitted(self, held: Type) -> Type {
   match held {
     :scalar(_) | :parameter(_) => held
-    :list(item) => :list(@fitted(item))
+    :list(item, length) => :list(@fitted(item), length)
     :map(key, item) => :map(key, @fitted(item))
     :optional(inner) => :optional(@fitted(inner))
     :named(id, arguments) => :named(
@@ -194,7 +194,7 @@ fn default_for(held: Type) -> Str {
     :scalar(:bool) => " = true"
     :scalar(:text | :bytes) => ` = ""`
     :scalar(_) => " = 0"
-    :list(_) => " = []"
+    :list(_, _) => " = []"
     :map(_, _) => " = \{}"
     :optional(_) => " = none"
     :parameter(_) | :named(_, _) => ""

@@ -58,7 +58,7 @@ pub fn draw_type(
   )
   if is_named { return :named(id, inner) }
   match rng.below(3) {
-    0 => :list(inner[0])
+    0 => :list(inner[0], none)
     1 if plans[id].kind is :enum => :map(:named(id, []), inner[0])
     1 => :map(:scalar(pick(edit rng, Scalar.all.filter(key => key is not :f32 | :f64))), inner[0])
     else => if inner[0] is :optional(_) { inner[0] } else { :optional(inner[0]) }
@@ -69,7 +69,8 @@ pub fn draw_type(
 pub fn type_text(shown: Type, names: [Text]) -> Text {
   match shown {
     :scalar(scalar) => scalar.name
-    :list(item) => "list<{type_text(item, names)}>"
+    :list(item, none) => "list<{type_text(item, names)}>"
+    :list(item, some(length)) => "list<{type_text(item, names)}, {length}>"
     :map(key, item) => "map<{type_text(key, names)}, {type_text(item, names)}>"
     :optional(inner) => "{type_text(inner, names)}?"
     :parameter(place) => "P{place}"
@@ -83,7 +84,8 @@ pub fn in_angles(items: [Text]) -> Text {
 
 pub fn plain_names(plans: [Plan]) -> List<Text> { List.filled_by(plans.size, id => "D{id}") }
 
-// Gives each declaration a line. A field that's a list has a default, and no other does.
+// Gives each declaration a line. A field that's a list with no length has a default, and no other
+// does.
 pub fn world_text(plans: [Plan]) -> Text {
   var text = ""
   for id, plan in plans {
@@ -92,7 +94,7 @@ pub fn world_text(plans: [Plan]) -> Text {
     for at, member in plan.members {
       text.add(" {at} m{at}")
       if member is some(held) { text.add(": {type_text(held, plain_names(plans))}") }
-      text.add(if plan.kind is :record and member is some(:list(_)) { " = [];" } else { ";" })
+      text.add(if plan.kind is :record and member is some(:list(_, none)) { " = [];" } else { ";" })
     }
 
     text.add(" }\n")
@@ -148,7 +150,7 @@ pub fn endless_plans(plans: [Plan]) -> List<Int> {
 
 fn is_built(held: Type, given: [Bool], built: Set<Instance>) -> Bool {
   match held {
-    :scalar(_) | :list(_) | :map(_, _) | :optional(_) => true
+    :scalar(_) | :list(_, _) | :map(_, _) | :optional(_) => true
     :parameter(place) => given[place]
     :named(id, arguments) => built.has((id, arguments.map(each => is_built(each, given, built))))
   }

@@ -90,7 +90,8 @@ pub spec fn suits(value: Value, wanted: Type, known: [Outline]) -> Bool {
     :absent => wanted is :optional(_)
     :bool(_) | :integer(_) | :float(_) | :text(_) | :bytes(_) =>
       bare is :scalar(scalar) and suits_scalar(value, scalar)
-    :list(items) => bare is :list(item_type, _)
+    :list(items) => bare is :list(item_type, length)
+      and (length is none or length == items.size)
       and every item in items { suits(item, item_type, known) }
     :map(pairs) => bare is :map(key_type, item_type)
       and has_distinct_keys(pairs)

@@ -5,7 +5,7 @@ part scalars, values_proofs
 must only panic explicitly
 
 import ../mistakes { Mistake, quote }
-import ../model { DefinitionId, Position, Scalar, Type, Value }
+import ../model { DefinitionId, Length, Position, Scalar, Type, Value }
 import ../reading/literals
 import ../reading/syntax { Declaration, Literal, Member, Name }
 import ../rules { Head, is_linked }
@@ -181,7 +181,7 @@ fn Checker.value(
 
       @value(literal, bindings.arguments[place], outer, edit mistakes)
     }
-    :list(item, _) => @list_value(literal, item, bindings, edit mistakes)
+    :list(item, length) => @list_value(literal, item, length, bindings, edit mistakes)
     :map(key, item) => @map_value(literal, key, item, bindings, edit mistakes)
     :named(id, arguments) => {
       inner = Bindings { arguments, outer: bindings, count: proof_only(arguments.size) }
@@ -198,6 +198,7 @@ fn Checker.list_value(
   self,
   literal: Literal,
   item_type: Type,
+  length: Length?,
   bindings: Bindings,
   edit mistakes: List<Mistake>,
 ) -> Value? {
@@ -207,17 +208,32 @@ fn Checker.list_value(
   claim if result is some(value) { is_indexed(value, member_counts(@declarations)) }
   claim if @can_judge() and literal.is_whole() and mistakes.is_empty() {
     result is some(value)
-      and suits(value, :list(substituted(item_type, bindings.meant()), none), @outlines())
+      and suits(value, :list(substituted(item_type, bindings.meant()), length), @outlines())
   }
 
-  :brackets(items) =
-    literal.form else return mismatch(literal, "a list, such as `[]`", edit mistakes)
+  :brackets(items) = literal.form else return mismatch(literal, list_words(length), edit mistakes)
   var values = List<Value>()
   for item in items {
     if @value(item, item_type, bindings, edit mistakes) is some(value) { values.push(value) }
   }
 
+  if length is some(count) and items.size != count {
+    message = "expected {list_words(length)}, but found {count_words(items.size)}"
+    mistakes.push(Mistake { kind: :bad_value, position: literal.position, message })
+    return none
+  }
+
   if values.size == items.size { :list(values) } else { none }
+}
+
+fn list_words(length: Length?) -> Text {
+  count = length else return "a list, such as `[]`"
+  "a list of {count_words(count)}"
+}
+
+// Unlike `with_noun`, this writes a count as a schema does, with no commas.
+fn count_words(count: Int) -> Text {
+  if count == 1 { "1 item" } else { "{count} items" }
 }
 
 fn Checker.map_value(

@@ -81,7 +81,8 @@ pub fn meaning(written: Written, wanted: Type, plans: [Plan]) -> Value? {
     (:scalar(scalar), _) => scalar_meaning(written, scalar)
     (:optional(_), :word("none")) => :absent
     (:optional(inner), _) => meaning(written, inner, plans)
-    (:list(item, _), :brackets(items)) => {
+    (:list(item, length), :brackets(items)) => {
+      if length is some(count) and count != items.size { return none }
       var values = List<Value>()
       for each in items { values.push(try meaning(each, item, plans)) }
       :list(values)

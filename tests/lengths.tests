@@ -69,3 +69,46 @@ test "a length's mistake hides none that's independent of it" {
 test "the next member's number isn't taken for an unfinished type's length" {
   expect kinds_in("record A \{\n  1 a: map<u8,\n  2 b: u8 = 300;\n}") == ["syntax", "bad_value"]
 }
+
+test "a wrong count is one mistake, and the items are still checked" {
+  expect mistakes_in(`record A { 1 v: list<u8, 3> = [1, 300]; 2 w: list<u8, 1> = []; }`) == [
+    "1:31 bad_value: expected a list of 3 items, but found 2 items",
+    "1:35 bad_value: expected a whole number from 0 to 255, but found `300`",
+    "1:60 bad_value: expected a list of 1 item, but found 0 items",
+  ]
+}
+
+test "an annotation's value is counted too, through a generic type" {
+  start = `record Two<T> { 1 both: list<T, 2>; } annotation span: Two<u8>;`
+  expect mistakes_in("{start} @span(\{both: [1, 2, 3]}) record A \{}")
+    == ["1:78 bad_value: expected a list of 2 items, but found 3 items"]
+  expect kinds_in("{start} @span(\{both: [1, 2]}) record A \{}").is_empty()
+}
+
+test "a list is counted wherever it is in a value" {
+  field = each(
+    "list<u8, 2>? = ITEMS",
+    "list<list<u8, 2>> = [[1, 2], ITEMS]",
+    "map<u8, list<u8, 2>> = \{1: ITEMS}",
+    "One<list<u8, 2>> = .it(ITEMS)",
+  )
+
+  text = with_type(field) + "variant One<T> \{ 1 it: T; }"
+  expect kinds_in(text.replace("ITEMS", "[1, 2,]")).is_empty()
+  expect kinds_in(text.replace("ITEMS", each("[]", "[1]", "[1, 2, 3]"))) == ["bad_value"]
+}
+
+test "an item with a mistake still counts" {
+  expect kinds_in(with_type("list<u8, 3> = [1x, 300, 1]")) == ["syntax", "bad_value"]
+}
+
+expect mistakes_in(with_type("list<u8, 4294967295> = [1]"))
+  == ["1:40 bad_value: expected a list of 4294967295 items, but found 1 item"]
+
+expect mistakes_in(with_type("list<u8, 3> = 1"))
+  == ["1:31 bad_value: expected a list of 3 items, but found `1`"]
+
+expect mistakes_in(with_type("list<u8> = 1"))
+  == ["1:28 bad_value: expected a list, such as `[]`, but found `1`"]
+
+expect kinds_in(with_type("list<A?, 2> = [none, \{}]")) == ["endless_default"]

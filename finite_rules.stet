@@ -43,7 +43,8 @@ pub spec fn type_has_value(held: Type, given: [Bool], known: [Outline], levels: 
   decreases (max(levels, 0), size_of(held))
 
   match held {
-    :scalar(_) | :list(_, _) | :map(_, _) | :optional(_) => true
+    :scalar(_) | :list(_, none) | :map(_, _) | :optional(_) => true
+    :list(item, some(_)) => type_has_value(item, given, known, levels)
     :parameter(place) => given.get(place) == true
     // Some of the arguments have a value, and those are enough.
     :named(id, arguments) => any used: List<Bool> {
@@ -59,7 +60,11 @@ pub spec fn type_has_value(held: Type, given: [Bool], known: [Outline], levels: 
 spec fn size_of(held: Type) -> Int {
   claim result >= 1
 
-  if held is :named(_, arguments) { 1 + arguments.sum(each => size_of(each)) } else { 1 }
+  match held {
+    :named(_, arguments) => 1 + arguments.sum(each => size_of(each))
+    :list(item, _) => 1 + size_of(item)
+    else => 1
+  }
 }
 
 pub proof fn keeps_value(id: Int, given: [Bool], known: [Outline], levels: Int) {
@@ -81,6 +86,7 @@ pub proof fn type_keeps_value(held: Type, given: [Bool], known: [Outline], level
   decreases (max(levels, 0), size_of(held))
   claim type_has_value(held, given, known, levels + 1)
 
+  if held is :list(item, some(_)) { type_keeps_value(item, given, known, levels) }
   if held is :named(id, arguments) {
     prove every each in arguments {
       if type_has_value(each, given, known, levels) {

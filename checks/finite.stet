@@ -95,7 +95,7 @@ fn report_knots(edit solved: Solver, edit mistakes: List<Mistake>) fails OutOfSt
   }
 
   // A group only depends on the groups after it.
-  var groups = split_into_knots(edit solved, all_endless).reversed()
+  var groups = split_into_knots(edit solved, all_endless).0.reversed()
   while groups.pop() is some(group) {
     decreases (max(solved.steps_left, 0), groups.size)
     invariant every each in groups { is_group(each, solved) }
@@ -108,7 +108,7 @@ fn report_knots(edit solved: Solver, edit mistakes: List<Mistake>) fails OutOfSt
 
     // What was mended since may have loosened the knot. A large one can shed a type at a time, so
     // splitting it again has to count.
-    parts = split_into_knots(edit solved, endless)
+    (parts, is_through_list) = split_into_knots(edit solved, endless)
     if parts.size > 1 {
       spec unsplit = solved
       for done, id in endless {
@@ -123,27 +123,31 @@ fn report_knots(edit solved: Solver, edit mistakes: List<Mistake>) fails OutOfSt
       continue
     }
 
-    mistakes.push(knot_mistake(solved, endless.sorted()))
+    mistakes.push(knot_mistake(solved, endless.sorted(), is_through_list))
     for id in endless { solved.assume_mended(id) }
 
     solved.solve()
   }
 }
 
-// Each knot comes after those that it depends on.
-fn split_into_knots(edit solved: Solver, endless: [DefinitionId]) -> List<List<DefinitionId>>
-    fails OutOfSteps {
+// Each knot comes after those that it depends on. Also says whether a list with a length takes
+// part.
+fn split_into_knots(
+  edit solved: Solver,
+  endless: [DefinitionId],
+) -> (List<List<DefinitionId>>, Bool) fails OutOfSteps {
   proved require solved.is_ready() and is_group(endless, solved)
   claim solved.is_ready() and identical(solved.declarations, old solved.declarations)
   claim solved.progress() == (old solved).progress() and solved.steps_left <= old solved.steps_left
   claim if fails OutOfSteps(stopped) { stopped.id < solved.declarations.size }
   claim if succeeds {
-    result.size > 0 and every knot in result {
+    result.0.size > 0 and every knot in result.0 {
       knot.size > 0 and every id in knot { endless.has(id) }
     }
   }
 
-  components = graph.Graph.of_lists(solved.holdings(endless)).strongly_connected_components()
+  holdings = solved.holdings(endless)
+  components = graph.Graph.of_lists(holdings.successors).strongly_connected_components()
   var knots = List.filled(components.count, List<DefinitionId>())
   for node, id in endless {
     invariant every knot in knots {
@@ -156,10 +160,10 @@ fn split_into_knots(edit solved: Solver, endless: [DefinitionId]) -> List<List<D
   }
 
   knots.retain(knot => not knot.is_empty())
-  knots
+  (knots, holdings.is_through_list)
 }
 
-fn knot_mistake(solved: Solver, knot: [DefinitionId]) -> Mistake {
+fn knot_mistake(solved: Solver, knot: [DefinitionId], is_through_list: Bool) -> Mistake {
   proved require solved.is_ready() and is_group(knot, solved)
 
   declarations = solved.declarations
@@ -177,7 +181,12 @@ fn knot_mistake(solved: Solver, knot: [DefinitionId]) -> Mistake {
     else => "it and {knot.size - 1} other types have to hold each other"
   }
 
-  message =
-    "{quote(name.text)} has no finite value, since {reason}, with no list or optional between"
+  hint = if is_through_list {
+    "and a list with a length can't be empty"
+  } else {
+    "with no list or optional between"
+  }
+
+  message = "{quote(name.text)} has no finite value, since {reason}, {hint}"
   Mistake { kind: :no_finite_value, position: name.position, message, related }
 }

@@ -21,6 +21,7 @@ type Search {
   due: List<Holding> = [],
   held_slots: Set<Slot> = Set(),
   set_aside: Map<Slot, List<Holding>> = Map(),
+  is_through_list: Bool = false,
 }
   claim @solver.is_ready() and @successors.size == @instances.size
   claim every instance in @instances { @solver.has_instance(instance) }
@@ -41,25 +42,27 @@ spec fn are_admitted(holdings: [Holding], instances: [Size], solver: Solver) -> 
   every holding in holdings { holding.is_admitted(instances, solver) }
 }
 
-// Returns the nodes that each node holds. The first nodes are the endless declarations. The others
-// are instances of generic types, since `Either<A, Z>` holds whatever either of its cases does.
-pub fn Solver.holdings(edit self, endless: [DefinitionId]) -> List<List<Int>> fails OutOfSteps {
+// The nodes that each node holds, and whether any is held through a list with a length.
+pub data Holdings { successors: List<List<Int>>, is_through_list: Bool }
+
+// The first nodes are the endless declarations. The others are instances of generic types, since
+// `Either<A, Z>` holds whatever either of its cases does.
+pub fn Solver.holdings(edit self, endless: [DefinitionId]) -> Holdings fails OutOfSteps {
   proved require @is_ready() and every id in endless { id < @declarations.size }
   claim @instances == old @instances
   claim if fails OutOfSteps(stopped) { stopped.id < @declarations.size }
-  claim if succeeds { result.size >= endless.size }
+  claim if succeeds { result.successors.size >= endless.size }
 
-  (successors, steps_left) = search_from(self, endless)
+  (found, steps_left) = search_from(self, endless)
   @steps_left = steps_left
-  successors
+  found
 }
 
-fn search_from(solver: Solver, endless: [DefinitionId]) -> (List<List<Int>>, i128)
-    fails OutOfSteps {
+fn search_from(solver: Solver, endless: [DefinitionId]) -> (Holdings, i128) fails OutOfSteps {
   proved require solver.is_ready() and every id in endless { id < solver.declarations.size }
   claim if fails OutOfSteps(stopped) { stopped.id < solver.declarations.size }
   claim if succeeds {
-    result.0.size >= endless.size and result.1 <= solver.steps_left
+    result.0.successors.size >= endless.size and result.1 <= solver.steps_left
   }
 
   var search = Search {
@@ -82,7 +85,8 @@ fn search_from(solver: Solver, endless: [DefinitionId]) -> (List<List<Int>>, i12
     search.follow(holding)
   }
 
-  (search.successors, search.steps_left)
+  found = Holdings { successors: search.successors, is_through_list: search.is_through_list }
+  (found, search.steps_left)
 }
 
 fn waiting_members(solver: Solver, node: Size, instance: Size) -> List<Holding> {
@@ -113,6 +117,9 @@ fn Search.follow(edit self, holding: Holding) fails OutOfSteps {
   if holding.held is :parameter(place) {
     @held_slots.add((node, place))
     if @set_aside.swap_remove((node, place)) is some(freed) { @due.append(freed) }
+  } else if holding.held is :list(item, some(_)) {
+    @is_through_list = true
+    @due.push(Holding { node, held: item })
   } else if holding.held is :named(id, arguments)
       and @instance_of(id, arguments, holder) is some(instance)
       and @node_of(instance) is some(target) {
@@ -168,7 +175,8 @@ fn Search.is_finite(edit self, held: Type, holder: Size) -> Bool {
   proved require @solver.admits(held, holder)
 
   match held {
-    :scalar(_) | :list(_, _) | :map(_, _) | :optional(_) => true
+    :scalar(_) | :list(_, none) | :map(_, _) | :optional(_) => true
+    :list(item, some(_)) => @is_finite(item, holder)
     :parameter(place) => @solver.instances[holder].arguments[place]
     :named(id, arguments) =>
       @instance_of(id, arguments, holder) is some(instance) and @solver.is_finite(instance)

@@ -1,9 +1,10 @@
 // Works out which declarations have a finite value.
 //
-// A record has one if all of its fields do, and a variant if any of its cases does. A list, a map
-// and an optional always do, since they can be empty. For a generic type the answer depends only on
-// which of its arguments have one, so each such combination that's used is solved as an *instance*.
-// Everything starts as endless, and becomes finite once its members show that it is.
+// A record has one if all of its fields do, and a variant if any of its cases does. A map, an
+// optional and a list with no length always do, since they can be empty. A list with a length has
+// one if its item does. For a generic type the answer depends only on which of its arguments have
+// one, so each such combination that's used is solved as an *instance*. Everything starts as
+// endless, and becomes finite once its members show that it is.
 
 part holdings, solver_proofs
 
@@ -195,7 +196,8 @@ fn Solver.evaluate(edit self, member_type: Type, task: Task) -> Bool {
   }
 
   match member_type {
-    :scalar(_) | :list(_, _) | :map(_, _) | :optional(_) => true
+    :scalar(_) | :list(_, none) | :map(_, _) | :optional(_) => true
+    :list(item, some(_)) => @evaluate(item, task)
     :parameter(place) => @instances[task.instance].arguments[place]
     :named(id, arguments) => {
       known = arguments.map(argument => @evaluate(argument, task))

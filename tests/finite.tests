@@ -18,6 +18,12 @@ test "recursion is allowed wherever it can stop" {
     "Either<A, u8>",
     "Box<Box<A?>>",
     "Box<Maybe<A>>",
+    "list<A?, 2>",
+    "list<A, 2>?",
+    "list<list<A>, 2>",
+    "list<list<A, 2>>",
+    "Maybe<list<A, 2>>",
+    "list<Either<A, u8>, 4294967295>",
   )
   expect kinds_in("record A \{ 1 a: {inner}; } {generics}").is_empty()
 }
@@ -27,6 +33,31 @@ test "recursion that can't stop is refused, through generic types too" {
   expect mistakes_in("record A \{ 1 a: {inner}; } {generics}") == [
     "1:8 no_finite_value: `A` has no finite value, since each has to hold another, with no list or optional between",
   ]
+}
+
+test "recursion can't stop at a list with a length, and the message says so" {
+  inner = each("list<A, 1>", "list<list<A, 2>, 3>", "Box<list<A, 2>>", "list<Box<A>, 2>", "Two<A>")
+  expect mistakes_in(
+    "record A \{ 1 a: {inner}; } record Two<T> \{ 1 both: list<T, 2>; } {generics}"
+  )
+    == [
+      "1:8 no_finite_value: `A` has no finite value, since each has to hold another, and a list with a length can't be empty",
+    ]
+}
+
+expect kinds_in(`variant Tree { 1 leaf; 2 branch: list<Tree, 2>; }`).is_empty()
+
+test "a list with a length is only blamed for a knot that it takes part in" {
+  expect mistakes_in("""
+    record Holder \{ 1 a: list<A, 2>; }
+    record A \{ 1 b: list<B, 2>; }
+    record B \{ 1 a: A; }
+    record Own \{ 1 own: Own; 2 a: list<A, 2>; 3 n: list<u8, 2>; }
+    """)
+    == [
+      "2:8 no_finite_value: `A` has no finite value, since it and `B` have to hold each other, and a list with a length can't be empty",
+      "4:8 no_finite_value: `Own` has no finite value, since each has to hold another, with no list or optional between",
+    ]
 }
 
 expect kinds_in(`variant Nest<T> { 1 leaf: T; 2 deeper: Nest<list<T>>; }`).is_empty()

@@ -150,7 +150,8 @@ pub fn endless_plans(plans: [Plan]) -> List<Int> {
 
 fn is_built(held: Type, given: [Bool], built: Set<Instance>) -> Bool {
   match held {
-    :scalar(_) | :list(_, _) | :map(_, _) | :optional(_) => true
+    :scalar(_) | :list(_, none) | :map(_, _) | :optional(_) => true
+    :list(item, some(_)) => is_built(item, given, built)
     :parameter(place) => given[place]
     :named(id, arguments) => built.has((id, arguments.map(each => is_built(each, given, built))))
   }
@@ -179,6 +180,7 @@ pub fn Holdings.new(plans: [Plan]) -> Holdings {
 pub fn Holdings.of(self, held: Type, given: [Bool]) -> Set<Part> {
   var found = Set<Part>()
   if is_built(held, given, @built) { return found }
+  if held is :list(item, _) { return @of(item, given) }
   if held is :parameter(place) { found.add(:argument(place)) }
   :named(id, arguments) = held else return found
   found.add(:declaration(id))

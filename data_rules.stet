@@ -61,7 +61,8 @@ pub spec fn matches(stored: Data, wanted: Type, known: [Definition], how: Match)
     :absent => wanted is :optional(_)
     :bool | :integer(_) | :f32 | :f64 | :text | :bytes =>
       bare is :scalar(scalar) and is_scalar(stored, scalar)
-    :list(items) => bare is :list(item_type, _)
+    :list(items) => bare is :list(item_type, length)
+      and (length is none or length == items.size)
       and every item in items { matches(item, item_type, known, how) }
     :map(pairs) => bare is :map(key_type, item_type) and every pair in pairs {
       matches(pair.0, key_type, known, how) and matches(pair.1, item_type, known, how)

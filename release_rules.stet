@@ -55,7 +55,9 @@ pub spec fn widens(from: Type, to: Type, partners: [DefinitionId?]) -> Bool {
   match to {
     :optional(wide) => widens(if from is :optional(inner) { inner } else { from }, wide, partners)
     :scalar(wide) => from is :scalar(scalar) and scalar_widens(scalar, wide)
-    :list(wide, _) => from is :list(item, _) and widens(item, wide, partners)
+    :list(wide, none) => from is :list(item, _) and widens(item, wide, partners)
+    :list(wide, some(length)) =>
+      from is :list(item, some(own)) and own == length and widens(item, wide, partners)
     :map(wide_key, wide) =>
       from is :map(key, item) and widens(key, wide_key, partners) and widens(item, wide, partners)
     :parameter(place) => from is :parameter(own) and own == place

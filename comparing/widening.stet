@@ -11,10 +11,11 @@ pub fn reads_as(written: Type, wanted: Type, partners: [DefinitionId?]) -> Bool 
   claim result == widens(written, wanted, partners)
 
   match (written, wanted) {
-    (:optional(inner), :optional(wider)) | (:list(inner, _), :list(wider, _)) =>
-      reads_as(inner, wider, partners)
+    (:optional(inner), :optional(wider)) => reads_as(inner, wider, partners)
     (_, :optional(wider)) => reads_as(written, wider, partners)
     (:scalar(scalar), :scalar(wider)) => holds_all_of(wider, scalar)
+    (:list(item, length), :list(wider, wanted_length)) =>
+      (wanted_length is none or wanted_length == length) and reads_as(item, wider, partners)
     (:map(key, item), :map(wider_key, wider_item)) =>
       reads_as(key, wider_key, partners) and reads_as(item, wider_item, partners)
     (:parameter(place), :parameter(other)) => place == other

@@ -18,6 +18,9 @@ test "a type that only widens hurts old readers, and the way back hurts old data
     ("T", "T?"),
     ("E", "E?"),
     ("list<f32>", "list<f64?>?"),
+    ("list<u8, 3>", "list<u16>?"),
+    ("list<list<T, 2>, 3>", "list<list<T>, 3>"),
+    ("Box<list<u8, 1>>", "Box<list<u8>>"),
     ("map<u8, E>", "map<u16, E>"),
     ("map<E, u8>", "map<E, u16>"),
     ("Box<Box<u8>>", "Box<Box<u16>?>"),
@@ -38,11 +41,28 @@ test "any other change of type hurts both" {
     ("bytes", "list<u8>"),
     ("list<u8>", "Box<u8>"),
     ("list<u8?>", "list<u8>?"),
+    ("list<u8>", "list<u16, 3>"),
+    ("list<list<u8, 2>, 3>", "list<list<u8, 3>, 2>"),
+    ("u8", "list<u8, 1>"),
     ("A<u8, u16>?", "A<u16, u8>?"),
   )
 
   expect hurt_by(one, other) == "old data and old readers"
   expect hurt_by(other, one) == "old data and old readers"
+}
+
+test "a list with a length reads as one with the same length or with none" {
+  found = comparison_of(
+    `record A { 1 a: list<u8, 3>; 2 b: list<u8>; 3 c: list<u8, 3>; 4 d: list<u8, 3>; 5 e: list<u8, 3>; }`,
+    `record A { 1 a: list<u8>; 2 b: list<u8, 3>; 3 c: list<u8, 4>; 4 d: list<u16, 3>; 5 e: list<u8, 0x3>; }`,
+  )
+
+  expect found.breaks.map(each => "{each.kind.name}: {each.message}: {each.hurts}") == [
+    "changed_type: field 1 `a` of `A` changes from `list<u8, 3>` to `list<u8>`: old readers",
+    "changed_type: field 2 `b` of `A` changes from `list<u8>` to `list<u8, 3>`: old data",
+    "changed_type: field 3 `c` of `A` changes from `list<u8, 3>` to `list<u8, 4>`: old data and old readers",
+    "changed_type: field 4 `d` of `A` changes from `list<u8, 3>` to `list<u16, 3>`: old readers",
+  ]
 }
 
 test "a built-in type reads as just those that hold all its values" {

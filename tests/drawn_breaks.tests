@@ -95,6 +95,8 @@ fn reads_as(from: Type, to: Type, pairs: [(Size, Size)]) -> Bool {
       wide.0 <= narrow.0 and narrow.1 <= wide.1
     (:scalar(:f32), :scalar(:f64)) => true
     (:scalar(_) | :parameter(_), _) => from == to
+    (:list(_, none), :list(_, some(_))) => false
+    (:list(_, some(m)), :list(_, some(n))) if m != n => false
     (:list(a, _), :list(b, _)) => reads_as(a, b, pairs)
     (:map(a, b), :map(c, d)) => reads_as(a, c, pairs) and reads_as(b, d, pairs)
     (:named(a, given), :named(b, taken)) => pairs.has((a, b))

@@ -48,6 +48,21 @@ fn main() {
       + "record R{count}<T> \{ 1 t: T; } record A \{ 1 a: R0<A>; }",
     1,
   )
+  check(
+    "one long cycle through lists with lengths",
+    each_of(n => "record R{n} \{ 1 next: list<list<R{(n + 1) % count}, 4294967295>, 2>; }"),
+    1,
+  )
+  check(
+    "a long list with its length",
+    "record A \{ 1 a: list<list<u8, 2>, {count}> = [{"[1, 2],".repeat(count)}]; }",
+    0,
+  )
+  check(
+    "values that are far too short",
+    "record A \{ {each_of(n => "{n} f{n}: list<u8, 4294967295> = [1];")} }",
+    count,
+  )
 
   // Each mistake takes about 700,000 steps to find, and the last says that the steps ran out.
   check(

@@ -144,8 +144,10 @@ pub fn draw_value(
     :parameter(_) => pick(edit rng, [Written.word("none"), :whole(0)])
     :optional(_) if count == 0 => :word("none")
     :optional(inner) => draw_value(edit rng, inner, plans, slip_odds, depth)
-    :list(item, _) =>
-      :brackets(List.filled_by(count, _ => draw_value(edit rng, item, plans, slip_odds, depth - 1)))
+    :list(item, length) => {
+      size = if length is some(wanted_size) and not slips { wanted_size } else { count }
+      :brackets(List.filled_by(size, _ => draw_value(edit rng, item, plans, slip_odds, depth - 1)))
+    }
     :map(key_type, item) => {
       for _ in 0..count {
         key = draw_value(edit rng, key_type, plans, slip_odds, 1)

@@ -92,7 +92,7 @@ fn Version.change(edit self, edit rng: Rng) {
   drawn = worlds.draw_type(edit rng, plans, plans[id].parameter_count, 5, 2)
   (number, name) = (rng.below(number_count), pick(edit rng, member_names))
   edit draft = @drafts[id]
-  match rng.below(24) {
+  match rng.below(25) {
     0 => @namespace = pick(edit rng, ["", "a", "a.b", "b"])
     1 => draft.name = "D{rng.below(9)}"
     2 => draft.parent = draw_parent(edit rng, id)
@@ -103,6 +103,7 @@ fn Version.change(edit self, edit rng: Rng) {
     7 => _ = draft.reserved.pop()
     8 => rng.shuffle(edit draft.items)
     9..=12 => draft.items.push(Item { number, name, held: drawn, has_default: rng.below(2) == 0 })
+    24 => for edit item in draft.items { item.has_default = false }
     choice => if not draft.items.is_empty() {
       at = rng.below(draft.items.size)
       edit item = draft.items[at]
@@ -130,6 +131,8 @@ fn nudged(edit rng: Rng, held: Type) -> Type {
 
   match held {
     :scalar(_) => :scalar(pick(edit rng, Scalar.all))
+    :list(item, _) if rng.below(2) == 0 =>
+      :list(item, if rng.below(3) == 0 { none } else { worlds.draw_length(edit rng) })
     :list(item, length) => :list(nudged(edit rng, item), length)
     :map(key, item) if rng.below(2) == 0 => :map(nudged(edit rng, key), item)
     :map(key, item) => :map(key, nudged(edit rng, item))
@@ -159,7 +162,9 @@ fn Version.text_inside(self, parent: Size?) -> Text {
       text.add("  {item.number} {item.name}")
       if draft.kind is not :enum and item.held is some(held) {
         text.add(": {worlds.type_text(@fitted(held), names)}")
-        if draft.kind is :record and item.has_default { text.add(default_for(held)) }
+        if draft.kind is :record and item.has_default and default_for(held) is some(value) {
+          text.add(" = {value}")
+        }
       }
 
       text.add(";\n")
@@ -189,14 +194,15 @@ fn Version.fitted(self, held: Type) -> Type {
   }
 }
 
-fn default_for(held: Type) -> Str {
+fn default_for(held: Type) -> Text? {
   match held {
-    :scalar(:bool) => " = true"
-    :scalar(:text | :bytes) => ` = ""`
-    :scalar(_) => " = 0"
-    :list(_, _) => " = []"
-    :map(_, _) => " = \{}"
-    :optional(_) => " = none"
-    :parameter(_) | :named(_, _) => ""
+    :scalar(:bool) => "true"
+    :scalar(:text | :bytes) => `""`
+    :scalar(_) => "0"
+    :list(_, none) => "[]"
+    :list(item, some(length)) => "[{"{try default_for(item)},".repeat(length)}]"
+    :map(_, _) => "\{}"
+    :optional(_) => "none"
+    :parameter(_) | :named(_, _) => none
   }
 }

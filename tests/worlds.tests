@@ -1,7 +1,7 @@
 // Draws small sets of declarations that use each other, for the tests that compare with a model.
 
 import random { Rng }
-import schemanote { Position, Scalar, Type }
+import schemanote { Length, Position, Scalar, Type }
 
 pub type Kind = record | variant | enum
 
@@ -57,13 +57,16 @@ pub fn draw_type(
     _ => draw_type(edit rng, plans, parameter_count, named_share, depth - 1),
   )
   if is_named { return :named(id, inner) }
-  match rng.below(3) {
+  match rng.below(4) {
     0 => :list(inner[0], none)
+    3 => :list(inner[0], draw_length(edit rng))
     1 if plans[id].kind is :enum => :map(:named(id, []), inner[0])
     1 => :map(:scalar(pick(edit rng, Scalar.all.filter(key => key is not :f32 | :f64))), inner[0])
     else => if inner[0] is :optional(_) { inner[0] } else { :optional(inner[0]) }
   }
 }
+
+pub fn draw_length(edit rng: Rng) -> Length { 1 + rng.below(3) }
 
 // `names` has what to call each declaration.
 pub fn type_text(shown: Type, names: [Text]) -> Text {

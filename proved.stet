@@ -4,7 +4,7 @@ import ./breaks { Rename, spare_history, spare_old_data, spare_old_readers }
 import ./comparing/pairing { Pairing, pair }
 import ./data_rules { Data, Step, are_all_linked, carries, corresponds, matches, matches_less }
 import ./model { Type }
-import ./release_rules { can_read_all, is_type, keeps_all_history }
+import ./release_rules { can_read_all, is_type, keeps_all_history, keeps_all_numbers }
 import ./schemanote { Schema, compare }
 
 // If no break hurts old data, every old type has a partner, and the new version reads every old
@@ -69,6 +69,15 @@ pub proof fn new_data_is_read(
     before: :written,
     after: :readable,
   })
+}
+
+// If no break hurts old data, or none hurts old readers, a field that a record and its partner both
+// name has one number in both.
+pub proof fn no_field_moves(earlier: Schema, later: Schema, renames: [Rename], partners: Pairing) {
+  require compare(earlier, later, renames) returns found
+    and (spare_old_data(found.breaks) or spare_old_readers(found.breaks))
+  require pair(earlier, later, renames) returns chosen and chosen == partners
+  claim keeps_all_numbers(earlier.definitions, later.definitions, partners.forward)
 }
 
 // `renames` and `partners` lead here from the release before. `used` is what the data is stored as.

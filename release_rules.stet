@@ -108,6 +108,17 @@ pub spec fn keeps_history(was: Definition, now: Definition) -> Bool {
     }
 }
 
+// Data has no names, so a field only finds its stored values if it keeps its number.
+pub spec fn keeps_numbers(was: Definition, now: Definition) -> Bool {
+  if was.body is :record(old_fields) and now.body is :record(new_fields) {
+    every before in old_fields {
+      every after in new_fields {
+        if before.name == after.name { before.number == after.number }
+      }
+    }
+  }
+}
+
 // Each of the writer's types that has a partner can be read as that.
 pub spec fn can_read_all(
   writer: [Definition],
@@ -129,6 +140,18 @@ pub spec fn keeps_all_history(
   partners.size == earlier.size and every id, partner in partners {
     if partner is some(other) {
       other < later.size and keeps_history(earlier[id], later[other])
+    }
+  }
+}
+
+pub spec fn keeps_all_numbers(
+  earlier: [Definition],
+  later: [Definition],
+  partners: [DefinitionId?],
+) -> Bool {
+  partners.size == earlier.size and every id, partner in partners {
+    if partner is some(other) {
+      other < later.size and keeps_numbers(earlier[id], later[other])
     }
   }
 }

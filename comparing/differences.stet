@@ -8,7 +8,8 @@ import ../breaks { Break, BreakKind, Hurts, spare_history, spare_old_data, spare
 import ../mistakes { quote }
 import ../model { Definition, Type }
 import ../release_rules {
-  has_slot, can_read, can_read_all, held_widens, is_type, keeps_all_history, keeps_history, widens,
+  has_slot, can_read, can_read_all, held_widens, is_type, keeps_all_history, keeps_all_numbers,
+  keeps_history, keeps_numbers, widens,
 }
 import ../rules { heads, is_linked, is_reserved }
 import ../schemanote { Schema }

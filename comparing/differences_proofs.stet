@@ -15,15 +15,19 @@ pub spec fn accounts_for_all(
     }
   })
     and (if spare_old_readers(found) { can_read_all(later, earlier, partners.backward) })
+    and (if spare_either(found) { keeps_all_numbers(earlier, later, partners.forward) })
     and if spare_old_data(found) and spare_history(found) {
       keeps_all_history(earlier, later, partners.forward)
     }
 }
 
+spec fn spare_either(found: [Break]) -> Bool { spare_old_data(found) or spare_old_readers(found) }
+
 // The same, for a type and its partner.
 spec fn accounts_for(found: [Break], was: Definition, now: Definition, partners: Pairing) -> Bool {
   (if spare_old_data(found) { can_read(was, now, partners.forward) })
     and (if spare_old_readers(found) { can_read(now, was, partners.backward) })
+    and (if spare_either(found) { keeps_numbers(was, now) })
     and if spare_old_data(found) and spare_history(found) { keeps_history(was, now) }
 }
 
@@ -31,6 +35,7 @@ spec fn accounts_for(found: [Break], was: Definition, now: Definition, partners:
 spec fn Pair.accounts_for_kept(self, found: [Break], was: Member, now: Member) -> Bool {
   (if spare_old_data(found) { held_widens(was.held, now.held, @partners.forward) })
     and (if spare_old_readers(found) { held_widens(now.held, was.held, @partners.backward) })
+    and (if spare_either(found) { was.name == now.name or not @now.has_name(was.name) })
     and if spare_old_data(found) and spare_history(found) and was.can_be_filled {
       now.can_be_filled
     }
@@ -39,6 +44,7 @@ spec fn Pair.accounts_for_kept(self, found: [Break], was: Member, now: Member) -
 spec fn Pair.accounts_for_removed(self, found: [Break], was: Member) -> Bool {
   (if spare_old_data(found) { @was.is_record() })
     and (if spare_old_readers(found) { not @was.is_record() or was.can_be_filled })
+    and (if spare_either(found) and @was.is_record() { not @now.has_name(was.name) })
     and if spare_history(found) { is_reserved(was.number, @now.definition.reserved) }
 }
 

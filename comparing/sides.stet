@@ -34,6 +34,7 @@ pub type Side {
   claim are_slots(@members, slots(@definition.body))
   claim every number, at in @indexes { at < @members.size and @members[at].number == number }
   claim every at, member in @members { @indexes.get(member.number) == at }
+  claim every member in @members { @numbers.get(member.name) == member.number }
   claim every number: Int {
     @reserved.include(number) == is_reserved(number, @definition.reserved)
   }
@@ -53,6 +54,10 @@ pub spec fn Side.admits(self, member: Member) -> Bool {
     and if member.held is some(held) {
       is_linked(held, heads(@schema.definitions), @definition.parameters.size)
     }
+}
+
+pub spec fn Side.has_name(self, name: Str) -> Bool {
+  any member in @members { member.name == name }
 }
 
 pub fn Side.new(schema: Schema, id: DefinitionId) -> Side {

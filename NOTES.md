@@ -39,7 +39,9 @@
   large is refused, and there's no way to write infinity or NaN.
 - A list's length is an integer from 1 to 4294967295. Any other number there is one mistake, at that
   number, and so is a length on another type. The type's arguments are still checked. A length after
-  an unknown name is only a mistake if no list could have it, since the name may be `list`, misspelled.
+  an unknown name is only a mistake if no list could have it, since that may be a misspelled `list`.
+- A length on another type may stand where its last argument should, so `map<text, 3>` isn't also
+  told of its count of arguments.
 - A list's value with the wrong count of items is one mistake, at its `[`, which gives both counts.
   Its items are still checked.
 - Reserved ranges may overlap. One that runs backward is refused.
@@ -77,8 +79,8 @@
   the nine that README.md lists, and nothing else is one.
 - A list with a length reads as one with the same length or with none. One with no length never
   reads as one with a length.
-- A field that's removed while its name has another number in the new version gets break 5 at its old
-  number, as well as its other breaks. An author who means to drop its values uses a new name. A
+- A field that's removed while its name has another number in the new version gets break 5 at its
+  old number, as well as its other breaks. An author who means to drop its values uses a new name. A
   removed case doesn't get that break.
 - A declared annotation isn't a type. It's never compared, isn't a type's partner, and doesn't make
   a rename fit.

@@ -331,7 +331,7 @@ pub proof fn carries(stored: Data, from: Type, to: Type, step: Step) {
         }
       } by {
         if written.held is some(a) and wanted.held is some(b) {
-          corresponds_when_substituted(a, b, given, taken, step)
+          corresponds_when_substituted(a, b, given, taken, step)  // As for a field.
           carries(payload, substituted(a, given), substituted(b, taken), step)
         }
       }
@@ -364,6 +364,6 @@ proof fn corresponds_when_substituted(
   )
 
   is_linked_when_substituted(from, given, step.writer)
-  is_linked_when_substituted(to, taken, step.reader)
+  is_linked_when_substituted(to, taken, step.reader)  // The same goes for the reader's side.
   widens_when_substituted(from, to, given, taken, step.partners)
 }

@@ -25,7 +25,7 @@ pub proof fn old_data_is_read(
   claim matches(stored, to, later.definitions, :readable)
 
   is_sound(earlier)
-  is_sound(later)
+  is_sound(later)  // A step needs this of both versions.
   carries(stored, from, to, Step {
     writer: earlier.definitions,
     reader: later.definitions,
@@ -61,7 +61,7 @@ pub proof fn new_data_is_read(
   claim matches(stored, to, earlier.definitions, :readable)
 
   is_sound(earlier)
-  is_sound(later)
+  is_sound(later)  // A step needs this of both versions.
   carries(stored, from, to, Step {
     writer: later.definitions,
     reader: earlier.definitions,
@@ -139,7 +139,7 @@ proof fn is_inherited(series: [Release], writer: Int, reader: Int, stored: Data)
     (was, now) = (series[reader - 1], series[reader])
     is_inherited(series, writer, reader - 1, stored)
     is_sound(was.schema)
-    is_sound(now.schema)
+    is_sound(now.schema)  // A step needs this of both versions.
     carries(stored, was.used, now.used, Step {
       writer: was.schema.definitions,
       reader: now.schema.definitions,

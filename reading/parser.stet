@@ -350,17 +350,17 @@ fn Parser.type_name(edit self) -> TypeName {
     while length is none {
       arguments.push(@type_name())
       if @ends_list(">") { break }
-      length = @closing_length()
+      if @starts_length(path) { length = @closing_length() }
     }
   }
 
   TypeName { path, arguments, length, is_optional: @eat("?") }
 }
 
-// Reads a length and the `>` after it, if there is one. Where a type is left unfinished, the number
-// on the next line may be the next member's.
-fn Parser.closing_length(edit self) -> WrittenLength? {
-  if @peek().kind is not :number or (@peek().starts_line and @starts_item(@at)) { return none }
+// Reads a length and the `>` after it.
+fn Parser.closing_length(edit self) -> WrittenLength {
+  proved require not @is_at_end()
+
   token = @next()
   _ = @eat(",")
   @skip(">")

@@ -27,6 +27,14 @@ fn Parser.starts_item(self, at: Size) -> Bool {
     or @starts_declaration(at)
 }
 
+// A number that doesn't end a type's arguments is only taken for a length in a list, and not if it
+// looks like the next member's.
+fn Parser.starts_length(self, path: NamePath) -> Bool {
+  if @peek().kind is not :number { return false }
+  is_last = @text_at(if @text_at(@at + 1) == "," { @at + 2 } else { @at + 1 }) == ">"
+  is_last or (path.written() == "list" and not (@peek().starts_line and @starts_item(@at)))
+}
+
 // If an item lacks only its semicolon, reports that and returns true, so that the item is kept.
 fn Parser.mend_semicolon(edit self) -> Bool {
   proved require @at > 0

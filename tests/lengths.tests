@@ -45,6 +45,8 @@ test "a length comes once, and after the item's type" {
     ("list<3>", "1:22 syntax: expected a type, but found `3`"),
     ("list<3, u8>", "1:22 syntax: expected a type, but found `3`"),
     ("bytes<16>", "1:23 syntax: expected a type, but found `16`"),
+    ("map<u8, 3, u8>", "1:25 syntax: expected a type, but found `3`"),
+    ("map<u8, 2list<u8>>", "1:25 syntax: expected a type, but found `2list`"),
     ("list<u8, 3, 4>", "1:29 syntax: expected `>`, but found `4`"),
     ("list<u8, 3", "1:27 syntax: expected `>`, but found `;`"),
     ("list<u8, u8, 3>", "1:17 type_arguments: `list` takes 1 type argument, but was given 2"),
@@ -67,7 +69,8 @@ test "a length's mistake hides none that's independent of it" {
 }
 
 test "the next member's number isn't taken for an unfinished type's length" {
-  expect kinds_in("record A \{\n  1 a: map<u8,\n  2 b: u8 = 300;\n}") == ["syntax", "bad_value"]
+  name = each("list", "map")
+  expect kinds_in("record A \{\n  1 a: {name}<u8,\n  2 b: u8 = 300;\n}") == ["syntax", "bad_value"]
 }
 
 test "a wrong count is one mistake, and the items are still checked" {

@@ -33,6 +33,31 @@ expect() {
   fi
 }
 
+# Writes a record that has that many fields of a type, each on a line of its own.
+record_of() {
+  echo 'record A {'
+  seq "$1" | sed "s/.*/& f&: $2;/"
+  echo '}'
+}
+
+# Lists the mistakes in such a record, in new.schema, if its fields' type is `Nope`.
+unknown_types() {
+  seq "$1" | awk '{
+    printf "new.schema:%d:%d: nothing named `Nope` is in scope\n", $1 + 1, 5 + 2 * length($1)
+  }'
+}
+
+# Checks that two files give exit code 1, no output, and the file `wanted` on standard error.
+expect_refusal() {
+  code=0
+  ./check "$1" "$2" >printed 2>errors || code=$?
+  if [ "$code" != 1 ] || [ -s printed ] || ! cmp -s wanted errors; then
+    echo "for $1 and $2, it exited with $code and printed:"
+    head -n 5 printed errors
+    exit 1
+  fi
+}
+
 cd "$work"
 if [ "${1-}" = added ]; then
   stet new . tool empty --name release_check
@@ -51,3 +76,22 @@ expect 'record A { 1 id: u64; reserved 2; }' 0 "$(block 2 | head -n 1)"
 expect 'record A { 1 id: u32; reserved 2; }' 0 ''
 expect '' 1 'old.schema:1:8: the new version has no type for `A`, which hurts old data'
 expect 'record A { 1 id: u33; }' 1 ''
+
+# Every mistake of a refused schema is on a line of its own, whichever version it is.
+echo 'record A { 1 id: u32; }' >old.schema
+for count in 30 5000; do
+  record_of "$count" Nope >new.schema
+  unknown_types "$count" >wanted
+  expect_refusal old.schema new.schema
+  expect_refusal new.schema old.schema
+done
+
+# If both are refused, only the first is reported.
+record_of 1 Other >old.schema
+expect_refusal new.schema old.schema
+
+# A long mistake is printed whole.
+long=$(seq 2000 | tr -d '\n')x
+echo "record A { 1 a: u8 = $long; }" >old.schema
+echo "old.schema:1:22: \`$long\` isn't a number" >wanted
+expect_refusal old.schema new.schema

@@ -21,6 +21,7 @@
 10. Every default or annotation's value that my generator gets has just as many items in each list
     as that list's length says.
 11. Every schema that was accepted before lists had lengths is still accepted, and means the same.
+12. README.md's release check shows me every mistake of the schema that it refuses.
 
 ## Other rules that a user would notice
 - Texts don't import each other. All the texts of one call see each other's names.

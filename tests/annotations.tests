@@ -1,5 +1,5 @@
 import schemanote { Annotation, Schema }
-import ./helpers { fields_of, kinds_in, mistakes_in, schema_of }
+import ./helpers { fields_of, kinds_in, mistakes_in, places_in, schema_of }
 
 fn names(schema: Schema, annotations: [Annotation]) -> List<Text> {
   annotations.map(annotation => schema.full_name(annotation.definition))
@@ -77,3 +77,18 @@ test "a syntax mistake after a value with a case and braces in it is one mistake
 }
 
 expect kinds_in(`annotation a: R; record R { 1 r: R; }`) == ["no_finite_value"]
+
+test "a declaration on the line of a broken annotation is checked" {
+  expect mistakes_in(`annotation tag: u8; @tag(1, 2) record A { 1 x: Nope; 1 y: u8; }`) == [
+    "1:27 syntax: expected `)`, but found `,`",
+    "1:48 unknown_name: nothing named `Nope` is in scope",
+    "1:54 duplicate_number: the number 1 is already used by `x`",
+  ]
+}
+
+test "a broken annotation before a namespace gets no other text blamed" {
+  expect places_in([
+    `@tag(1, 2) namespace n; annotation tag: u8; record A {}`,
+    `record A { 1 a: n.A; }`,
+  ]) == ["1:1:7 syntax"]
+}

@@ -13,6 +13,18 @@ pub fn mistakes_in(text: Str) -> List<Text> {
   []
 }
 
+// Lists the mistakes of several texts, each as "text:line:column kind". The first text is 1.
+pub fn places_in(texts: [Str]) -> List<Text> {
+  _ = schemanote.parse(texts.map(text => Source { name: "a", text })) catch refused {
+    return refused.mistakes.map(found => {
+      at = found.position
+      "{at.source + 1}:{at.line}:{at.column} {found.kind.name}"
+    })
+  }
+
+  []
+}
+
 pub fn kinds_in(text: Str) -> List<Text> {
   _ = schema_of(text) catch refused { return refused.mistakes.map(found => copy found.kind.name) }
   []

@@ -1,0 +1,78 @@
+// Draws mistakes of one kind, and checks that each leaves the mistakes around it as they were.
+
+import random { Rng }
+import ./helpers { places_in }
+import ./worlds { pick }
+
+const scraps = `1 -2.5 x none record namespace "a)" , ; : = . ? < @ # é`
+
+// Writes a run of tokens whose brackets and quotes are closed.
+fn closed_run(edit rng: Rng, depth: Int) -> Text {
+  var text = ""
+  for _ in 0..rng.below(5) {
+    if depth > 0 and rng.below(4) == 0 {
+      pair = ["()", "[]", "\{}"][rng.below(3)]
+      text.add("{pair[..1]}{closed_run(edit rng, depth - 1)}{pair[1..]} ")
+    } else {
+      text.add("{pick(edit rng, scraps.words().map(word => copy word))} ")
+    }
+  }
+
+  text
+}
+
+// A run of tokens goes where the `…` is.
+const broken_annotations: List<Text> = [
+  "@tag(…)",
+  "@tag(1, …)",
+  "@tag(\n  path: 1,\n  method: [2, …]\n)",
+  "@tag({"[".repeat(101)}{"]".repeat(101)})",
+  "@tag[…]",
+  "@tag\{…}",
+  "@tag(1)(…)",
+  "@tag(1))",
+  "@tag(1),",
+  "@tag(1);",
+  "@tag = x",
+  "@tag \"a\"",
+  "@tag<u8>",
+  "@tag#",
+  "@my-tag",
+  "@my-tag(…)",
+  "@tag..a(…)",
+  "@3d(…)",
+  "@(…)",
+  "@tag(1) @tag(1, 2) @é",
+]
+
+// Each has mistakes of its own, or a name that the second text uses.
+const annotated_items: List<Text> = [
+  "record A \{ 1 x: Nope; 1 y: u8; }",
+  "variant A<T> \{\n  1 x: list;\n}",
+  "enum A \{}",
+  "annotation b: Nope;",
+  "@nope record A \{}",
+  "struct A \{ 1 x: Nope; }",
+  "record A extends B \{ 1 x: Nope; }",
+  "namespace n; record A \{}",
+]
+
+test "what follows a broken annotation has the mistakes that it has without it" (seed: u64) {
+  var rng = random.new(seed)
+  for shape in broken_annotations {
+    annotation = shape.replace("…", closed_run(edit rng, 2))
+    item = pick(edit rng, annotated_items)
+    is_nested = not item.starts_with("namespace") and rng.below(2) == 0
+    (before, after) = if is_nested { ("record Outer \{\n", "\n}") } else { ("\n", "") }
+    rest = "{pick(edit rng, [' ', '\n'])}{item}{after}"
+    other = `annotation tag: u8; record Other { 1 a: n.A; 2 b: Outer.A; 3 c: A; }`
+
+    // Blanks keep the positions. Only mistakes in the annotation itself may be added, ahead of
+    // those.
+    blanks = annotation.chars.map(char => if char == '\n' { "\n" } else { " " }).join("")
+    wanted = places_in(["{before}{blanks}{rest}", other])
+    own = places_in(["{before}{annotation}\nrecord Last \{}{after}", "annotation tag: u8;"])
+    expect places_in(["{before}{annotation}{rest}", other]) == own + wanted
+    expect own.size <= shape.count("@")
+  }
+}

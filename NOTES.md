@@ -56,6 +56,10 @@
 - An extra `;` between items is ignored.
 - LF, CR LF and CR each end a line. A tab is one column, and a leading byte-order mark is ignored.
 - After a syntax mistake, the rest of that one field, case or line of reservations isn't checked.
+- After a syntax mistake in an annotation whose brackets and quotes are closed, the next annotation,
+  declaration or namespace is checked, on that line as on a new one. The item's earlier annotations
+  aren't, nor a field or a case that comes next on that line. A `#` or `/*` comment in between still
+  hides the rest of the line.
 - After a stray brace the parser guesses where to go on. A `{` that's never closed can hide the
   mistakes in the rest of its declaration, or of its text if it's outside any. A stray `}` or `;`
   inside a field can add false ones. The text is still refused.

@@ -1,6 +1,6 @@
 // Reads the declarations of a text, by recursive descent. README.md has the grammar.
 
-part recovery, parser_values, prefaces
+part recovery, broken_annotations, parser_values, prefaces
 
 must only panic explicitly
 
@@ -30,6 +30,8 @@ type Parser {
   // Where the last skip stopped, if it found no semicolon. It may have passed a closing brace.
   unsure_at: Size? = none,
   is_past_namespace: Bool = false,
+  // What `measure_brackets` returns, once an annotation's mistake has needed it.
+  bracket_sizes: Map<Size, Size>? = none,
 }
   claim @tokens.are_of(@tree.files.size - 1) and @at < @tokens.items.size
   claim @tree.is_ordered()
@@ -104,7 +106,12 @@ fn Parser.read_or_skip(edit self, owner: Size?) {
     // The last skip may have stopped at the token that it blamed, and that may start no item
     // either.
     if @mistakes.last() != found { @mistakes.push(found) }
-    @skip_item(start, owner)
+    if @after_annotation(start) is some(next) {
+      @at = start
+      while @at < next { @pass_token(owner) }
+    } else {
+      @skip_item(start, owner)
+    }
   }
 }
 
@@ -112,6 +119,7 @@ fn Parser.top_item(edit self) {
   proved require not @is_at_end()
   claim if succeeds { @at > old @at }
 
+  preface_start = @at
   preface = @preface()
   start = @at
   if @starts_namespace() {
@@ -128,7 +136,11 @@ fn Parser.top_item(edit self) {
     @declaration(none, preface)
   } else {
     @mistakes.push(@expected(declaration_words))
-    @skip_to_declaration()
+    if @after_annotation(preface_start) is some(next) {
+      while @at < next { @lose_word() }
+    } else {
+      @skip_to_declaration()
+    }
   }
 }
 

@@ -51,8 +51,7 @@ fn Parser.mend_semicolon(edit self) -> Bool {
   starts_field = @peek().starts_line and @is_word(@at) and @text_at(@at + 1) == ":"
   if not (starts_field or @starts_item(@at)) { return false }
   last = @tokens.items[@at - 1]
-  position = Position { ..last.position, column: last.position.column + last.text.char_count() }
-  @mistakes.push(syntax_mistake(position, "expected `;` after {last.described()}"))
+  @mistakes.push(syntax_mistake(last.end(), "expected `;` after {last.described()}"))
   true
 }
 
@@ -176,12 +175,7 @@ fn Parser.skip_item(edit self, start: Size, owner: Size?) {
       else => {}
     }
 
-    if @is_word(@at) and (@is_keyword(@at - 1) or @text_at(@at + 1) == "\{") {
-      @tree.lost_names.add(@tokens.items[@at].text)
-    }
-
-    @note_gap(owner)
-    @at += 1
+    @pass_token(owner)
   }
 
   if not found_end { @unsure_at = @at }
@@ -227,14 +221,15 @@ fn Parser.lose_word(edit self) {
   if token.kind is :word { @tree.lost_names.add(token.text) }
 }
 
-// Records that the next token is missing from the body of `owner`.
-fn Parser.note_gap(edit self, owner: Size?) {
+// Skips a token of an item in the body of `owner`, and records what may be lost with it.
+fn Parser.pass_token(edit self, owner: Size?) {
   proved require @has_reported()
-  proved require @has(owner)
+  proved require @has(owner) and not @is_at_end()
 
+  is_declared = @is_keyword(@at - 1) or @text_at(@at + 1) == "\{"
+  token = @next()
+  if token.kind is :word and is_declared { @tree.lost_names.add(token.text) }
   id = owner else return
   @tree.declarations[id].has_gaps = true
-  if @is_word(@at) {
-    @tree.declarations[id].skipped_words.add(@tokens.items[@at].text)
-  }
+  if token.kind is :word { @tree.declarations[id].skipped_words.add(token.text) }
 }

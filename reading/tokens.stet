@@ -23,6 +23,11 @@ pub type Token {
   }
   claim 1 <= @position.column <= Size.largest() + 1
 
+// Returns the place just after the token.
+pub fn Token.end(self) -> Position {
+  Position { ..@position, column: @position.column + @text.char_count() }
+}
+
 // Names the token for a message. A terminal may show that, so no control character is repeated.
 pub fn Token.described(self) -> Text {
   match @kind {

@@ -89,6 +89,8 @@ fn main() {
     count,
   )
   check("annotations before a mistake", "record A \{\n{"@a([.c(1), \{}])\n".repeat(count)}!}", 1)
+  check("one line of broken annotations", "@a(1, 2) @\{} ".repeat(count), 2 * count)
+  check("one line of unclosed annotations", "@a(; ".repeat(count), count)
   check("nesting with no end", "record A \{".repeat(count), 1)
 
   parameters = List.filled_by(40, n => "P{n}")

@@ -92,3 +92,25 @@ test "a broken annotation before a namespace gets no other text blamed" {
     `record A { 1 a: n.A; }`,
   ]) == ["1:1:7 syntax"]
 }
+
+test "a number in a broken annotation isn't taken for a member's" {
+  (before, after) = each(("", ""), ("record Outer \{", "}"))
+  text = "{before} {each("@3d", "@tag = 5")} record A \{ 1 x: Nope; } {after}"
+  expect kinds_in(text) == ["syntax", "unknown_name"]
+}
+
+test "nothing else on a broken annotation's line is taken for a declaration" {
+  line = each(
+    "@tag(1, 2) 1 x list<u8>;",
+    "@tag(1, 2) # the record of an order, by @ann",
+    "@tag /* one record each */ 1 x: u8;",
+    "@tag record 3D extends B \{}",
+  )
+
+  expect kinds_in("annotation tag; record A \{\n{line}\n2 y: Nope; }") == ["syntax", "unknown_name"]
+}
+
+test "a bracket that's never closed isn't paired with an extra one on another item" {
+  expect kinds_in("@tag(1\nrecord A \{ 1 x: Nope; }\n@tag 2) record B \{}")
+    == ["syntax", "unknown_name", "syntax"]
+}

@@ -1,4 +1,4 @@
-import ./helpers { kinds_in, mistakes_in, schema_of }
+import ./helpers { kinds_in, mistakes_in, places_in, schema_of }
 
 test "repeated and reserved numbers and names are all reported" {
   expect mistakes_in("""
@@ -46,6 +46,22 @@ test "a nested declaration has numbers of its own, and ranges may overlap" {
 }
 
 expect kinds_in(`record A { 1 a: u8; 1 b u8; }`) == ["duplicate_number", "syntax"]
+
+test "fields that start with the same word before a syntax mistake aren't called repeats" {
+  expect places_in([`record A { 1 text name; 2 text email; 2 user.id: u8; 3 user.name: text; }`])
+    == [
+      "1:1:19 syntax",
+      "1:1:32 syntax",
+      "1:1:39 duplicate_number",
+      "1:1:45 syntax",
+      "1:1:60 syntax",
+    ]
+}
+
+test "a name is still a repeat if the syntax mistake comes later" {
+  expect places_in([`record A { 1 a: u8; 2 a: list<; }`])
+    == ["1:1:23 duplicate_name", "1:1:31 syntax"]
+}
 
 test "a message cuts a name that's declared elsewhere at 200 bytes" {
   (size, ending) = each((200, ""), (201, "…"))

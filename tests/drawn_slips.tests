@@ -76,3 +76,49 @@ test "what follows a broken annotation has the mistakes that it has without it" 
     expect own.size <= shape.count("@")
   }
 }
+
+// What comes after a member's first word. It's in doubt if that's another word, a dot or a
+// character that the notation doesn't use, on the same line.
+table Ending  | text: Str      | is_broken: Bool | is_in_doubt: Bool {
+  whole       | ": u8;"        | false           | false
+  word        | " name;"       | true            | true
+  word_type   | " name: u8;"   | true            | true
+  keyword     | " enum: u8;"   | true            | true
+  dot         | ".id: u8;"     | true            | true
+  dollar      | "$: u8;"       | true            | true
+  slash       | "/b: u8;"      | true            | true
+  dash        | " - b: u8;"    | true            | true
+  accent      | "\u{301}: u8;" | true            | true
+  next_line   | "\nu8 x;"      | true            | false
+  broken_type | ": list<;"     | true            | false
+  equals      | " = 1;"        | true            | false
+  question    | "?: u8;"       | true            | false
+  brackets    | "[3]: u8;"     | true            | false
+  parentheses | "(u8);"        | true            | false
+  quoted      | " \"b\";"      | true            | false
+  number      | " 2: u8;"      | true            | false
+}
+
+type Word = a | b | old
+
+test "a word that may not be a member's name takes no part in repeats or reservations" (
+  members: List<(Bool, Word, Ending)>,
+) {
+  var text = "{each("record", "variant")} A \{ 9 z: u8; reserved \"old\";\n", wanted = List<Text>()
+  var numbers = Set<Int>(), names = Set<Word>()
+  for (is_odd, word, ending) in members {
+    line = text.count("\n") + 1
+    number = if is_odd { 1 } else { 2 }
+    text.add("{number} {word.name}{ending.text}\n")
+    if numbers.has(number) { wanted.push("1:{line}:1 duplicate_number") }
+    numbers.add(number)
+    if ending.is_in_doubt { continue }
+    if names.has(word) { wanted.push("1:{line}:3 duplicate_name") }
+    if word is :old { wanted.push("1:{line}:3 reserved_name") }
+    names.add(word)
+  }
+
+  found = places_in([text + "}"])
+  expect found.filter(place => not place.ends_with("syntax")) == wanted
+  expect found.size - wanted.size == members.count(((_, _, ending)) => ending.is_broken)
+}

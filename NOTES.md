@@ -31,6 +31,8 @@
 - An enum or a variant with no cases is refused, since it has no value at all.
 - A name is ASCII letters, digits and underscores, and doesn't start with a digit. Case matters.
   One that goes on with a hyphen or another alphabet's letter is one mistake wherever it's written.
+- After a member's first word, a lone `-`, `+` or `/` counts as a character that the notation doesn't
+  use. A number, a quote and any of `{}()[]<>,;:=?@` leave the word as the member's name.
 - A keyword can be a name. A built-in type's name can be a field's or a namespace's, but can't be
   declared as a type, a type parameter or an annotation.
 - Types, annotations, type parameters and namespaces share the names of a scope. Fields and cases

@@ -25,15 +25,21 @@ pub spec fn has_good_numbers(declaration: Declaration) -> Bool {
   has_no_repeat(declaration.members) and avoids(declaration.members, declaration.reserved)
 }
 
+// A doubtful name counts for nothing here or below. A tree that's whole has none.
 pub spec fn has_distinct_names(members: [Member]) -> Bool {
   every i in 0..members.size {
-    every j in 0..i { members[i].name.text != members[j].name.text }
+    every j in 0..i {
+      members[i].has_doubtful_name
+        or members[j].has_doubtful_name
+        or members[i].name.text != members[j].name.text
+    }
   }
 }
 
 pub spec fn has_good_names(declaration: Declaration) -> Bool {
   has_distinct_names(declaration.members) and every member in declaration.members {
-    every name in declaration.reserved_names { member.name.text != name.text }
+    member.has_doubtful_name
+      or every name in declaration.reserved_names { member.name.text != name.text }
   }
 }
 
@@ -154,11 +160,12 @@ fn range_with(ranges: [NumberRange], number: Int) -> NumberRange? {
 }
 
 fn name_mistakes(declaration: Declaration) -> List<Mistake> {
-  claim if result.is_empty() { has_good_names(declaration) }
+  claim result.is_empty() == has_good_names(declaration)
 
   reserved = Map.of(declaration.reserved_names, name => (name.text, name.position))
   var mistakes = List<Mistake>(), seen = Map<Str, Position>()
   for member in declaration.members {
+    if member.has_doubtful_name { continue }
     position = member.name.position
     if seen.get(member.name.text) is some(first) {
       message =

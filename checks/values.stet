@@ -53,12 +53,22 @@ fn index_members(members: [Member]) -> (Map<Str, Size?>, List<Size>) {
   var indexes = Map<Str, Size?>(), required = List<Size>()
   for index, member in members {
     invariant every name, _ in indexes {
-      any at in 0..index { members[at].name.text == name }
+      any at in 0..index {
+        members[at].name.text == name and not members[at].has_doubtful_name
+      }
     }
 
+    if member.has_doubtful_name { continue }
     is_first = not indexes.has(member.name.text)
     indexes[member.name.text] = if is_first { index } else { none }
     if is_first and member.is_required() { required.push(index) }
+  }
+
+  // A value may use a doubtful name too, but another member has first call on it.
+  for index, member in members {
+    if member.has_doubtful_name and not indexes.has(member.name.text) {
+      indexes[member.name.text] = index
+    }
   }
 
   (indexes, required)

@@ -36,7 +36,9 @@ spec fn indexes_members(indexes: Map<Str, Size?>, required: [Size], members: [Me
   })
     and (every index in required { index < members.size })
     and if has_distinct_names(members) {
-      every index, member in members { required.has(index) or not member.is_required() }
+      every index, member in members {
+        required.has(index) or not member.is_required() or member.has_doubtful_name
+      }
     }
 }
 

@@ -267,7 +267,8 @@ fn Parser.member(edit self, id: Size, take preface: Preface) {
     @mistakes.push(syntax_mistake(position, "`{@peek().text}` needs a number before it"))
   }
 
-  var member = Member { number, name: @declared_name("a name", id), preface }
+  name = @declared_name("a name", id)
+  var member = Member { number, name, preface, has_doubtful_name: @continues_name(@at) }
   @member_parts(edit member, @tree.declarations[id].kind) catch problem {
     member.is_broken = true
     @tree.declarations[id].members.push(member)

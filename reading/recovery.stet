@@ -27,6 +27,12 @@ fn Parser.starts_item(self, at: Size) -> Bool {
     or @starts_declaration(at)
 }
 
+// Says whether the token could be more of a member's name, as in `text name` or `user.id`.
+fn Parser.continues_name(self, at: Int) -> Bool {
+  token = @tokens.items.get(at) else return false
+  not token.starts_line and (token.kind is :word or token.text == "." or token.is_stray())
+}
+
 // A number that doesn't end a type's arguments is only taken for a length in a list, and not if it
 // looks like the next member's.
 fn Parser.starts_length(self, path: NamePath) -> Bool {

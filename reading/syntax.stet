@@ -51,6 +51,9 @@ pub data Member {
   default: Literal? = none,
   preface: Preface = Preface {},
   is_broken: Bool = false,
+  // If so, `name` is only the first word of what was written, and may not be the one that was
+  // meant.
+  has_doubtful_name: Bool = false,
 }
 
 // Says whether a value of the record has to give this field. A broken one may have had a default.
@@ -130,6 +133,7 @@ pub spec fn Member.is_whole(self, kind: Kind) -> Bool {
 
   has_its_parts
     and not @is_broken
+    and not @has_doubtful_name
     and @preface.is_whole()
     and if @default is some(literal) { literal.is_whole() }
 }

@@ -63,6 +63,22 @@ test "a name is still a repeat if the syntax mistake comes later" {
     == ["1:1:23 duplicate_name", "1:1:31 syntax"]
 }
 
+test "an enum's cases aren't called repeats for their first words" {
+  expect kinds_in(`enum E { 0 in progress; 1 in review; 2 in; }`) == ["syntax", "syntax"]
+}
+
+test "a value's field is the one that surely has its name" {
+  fields = each("1 text name; 2 text: u8;", "2 text: u8; 1 text name;")
+  value = each("\{text: 300}", "\{}")
+  expect kinds_in("record P \{ {fields} } record B \{ 1 p: P = {value}; }")
+    == ["syntax", "bad_value"]
+}
+
+test "a value may give a field by a word that's in doubt, and still lack another" {
+  expect mistakes_in(`record P { 1 x u8; 2 y: u8; } record B { 1 p: P = {x: 1}; }`)[1..]
+    == ["1:51 bad_value: this `P` lacks `y`"]
+}
+
 test "a message cuts a name that's declared elsewhere at 200 bytes" {
   (size, ending) = each((200, ""), (201, "…"))
   expect mistakes_in("enum A \{ 0 {"a".repeat(size)};\n0 b; }")

@@ -1,5 +1,5 @@
 import schemanote { Source }
-import ./helpers { fields_of, kinds_in, mistakes_in, schema_of }
+import ./helpers { fields_of, kinds_in, mistakes_in, places_in, schema_of }
 
 test "types are linked across texts" {
   schema = schemanote.parse([
@@ -90,6 +90,18 @@ test "a name that a syntax mistake hid isn't reported as unknown" {
 
   expect kinds_in("{broken}\nrecord A \{ 1 a: B<u8, u8>; 2 b: B.C; 3 c: Other; }")
     == ["syntax", "unknown_name"]
+}
+
+test "a hyphen in a field's name hides no unknown type" {
+  expect places_in([`record A { 1 date-added: u32; } record B { 1 born: date; }`])
+    == ["1:1:14 syntax", "1:1:52 unknown_name"]
+}
+
+test "a hyphen in a case's name hides no unknown type or annotation in another text" {
+  expect places_in([
+    `enum Kind { 0 string-list; }`,
+    `namespace other; record B { 1 a: string; @string 2 b: u8; }`,
+  ]) == ["1:1:15 syntax", "2:1:34 unknown_name", "2:1:43 unknown_name"]
 }
 
 test "a broken namespace doesn't make its names unknown, or repeated" {

@@ -122,3 +122,47 @@ test "a word that may not be a member's name takes no part in repeats or reserva
   expect found.filter(place => not place.ends_with("syntax")) == wanted
   expect found.size - wanted.size == members.count(((_, _, ending)) => ending.is_broken)
 }
+
+// What an author may try as a member's name, and after it. A keyword and a word before a `{` would
+// be a declaration, and not a member.
+const member_texts: List<Text> = [
+  "date-added: u8;",
+  "dateé;",
+  "édate \{}",
+  "date added;",
+  "added date \{ x: u8 }",
+  "date.added;",
+  "added.date \{}",
+  "date$: u8;",
+  "$date \{}",
+  "2nd date \{}",
+  "record date;",
+  "variant date: u8;",
+  "annotation date: text;",
+  "my.enum date = 1;",
+  "date \{ x: u8 }",
+  "date(u8);",
+  "date: ;",
+]
+
+// The member goes where the `…` is.
+const owners: List<Text> = [
+  "record A \{ … }",
+  "enum A \{ 0 a; … }",
+  "variant A \{ @tag … }",
+  "record A \{ @tag(1, 2) … }",
+  "record A \{ enum B \{ … } }",
+  "struct A \{ … }",
+  "record A< \{ … }",
+  "record A \{ oneof \{ … } }",
+  "A \{ … }",
+  "record A \{} …",
+]
+
+test "however a member is written, its name hides no unknown name in another declaration" {
+  owner = each(owners).replace("…", "1 {each(member_texts)}")
+  user = `record User { 1 born: date; @date 2 b: u8; }`
+  found = places_in(["annotation tag; {owner}\n{user}", "namespace other;\n{user}"])
+  expect found.filter(place => not place.starts_with("1:1:"))
+    == ["1:2:23 unknown_name", "1:2:30 unknown_name", "2:2:23 unknown_name", "2:2:30 unknown_name"]
+}

@@ -22,6 +22,7 @@
     as that list's length says.
 11. Every schema that was accepted before lists had lengths is still accepted, and means the same.
 12. README.md's release check shows me every mistake of the schema that it refuses.
+13. A bad name for a field or a case never hides an unknown name in another declaration.
 
 ## Other rules that a user would notice
 - Texts don't import each other. All the texts of one call see each other's names.
@@ -62,6 +63,8 @@
   declaration or namespace is checked, on that line as on a new one. The item's earlier annotations
   aren't, nor a field or a case that comes next on that line. A `#` or `/*` comment in between still
   hides the rest of the line.
+- In text that's skipped, the words after a number on its line are taken for a member's name, so
+  they declare nothing. That includes `1 annotation a;`, but not a type's head, as in `1 record A {`.
 - After a stray brace the parser guesses where to go on. A `{` that's never closed can hide the
   mistakes in the rest of its declaration, or of its text if it's outside any. A stray `}` or `;`
   inside a field can add false ones. The text is still refused.

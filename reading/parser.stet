@@ -29,6 +29,8 @@ type Parser {
   unclosed_braces: i128,
   // Where the last skip stopped, if it found no semicolon. It may have passed a closing brace.
   unsure_at: Size? = none,
+  // Where the name of a member that's being skipped goes on, if it does.
+  member_name_at: Size? = none,
   is_past_namespace: Bool = false,
   // What `measure_brackets` returns, once an annotation's mistake has needed it.
   bracket_sizes: Map<Size, Size>? = none,
@@ -406,7 +408,8 @@ fn Parser.name(edit self, wanted: Str) -> Name {
 }
 
 // One that has a stray character is reported and kept, so that the rest of its item is checked.
-// Its stem may be what was meant, so uses of that aren't reported. A member has an `owner`.
+// Its stem may be what was meant, so uses of that aren't reported. A member has an `owner`, and
+// only that one's values can use it.
 fn Parser.declared_name(edit self, wanted: Str, owner: Size? = none) -> Name {
   proved require @has(owner)
 
@@ -414,8 +417,12 @@ fn Parser.declared_name(edit self, wanted: Str, owner: Size? = none) -> Name {
   if tokens.is_name(name.text) { return name }
   @mistakes.push(not_a_name(name))
   stem = tokens.stem(name.text)
-  @tree.lost_names.add(stem)
-  if owner is some(id) { @tree.declarations[id].skipped_words.add(stem) }
+  if owner is some(id) {
+    @tree.declarations[id].skipped_words.add(stem)
+  } else {
+    @tree.lost_names.add(stem)
+  }
+
   name
 }
 

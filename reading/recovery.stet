@@ -13,6 +13,11 @@ fn Parser.starts_declaration(self, at: Int) -> Bool {
   @is_word(at) and @is_word(at + 1) and (@is_keyword(at) or @text_at(at + 2) is "\{" | "<")
 }
 
+// Even in the middle of skipped text, this is hardly anything but a declaration.
+fn Parser.starts_type_head(self, at: Int) -> Bool {
+  @is_keyword(at) and @is_word(at + 1) and @text_at(at + 2) is "\{" | "<"
+}
+
 fn Parser.starts_unnumbered_member(self, at: Int) -> Bool {
   @is_word(at) and @text_at(at + 1) is ":" | ";" | "," | "}" and @text_at(at) != "reserved"
 }
@@ -211,20 +216,23 @@ fn Parser.skip_to_declaration(edit self) {
     if @peek().text == "}" { blocks -= 1 }
     @lose_word()
     if blocks > 0 and @peek().position.column > 1 { continue }
-    if @is_keyword(@at) and @is_word(@at + 1) and @text_at(@at + 2) is "\{" | "<" { return }
+    if @starts_type_head(@at) { return }
     if @peek().starts_line and (@starts_declaration(@at) or @peek().text is "@" | "namespace") {
       return
     }
   }
 }
 
-// Skips a token that may have been meant to declare a name.
-fn Parser.lose_word(edit self) {
+// Skips a token that may have been meant to declare a name. The words that follow a number on its
+// line are a member's name, which declares none.
+fn Parser.lose_word(edit self, may_declare: Bool = true) {
   proved require @has_reported()
   proved require not @is_at_end()
 
+  is_member_name = @member_name_at == @at and not @starts_type_head(@at - 1)
   token = @next()
-  if token.kind is :word { @tree.lost_names.add(token.text) }
+  if token.kind is :word and may_declare and not is_member_name { @tree.lost_names.add(token.text) }
+  if (token.kind is :number or is_member_name) and @continues_name(@at) { @member_name_at = @at }
 }
 
 // Skips a token of an item in the body of `owner`, and records what may be lost with it.
@@ -232,10 +240,12 @@ fn Parser.pass_token(edit self, owner: Size?) {
   proved require @has_reported()
   proved require @has(owner) and not @is_at_end()
 
-  is_declared = @is_keyword(@at - 1) or @text_at(@at + 1) == "\{"
-  token = @next()
-  if token.kind is :word and is_declared { @tree.lost_names.add(token.text) }
-  id = owner else return
-  @tree.declarations[id].has_gaps = true
-  if token.kind is :word { @tree.declarations[id].skipped_words.add(token.text) }
+  if owner is some(id) {
+    @tree.declarations[id].has_gaps = true
+    if @is_word(@at) {
+      @tree.declarations[id].skipped_words.add(@tokens.items[@at].text)
+    }
+  }
+
+  @lose_word(may_declare: @is_keyword(@at - 1) or @text_at(@at + 1) == "\{")
 }

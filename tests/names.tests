@@ -86,6 +86,7 @@ test "a name that a syntax mistake hid isn't reported as unknown" {
     `record B<T { record C {} }`,
     `record B<> { 1 x: u8; record C {} }`,
     "record Z \{ 1 z:\n record B \{} }",
+    "record Z \{ 1 record B \{} }",
   )
 
   expect kinds_in("{broken}\nrecord A \{ 1 a: B<u8, u8>; 2 b: B.C; 3 c: Other; }")

@@ -119,6 +119,21 @@ test "a value isn't blamed for a mistake in its type" {
     == ["syntax", "syntax"]
 }
 
+test "a value that gives a repeated name lacks no field of that name" {
+  record = `record P { 1 x: u8; 2 y: u8; 3 x: u8; }`
+  repeat = "1:32 duplicate_name: `P` already has a member named `x`"
+  expect mistakes_in("{record} record B \{ 1 p: P = \{x: 1}; }")
+    == [repeat, "1:61 bad_value: this `P` lacks `y`"]
+  expect mistakes_in("{record} record B \{ 1 p: P = \{x: 1, y: 2}; }") == [repeat]
+}
+
+test "a repeated name isn't taken for a misspelling of a missing field" {
+  expect mistakes_in(`record P { 1 x: u8?; 2 y: u8; 3 x: u8?; } record B { 1 p: P = {x: 1}; }`) == [
+    "1:33 duplicate_name: `P` already has a member named `x`",
+    "1:63 bad_value: this `P` lacks `y`",
+  ]
+}
+
 test "a deep value of a type that doubles at each level is checked quickly" {
   expect kinds_in("""
     record Two<A, B> \{ 1 a: A?; 2 b: B?; }

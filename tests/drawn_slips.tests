@@ -1,7 +1,7 @@
 // Draws mistakes of one kind, and checks that each leaves the mistakes around it as they were.
 
 import random { Rng }
-import ./helpers { places_in }
+import ./helpers { mistakes_in, places_in }
 import ./worlds { pick }
 
 const scraps = `1 -2.5 x none record namespace "a)" , ; : = . ? < @ # é`
@@ -165,4 +165,31 @@ test "however a member is written, its name hides no unknown name in another dec
   found = places_in(["annotation tag; {owner}\n{user}", "namespace other;\n{user}"])
   expect found.filter(place => not place.starts_with("1:1:"))
     == ["1:2:23 unknown_name", "1:2:30 unknown_name", "2:2:23 unknown_name", "2:2:30 unknown_name"]
+}
+
+type FieldName = a | b | c | d
+
+// The first field of each name says whether a value has to give it.
+test "a value lacks just the required names that it doesn't give, whichever repeat" (
+  fields: List<(FieldName, Bool)>,
+  picks: List<FieldName>,
+) {
+  var record = "record P \{", declared = Set<FieldName>(), missing = List<FieldName>()
+  for number, (name, is_required) in fields {
+    record.add("{number} {name.name}: u8{if is_required { "" } else { "?" }};")
+    if is_required and not declared.has(name) and not picks.has(name) { missing.push(name) }
+    declared.add(name)
+  }
+
+  given = FieldName.all.filter(name => declared.has(name) and picks.has(name))
+  value = given.map(name => "{name.name}: 1").join(", ")
+  found = mistakes_in("{record} } record B \{ 1 p: P =\n\{{value}}; }")
+  others = match missing.size {
+    0 | 1 => ""
+    2 => " and 1 other field"
+    else => " and {missing.size - 1} other fields"
+  }
+
+  expect found.filter(line => not line.contains("duplicate_name"))
+    == missing.first_items(1).map(name => "2:1 bad_value: this `P` lacks `{name.name}`{others}")
 }

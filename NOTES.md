@@ -75,6 +75,8 @@
   unknown ones, since each may be a missing one, misspelled. With fewer, it's told of both, and all
   the missing ones are counted. A key that isn't a name is unknown too, and each repeat of an
   unknown key counts.
+- A value that gives a repeated name has given every field of that name, and what it gives for it
+  isn't checked. One that leaves the name out lacks it, once, if the first such field is required.
 - Types that have to hold each other are one mistake, which lists the fields that take part. A type
   that's only endless because it holds one of them isn't reported, even if it holds it through a
   generic type. One that would still be endless once the listed fields are mended is.

@@ -16,9 +16,8 @@ import ./types { fit, heads }
 pub type Checker {
   pub readonly declarations: [Declaration],
   pub readonly member_types: [List<Type?>],
-  // For each declaration, its members by name, and the fields that a value has to give. A name
-  // that's repeated has no index.
-  member_indexes: List<Map<Str, Size?>>,
+  // For each declaration, its members by name, and the fields that a value has to give.
+  member_indexes: List<Map<Str, Named>>,
   required: List<List<Size>>,
 }
   claim fit(@declarations, @member_types)
@@ -27,6 +26,9 @@ pub type Checker {
     and every id, declaration in @declarations {
       indexes_members(@member_indexes[id], @required[id], declaration.members)
     }
+
+// The first member that has some name. If the name is repeated, a value may mean any of them.
+type Named { index: Size, is_repeated: Bool = false }
 
 // Says what the parameters of the type being checked stand for. Each argument is written in terms
 // of `outer`. Substituting them instead could double a recursive generic type's size at every
@@ -37,7 +39,7 @@ pub fn Checker.new(declarations: [Declaration], member_types: [List<Type?>]) -> 
   proved require fit(declarations, member_types)
   claim identical(result.declarations, declarations) and result.member_types == member_types
 
-  var member_indexes = List<Map<Str, Size?>>(), required = List<List<Size>>()
+  var member_indexes = List<Map<Str, Named>>(), required = List<List<Size>>()
   for declaration in declarations {
     (indexes, needed) = index_members(declaration.members)
     member_indexes.push(indexes)
@@ -47,10 +49,10 @@ pub fn Checker.new(declarations: [Declaration], member_types: [List<Type?>]) -> 
   Checker { declarations, member_types, member_indexes, required }
 }
 
-fn index_members(members: [Member]) -> (Map<Str, Size?>, List<Size>) {
+fn index_members(members: [Member]) -> (Map<Str, Named>, List<Size>) {
   claim indexes_members(result.0, result.1, members)
 
-  var indexes = Map<Str, Size?>(), required = List<Size>()
+  var indexes = Map<Str, Named>(), required = List<Size>()
   for index, member in members {
     invariant every name, _ in indexes {
       any at in 0..index {
@@ -59,15 +61,18 @@ fn index_members(members: [Member]) -> (Map<Str, Size?>, List<Size>) {
     }
 
     if member.has_doubtful_name { continue }
-    is_first = not indexes.has(member.name.text)
-    indexes[member.name.text] = if is_first { index } else { none }
-    if is_first and member.is_required() { required.push(index) }
+    if edit indexes.get(member.name.text) is some(first) {
+      first.is_repeated = true
+    } else {
+      indexes[member.name.text] = Named { index }
+      if member.is_required() { required.push(index) }
+    }
   }
 
   // A value may use a doubtful name too, but another member has first call on it.
   for index, member in members {
     if member.has_doubtful_name and not indexes.has(member.name.text) {
-      indexes[member.name.text] = index
+      indexes[member.name.text] = Named { index }
     }
   }
 
@@ -341,13 +346,14 @@ fn Checker.record_value(
         }
     }
 
-    index = @field_index(id, key, edit mistakes) else {
+    Named { index, is_repeated } = @field_named(id, key, edit mistakes) else {
       unknown_count += 1
       continue
     }
 
     is_first = not seen.has(index)
     first = seen.get_or_insert(index, key.position)
+    if is_repeated { continue }
     if not is_first { mistakes.push(repeated(key.position, "this field", first)) }
     field_type = @member_types[id][index] else continue
     if @value(written, field_type, bindings, edit mistakes) is some(value) and is_first {
@@ -382,16 +388,16 @@ fn lacking(literal: Literal, record: Declaration, field: Name, other_count: Int)
   Mistake { kind: :bad_value, position: literal.position, message, related: [field.position] }
 }
 
-fn Checker.field_index(
+fn Checker.field_named(
   self,
   id: DefinitionId,
   key: Literal,
   edit mistakes: List<Mistake>,
-) -> Size? {
+) -> Named? {
   proved require id < @declarations.size
 
   if key.form is :word(text) {
-    return @member_index(id, Name { text, position: key.position }, edit mistakes)
+    return @member_named(id, Name { text, position: key.position }, edit mistakes)
   }
 
   if key.form is not :malformed { _ = mismatch(key, "a field's name", edit mistakes) }
@@ -421,9 +427,9 @@ fn Checker.case_value(
     edit mistakes,
   )
 
-  index = try @member_index(id, name, edit mistakes)
+  Named { index, is_repeated } = try @member_named(id, name, edit mistakes)
   case = declaration.members[index]
-  if case.is_broken { return none }
+  if is_repeated or case.is_broken { return none }
   if (payload is none) != (case.type_name is none) {
     message = "{quote(name.text)} {if payload is none { "needs a value in parentheses" } else { "holds no value" }}"
     mistakes.push(Mistake {
@@ -440,10 +446,15 @@ fn Checker.case_value(
   :case(id, index, try @value(written, try @member_types[id][index], bindings, edit mistakes))
 }
 
-fn Checker.member_index(self, id: DefinitionId, name: Name, edit mistakes: List<Mistake>) -> Size? {
+fn Checker.member_named(
+  self,
+  id: DefinitionId,
+  name: Name,
+  edit mistakes: List<Mistake>,
+) -> Named? {
   proved require id < @declarations.size
 
-  if @member_indexes[id].get(name.text) is some(index) { return index }
+  if @member_indexes[id].get(name.text) is some(found) { return found }
   declaration = @declarations[id]
   if not declaration.skipped_words.has(name.text) {
     noun = if declaration.kind is some(:record) { "field" } else { "case" }

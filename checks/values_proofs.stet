@@ -30,9 +30,9 @@ pub spec fn Checker.can_judge(self) -> Bool {
   }
 }
 
-spec fn indexes_members(indexes: Map<Str, Size?>, required: [Size], members: [Member]) -> Bool {
+spec fn indexes_members(indexes: Map<Str, Named>, required: [Size], members: [Member]) -> Bool {
   (every _, entry in indexes {
-    if entry is some(index) { index < members.size } else { not has_distinct_names(members) }
+    entry.index < members.size and if entry.is_repeated { not has_distinct_names(members) }
   })
     and (every index in required { index < members.size })
     and if has_distinct_names(members) {

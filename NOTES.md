@@ -63,8 +63,9 @@
   declaration or namespace is checked, on that line as on a new one. The item's earlier annotations
   aren't, nor a field or a case that comes next on that line. A `#` or `/*` comment in between still
   hides the rest of the line.
-- In text that's skipped, the words after a number on its line are taken for a member's name, so
-  they declare nothing. That includes `1 annotation a;`, but not a type's head, as in `1 record A {`.
+- In a body that has a syntax mistake, the words after a number on its line are taken for a member's
+  name, so they declare nothing. That includes `1 annotation a;` and `1 A {`, but not a type's whole
+  head, as in `1 record A {`.
 - After a stray brace the parser guesses where to go on. A `{` that's never closed can hide the
   mistakes in the rest of its declaration, or of its text if it's outside any. A stray `}` or `;`
   inside a field can add false ones. The text is still refused.

@@ -186,7 +186,7 @@ fn Parser.skip_item(edit self, start: Size, owner: Size?) {
       else => {}
     }
 
-    @pass_token(owner)
+    @pass_token(owner, is_in_block: blocks > 0)
   }
 
   if not found_end { @unsure_at = @at }
@@ -214,7 +214,7 @@ fn Parser.skip_to_declaration(edit self) {
   while @peek().kind is not :end {
     if @peek().text == "\{" { blocks += 1 }
     if @peek().text == "}" { blocks -= 1 }
-    @lose_word()
+    @lose_word(is_in_body: blocks > 0)
     if blocks > 0 and @peek().position.column > 1 { continue }
     if @starts_type_head(@at) { return }
     if @peek().starts_line and (@starts_declaration(@at) or @peek().text is "@" | "namespace") {
@@ -223,20 +223,23 @@ fn Parser.skip_to_declaration(edit self) {
   }
 }
 
-// Skips a token that may have been meant to declare a name. The words that follow a number on its
-// line are a member's name, which declares none.
-fn Parser.lose_word(edit self, may_declare: Bool = true) {
+// Skips a token that may have been meant to declare a name. The words that follow a member's number
+// on its line are the member's name, which declares none.
+fn Parser.lose_word(edit self, is_in_body: Bool = false, may_declare: Bool = true) {
   proved require @has_reported()
   proved require not @is_at_end()
 
   is_member_name = @member_name_at == @at and not @starts_type_head(@at - 1)
+  is_member_number = @peek().kind is :number
+    and not @is_keyword(@at - 1)
+    and (is_in_body or @text_at(@at + 2) == ":")
   token = @next()
   if token.kind is :word and may_declare and not is_member_name { @tree.lost_names.add(token.text) }
-  if (token.kind is :number or is_member_name) and @continues_name(@at) { @member_name_at = @at }
+  if (is_member_number or is_member_name) and @continues_name(@at) { @member_name_at = @at }
 }
 
 // Skips a token of an item in the body of `owner`, and records what may be lost with it.
-fn Parser.pass_token(edit self, owner: Size?) {
+fn Parser.pass_token(edit self, owner: Size?, is_in_block: Bool = false) {
   proved require @has_reported()
   proved require @has(owner) and not @is_at_end()
 
@@ -247,5 +250,8 @@ fn Parser.pass_token(edit self, owner: Size?) {
     }
   }
 
-  @lose_word(may_declare: @is_keyword(@at - 1) or @text_at(@at + 1) == "\{")
+  @lose_word(
+    is_in_body: is_in_block or owner is not none,
+    may_declare: @is_keyword(@at - 1) or @text_at(@at + 1) == "\{",
+  )
 }

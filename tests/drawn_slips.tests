@@ -156,7 +156,7 @@ const owners: List<Text> = [
   "record A< \{ … }",
   "record A \{ oneof \{ … } }",
   "A \{ … }",
-  "record A \{} …",
+  "record 3D \{ … }",
 ]
 
 test "however a member is written, its name hides no unknown name in another declaration" {

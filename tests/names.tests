@@ -87,6 +87,9 @@ test "a name that a syntax mistake hid isn't reported as unknown" {
     `record B<> { 1 x: u8; record C {} }`,
     "record Z \{ 1 z:\n record B \{} }",
     "record Z \{ 1 record B \{} }",
+    `record 3 B { record C {} }`,
+    `1 B { record C {} }`,
+    `1 annotation B;`,
   )
 
   expect kinds_in("{broken}\nrecord A \{ 1 a: B<u8, u8>; 2 b: B.C; 3 c: Other; }")
@@ -103,6 +106,10 @@ test "a hyphen in a case's name hides no unknown type or annotation in another t
     `enum Kind { 0 string-list; }`,
     `namespace other; record B { 1 a: string; @string 2 b: u8; }`,
   ]) == ["1:1:15 syntax", "2:1:34 unknown_name", "2:1:43 unknown_name"]
+}
+
+test "a field that's left outside its record hides no unknown type" {
+  expect kinds_in(`record A { 1 born: date; } 2 date: u32;`) == ["unknown_name", "syntax"]
 }
 
 test "a broken namespace doesn't make its names unknown, or repeated" {

@@ -61,8 +61,8 @@
 - After a syntax mistake, the rest of that one field, case or line of reservations isn't checked.
 - After a syntax mistake in an annotation whose brackets and quotes are closed, the next annotation,
   declaration or namespace is checked, on that line as on a new one. The item's earlier annotations
-  aren't, nor a field or a case that comes next on that line. A `#` or `/*` comment in between still
-  hides the rest of the line.
+  aren't, nor a field or a case that comes next on that line. The annotation is taken to end at a `;`, a
+  member's number or a `#` or `/*` comment, and what's after that is skipped as for any broken item.
 - In a body that has a syntax mistake, the words after a number on its line are taken for a member's
   name, so they declare nothing. That includes `1 annotation a;` and `1 A {`, but not a type's whole
   head, as in `1 record A {`.

@@ -43,7 +43,8 @@ fn Parser.is_past_annotation(self, at: Size) -> Bool {
   last = @tokens.items[at - 1]
   is_keyword_next = @is_keyword(at + 1) or @text_at(at + 1) == "namespace"
   starts_member = token.kind is :number and @is_word(at + 1) and not is_keyword_next
-  starts_comment = token.text is "#" | "/" and token.position != last.end()
+  is_comment_mark = token.text == "#" or (token.text == "/" and @text_at(at + 1) == "*")
+  starts_comment = is_comment_mark and token.position != last.end()
   is_outside = token.starts_line or last.text == ";" or token.text == "}"
   starts_member or starts_comment or is_outside or token.kind is :unclosed
 }

@@ -37,6 +37,7 @@ const broken_annotations: List<Text> = [
   "@tag \"a\"",
   "@tag<u8>",
   "@tag#",
+  "@a / b",
   "@my-tag",
   "@my-tag(…)",
   "@tag..a(…)",

@@ -164,7 +164,17 @@ fn name_mistakes(declaration: Declaration) -> List<Mistake> {
 
   reserved = Map.of(declaration.reserved_names, name => (name.text, name.position))
   var mistakes = List<Mistake>(), seen = Map<Str, Position>()
-  for member in declaration.members {
+  for done, member in declaration.members {
+    invariant every name, _ in seen {
+      any earlier in declaration.members[..done] {
+        not earlier.has_doubtful_name and earlier.name.text == name
+      }
+    }
+
+    invariant every earlier in declaration.members[..done] {
+      earlier.has_doubtful_name or seen.has(earlier.name.text)
+    }
+
     if member.has_doubtful_name { continue }
     position = member.name.position
     if seen.get(member.name.text) is some(first) {

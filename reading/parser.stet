@@ -283,6 +283,7 @@ fn Parser.member(edit self, id: Size, take preface: Preface) {
 
 fn Parser.member_parts(edit self, edit member: Member, kind: Kind?) {
   proved require @at > 0
+  claim if succeeds and (old self).continues_name(old @at) { @has_reported() }
 
   var type_name: TypeName? = none
   if kind is some(:record) or (kind is not some(:enum) and @peek().text == ":") {

@@ -32,10 +32,12 @@ fn Parser.starts_item(self, at: Size) -> Bool {
     or @starts_declaration(at)
 }
 
-// Says whether the token could be more of a member's name, as in `text name` or `user.id`.
+// Says whether the token could be more of a member's name, as in `text name`, `user.id` or `a$b`.
 fn Parser.continues_name(self, at: Int) -> Bool {
   token = @tokens.items.get(at) else return false
-  not token.starts_line and (token.kind is :word or token.text == "." or token.is_stray())
+  is_bracket = token.text is "\{" | "}" | "(" | ")" | "[" | "]" | "<" | ">"
+  ends_name = is_bracket or token.text is "," | ";" | ":" | "=" | "?" | "@"
+  token.kind is :word | :symbol and not ends_name and not token.starts_line
 }
 
 // A number that doesn't end a type's arguments is only taken for a length in a list, and not if it
@@ -242,6 +244,7 @@ fn Parser.lose_word(edit self, is_in_body: Bool = false, may_declare: Bool = tru
 fn Parser.pass_token(edit self, owner: Size?, is_in_block: Bool = false) {
   proved require @has_reported()
   proved require @has(owner) and not @is_at_end()
+  claim @at == old @at + 1
 
   if owner is some(id) {
     @tree.declarations[id].has_gaps = true

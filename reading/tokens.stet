@@ -28,11 +28,6 @@ pub fn Token.end(self) -> Position {
   Position { ..@position, column: @position.column + @text.char_count() }
 }
 
-const punctuation = ascii_set("\{}()[]<>,;:.=?@")
-
-// Says whether it's a character that the notation doesn't use.
-pub fn Token.is_stray(self) -> Bool { @kind is :symbol and not punctuation.has(@text[0]) }
-
 // Names the token for a message. A terminal may show that, so no control character is repeated.
 pub fn Token.described(self) -> Text {
   match @kind {

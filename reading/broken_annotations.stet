@@ -56,8 +56,8 @@ fn Parser.measure_brackets(self) -> Map<Size, Size> {
   for at, token in @tokens.items {
     invariant every opener in open { opener < at }
 
-    // A bracket that's still open at the next item was forgotten, whatever comes later.
-    if token.kind is :unclosed or (token.starts_line and @starts_item(at)) { open.clear() }
+    // A bracket that's still open at the next declaration was forgotten, whatever comes later.
+    if token.kind is :unclosed or (token.starts_line and @starts_named_scope(at)) { open.clear() }
     if token.text is "(" | "[" | "\{" { open.push(at) }
     if token.text is ")" | "]" | "}" and open.pop() is some(opener) {
       if "{@text_at(opener)}{token.text}" is "()" | "[]" | "\{}" {

@@ -27,6 +27,7 @@ const broken_annotations: List<Text> = [
   "@tag(1, …)",
   "@tag(\n  path: 1,\n  method: [2, …]\n)",
   "@tag({"[".repeat(101)}{"]".repeat(101)})",
+  "@tag(\n  30 seconds,\n  @other(…)\n)",
   "@tag[…]",
   "@tag\{…}",
   "@tag(1)(…)",

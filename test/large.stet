@@ -91,6 +91,13 @@ fn main() {
   check("annotations before a mistake", "record A \{\n{"@a([.c(1), \{}])\n".repeat(count)}!}", 1)
   check("one line of broken annotations", "@a(1, 2) @\{} ".repeat(count), 2 * count)
   check("one line of unclosed annotations", "@a(; ".repeat(count), count)
+  check("names in doubt", "record A \{ {each_of(n => "{n} text f{n};")} }", count)
+  check("a name of many words", "record A \{ 1 {"record ".repeat(count)}; }", 1)
+  check(
+    "values that give a repeated name",
+    "record A \{ {each_of(n => "{n + 1} x: list<A> = [\{x: []}];")} 0 y: u8; }",
+    2 * count - 1,
+  )
   check("nesting with no end", "record A \{".repeat(count), 1)
 
   parameters = List.filled_by(40, n => "P{n}")

@@ -1,9 +1,7 @@
 # Notes
 
 ## Open questions about the spec
-- **May recursion go through a list that has a length?** SPEC.md allows recursion through a list,
-  but refuses a type with no finite value. Such a list is never empty, so rule 3 decides, and
-  `record A { 1 a: list<A, 2>; }` is refused.
+None.
 
 ## Rules that must always hold
 1. Every type that I name in an accepted schema is exactly one definition, and it's the nearest one.
@@ -11,7 +9,7 @@
 3. Every type in an accepted schema has a finite value, and no type that has one is called endless.
 4. Every default that my generator gets is a finite value of its field's type.
 5. I'm told of all my independent mistakes at once, each at its place, and of none that only
-   follows from another, apart from where the rules below say otherwise.
+   follows from another, apart from where the rules below or README.md's limits say otherwise.
 6. No text crashes the program that reads it.
 7. If no break hurts old data, my new version reads every old value. If none hurts old readers, my
    old version reads every new value of a type that both have.
@@ -32,8 +30,9 @@
 - An enum or a variant with no cases is refused, since it has no value at all.
 - A name is ASCII letters, digits and underscores, and doesn't start with a digit. Case matters.
   One that goes on with a hyphen or another alphabet's letter is one mistake wherever it's written.
-- After a member's first word, a lone `-`, `+` or `/` counts as a character that the notation doesn't
-  use. A number, a quote and any of `{}()[]<>,;:=?@` leave the word as the member's name.
+  A combining mark after that, as in `a_नाम`, is a second.
+- After a member's first word, a lone `-`, `+` or `/` counts as a character that the notation
+  doesn't use. A number, a quote and any of `{}()[]<>,;:=?@` leave the word as the member's name.
 - A keyword can be a name. A built-in type's name can be a field's or a namespace's, but can't be
   declared as a type, a type parameter or an annotation.
 - Types, annotations, type parameters and namespaces share the names of a scope. Fields and cases
@@ -41,6 +40,7 @@
 - An integer is decimal, even with leading zeros, or hex after `0x`.
 - A float is written in decimal and rounded to the nearest value, which may be zero. One that's too
   large is refused, and there's no way to write infinity or NaN.
+- A quoted text's bad escapes are one mistake, at the first of them.
 - A list's length is an integer from 1 to 4294967295. Any other number there is one mistake, at that
   number, and so is a length on another type. The type's arguments are still checked. A length after
   an unknown name is only a mistake if no list could have it, since that may be a misspelled `list`.
@@ -61,8 +61,9 @@
 - After a syntax mistake, the rest of that one field, case or line of reservations isn't checked.
 - After a syntax mistake in an annotation whose brackets and quotes are closed, the next annotation,
   declaration or namespace is checked, on that line as on a new one. The item's earlier annotations
-  aren't, nor a field or a case that comes next on that line. The annotation is taken to end at a `;`, a
-  member's number or a `#` or `/*` comment, and what's after that is skipped as for any broken item.
+  aren't, nor a field or a case that comes next on that line. Outside its brackets, a `;`, a
+  member's number or a `#` or `/*` comment ends the annotation, and what's there is skipped as the
+  rest of any broken item is. A bracket isn't closed if a line inside it starts a declaration.
 - In a body that has a syntax mistake, the words after a number on its line are taken for a member's
   name, so they declare nothing. That includes `1 annotation a;` and `1 A {`, but not a type's whole
   head, as in `1 record A {`.

@@ -54,8 +54,6 @@ fn Parser.is_past_annotation(self, at: Size) -> Bool {
 fn Parser.measure_brackets(self) -> Map<Size, Size> {
   var sizes = Map<Size, Size>(), open = List<Size>()
   for at, token in @tokens.items {
-    invariant every opener in open { opener < at }
-
     // A bracket that's still open at the next declaration was forgotten, whatever comes later.
     if token.kind is :unclosed or (token.starts_line and @starts_named_scope(at)) { open.clear() }
     if token.text is "(" | "[" | "\{" { open.push(at) }

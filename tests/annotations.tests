@@ -86,6 +86,34 @@ test "a declaration on the line of a broken annotation is checked" {
   ]
 }
 
+test "a broken annotation hides the field that comes next on its line, and no other" {
+  expect mistakes_in(`annotation tag: u8; record A { @tag(1, 2) 1 x: Nope; 2 y: Nope; }`) == [
+    "1:38 syntax: expected `)`, but found `,`",
+    "1:59 unknown_name: nothing named `Nope` is in scope",
+  ]
+}
+
+test "a broken annotation hides its item's earlier annotations" {
+  expect mistakes_in(`annotation tag: u8; @nope @tag(1, 2) record A { 1 x: Nope; }`) == [
+    "1:33 syntax: expected `)`, but found `,`",
+    "1:54 unknown_name: nothing named `Nope` is in scope",
+  ]
+}
+
+// The words after the number are taken for a member's name, even past the annotation's end.
+test "a number that ends a broken annotation keeps a broken item from excusing a name" {
+  (value, kinds): (Str, List<Text>) =
+    each(("5", ["syntax", "syntax", "unknown_name"]), ("x", ["syntax", "syntax"]))
+  expect kinds_in("record A \{ @tag = {value} annotation b: ; } @b record B \{}") == kinds
+}
+
+test "only outside a body does a stray word after an annotation excuse an unknown name" {
+  user = `annotation tag; record User { 1 born: date; }`
+  expect kinds_in("@tag = date record A \{} {user}") == ["syntax"]
+  expect kinds_in("@tag(date, 2) record A \{} {user}") == ["syntax", "unknown_name"]
+  expect kinds_in("record B \{ @tag = date record A \{} } {user}") == ["syntax", "unknown_name"]
+}
+
 test "a broken annotation before a namespace gets no other text blamed" {
   expect places_in([
     `@tag(1, 2) namespace n; annotation tag: u8; record A {}`,

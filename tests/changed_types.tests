@@ -1,6 +1,6 @@
 import schemanote { Scalar }
 import ./drawn_values { bounds }
-import ./helpers { break_kinds, break_lines, comparison_of, rename }
+import ./helpers { break_kinds, break_lines, comparison_of, fields_of, rename, schema_of }
 
 // Says what it hurts to change a field's type.
 fn hurt_by(old_type: Str, new_type: Str) -> Text {
@@ -112,6 +112,25 @@ test "a message says so if both types have the same full text" {
 
   expect found.breaks.map(each => each.message)
     == ["field 1 `f` of `R` is still written `A`, but a name in that now means another type"]
+}
+
+test "a message leaves out the leading dot that type_text writes" {
+  new_text = `record B {} record A { 1 b: .B; record B {} }`
+  expect comparison_of(`record B {} record A { 1 b: u8; }`, new_text).breaks
+      .map(found => found.message)
+    == ["field 1 `b` of `A` changes from `u8` to `B`"]
+
+  schema = schema_of(new_text)
+  expect schema.type_text(try schema.find("A"), fields_of(schema, "A")[0].field_type) == ".B"
+}
+
+test "a message keeps the last 200 bytes of each name in a type" {
+  (size, mark) = each((200, ""), (201, "…"))
+  (parameter, name) = ("P".repeat(size), "N".repeat(size))
+  start = "record {name} \{} record A<{parameter}>"
+  found = comparison_of("{start} \{ 1 a: {parameter}; }", "{start} \{ 1 a: {name}?; }").breaks
+  expect found.map(each => each.message)
+    == ["field 1 `a` of `A` changes from `{mark}{"P".repeat(200)}` to `{mark}{"N".repeat(200)}?`"]
 }
 
 test "gaining or losing a payload hurts both, even an optional one" {

@@ -1,5 +1,5 @@
 import schemanote { Value }
-import ./helpers { fields_of, kinds_in, mistakes_in, schema_of }
+import ./helpers { fields_of, kinds_in, mistakes_in, places_in, schema_of }
 
 const others = """
   record Point \{ 1 x: i32; 2 y: i32; 3 z: i32 = 0; 4 label: text?; }
@@ -132,6 +132,23 @@ test "a repeated name isn't taken for a misspelling of a missing field" {
     "1:33 duplicate_name: `P` already has a member named `x`",
     "1:63 bad_value: this `P` lacks `y`",
   ]
+}
+
+test "a value for a repeated case isn't checked" {
+  expect mistakes_in(`variant V { 1 a: u8; 2 a; } record B { 1 v: V = .a("x"); 2 w: V = .b; }`) == [
+    "1:24 duplicate_name: `V` already has a member named `a`",
+    "1:68 bad_value: `V` has no case named `b`",
+  ]
+}
+
+test "a repeated field is lacked once, and what's given for it isn't checked" {
+  expect mistakes_in(
+    `record P { 1 x: u8; 2 y: u8; 3 x: u8; } record B { 1 p: P = {y: 1}; 2 q: P = {x: 300, x: 2, y: 3}; }`
+  )
+    == [
+      "1:32 duplicate_name: `P` already has a member named `x`",
+      "1:61 bad_value: this `P` lacks `x`",
+    ]
 }
 
 test "a deep value of a type that doubles at each level is checked quickly" {

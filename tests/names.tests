@@ -77,6 +77,11 @@ test "a map's key is something that every language can compare" {
   expect kinds_in("record A<T> \{ 1 a: map<{key}, Unknown>; }") == ["map_key", "unknown_name"]
 }
 
+test "a map's key is only judged once it has no mistake of its own" {
+  expect places_in([`record A { 1 m: map<list<int, 2>, text>; }`]) == ["1:1:26 unknown_name"]
+  expect places_in([`record A { 1 m: map<list<u8, 2>, text>; }`]) == ["1:1:21 map_key"]
+}
+
 expect kinds_in(`variant V { 1 a; } record A { 1 m: map<V, u8>; }`) == ["map_key"]
 expect kinds_in(`record A<T> { 1 a: A.T; 2 b: .A.T; }`) == ["misused_name", "misused_name"]
 
@@ -94,6 +99,23 @@ test "a name that a syntax mistake hid isn't reported as unknown" {
 
   expect kinds_in("{broken}\nrecord A \{ 1 a: B<u8, u8>; 2 b: B.C; 3 c: Other; }")
     == ["syntax", "unknown_name"]
+}
+
+test "a type whose name starts with a digit isn't checked" {
+  expect places_in([`record 3DPoint { 1 x: Nope; 1 y: u8; } record B { 1 b: Other; }`])
+    == ["1:1:8 syntax", "1:1:56 unknown_name"]
+}
+
+test "the start of a type's bad name hides that unknown name, and no other" {
+  expect mistakes_in(`record date-range {} record B { 1 born: date; 2 b: Other; }`) == [
+    "1:8 syntax: `date-range` can't be a name, which has only ASCII letters, digits and `_`",
+    "1:52 unknown_name: nothing named `Other` is in scope",
+  ]
+}
+
+test "a word in another language's comment hides that unknown name in every text" {
+  expect places_in(["# date\nrecord A \{}", `record B { 1 born: date; 2 b: Other; }`])
+    == ["1:1:1 syntax", "2:1:31 unknown_name"]
 }
 
 test "a hyphen in a field's name hides no unknown type" {

@@ -17,7 +17,7 @@ fn Parser.after_annotation(edit self, start: Size) -> Size? {
     if at < @at {
       // If anything else was read, the mistake is in the item that the annotations are on.
       if token.text is not "@" | "." | "(" and @text_at(at - 1) is not "@" | "." { return none }
-    } else if token.text == "@" or @starts_named_scope(at) {
+    } else if token.text == "@" or @starts_declaration_or_namespace(at) {
       return at
     } else if @is_past_annotation(at) {
       return none
@@ -28,10 +28,6 @@ fn Parser.after_annotation(edit self, start: Size) -> Size? {
   }
 
   none
-}
-
-fn Parser.starts_named_scope(self, at: Int) -> Bool {
-  @starts_declaration(at) or (@text_at(at) == "namespace" and @is_word(at + 1))
 }
 
 // Says whether a token that's outside the annotation's brackets can't be part of it. A member or
@@ -55,7 +51,10 @@ fn Parser.measure_brackets(self) -> Map<Size, Size> {
   var sizes = Map<Size, Size>(), open = List<Size>()
   for at, token in @tokens.items {
     // A bracket that's still open at the next declaration was forgotten, whatever comes later.
-    if token.kind is :unclosed or (token.starts_line and @starts_named_scope(at)) { open.clear() }
+    if token.kind is :unclosed or (token.starts_line and @starts_declaration_or_namespace(at)) {
+      open.clear()
+    }
+
     if token.text is "(" | "[" | "\{" { open.push(at) }
     if token.text is ")" | "]" | "}" and open.pop() is some(opener) {
       if "{@text_at(opener)}{token.text}" is "()" | "[]" | "\{}" {

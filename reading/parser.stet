@@ -1,6 +1,6 @@
 // Reads the declarations of a text, by recursive descent. README.md has the grammar.
 
-part recovery, broken_annotations, parser_values, prefaces
+part lookahead, recovery, broken_annotations, parser_values, prefaces
 
 must only panic explicitly
 
@@ -144,13 +144,6 @@ fn Parser.top_item(edit self) {
       @skip_to_declaration()
     }
   }
-}
-
-// A first line such as `package a.b;` is taken for a misspelled namespace.
-fn Parser.starts_namespace(self) -> Bool {
-  if @peek().text == "namespace" { return true }
-  if @is_past_namespace or @is_keyword(@at) { return false }
-  @is_word(@at) and @is_word(@at + 1) and @text_at(@at + 2) is ";" | "."
 }
 
 fn Parser.namespace(edit self) {
@@ -444,8 +437,6 @@ fn Parser.end_item(edit self) {
   if @eat(";") or @peek().text == "}" { return }
   if not @mend_semicolon() { fail @expected("`;`") }
 }
-
-fn Parser.peek(self) -> Token { @tokens.items[@at] }
 
 fn Parser.next(edit self) -> Token {
   proved require not @is_at_end()

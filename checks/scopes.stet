@@ -26,7 +26,7 @@ pub type Scopes {
   outermost: Size,
   of_file: List<Size> = [],
   // Names that aren't reported as unknown, since a syntax mistake may have hidden or moved them.
-  lost_names: Set<Text>,
+  excused_names: Set<Text>,
 }
   claim @outermost < @all.size and every scope in @of_file { @outermost <= scope < @all.size }
   claim every scope in 0..@all.size {
@@ -50,7 +50,7 @@ pub fn Scopes.new(tree: Tree, edit mistakes: List<Mistake>) -> Scopes {
   var scopes = Scopes {
     all: List.filled_by(tree.declarations.size + 1, id => empty_scope(tree, id)),
     outermost: tree.declarations.size,
-    lost_names: tree.lost_names,
+    excused_names: tree.excused_names,
   }
 
   // Namespaces come first, so that a clash with one is reported whatever the order of the texts.
@@ -83,11 +83,11 @@ pub fn Scopes.new(tree: Tree, edit mistakes: List<Mistake>) -> Scopes {
 
   if tree.files.any(file => file.has_broken_namespace) {
     for declaration in tree.declarations {
-      if declaration.parent is none { scopes.lost_names.add(declaration.name.text) }
+      if declaration.parent is none { scopes.excused_names.add(declaration.name.text) }
     }
 
     for file in tree.files {
-      for part in file.namespace { scopes.lost_names.add(part.text) }
+      for part in file.namespace { scopes.excused_names.add(part.text) }
     }
   }
 
@@ -243,7 +243,7 @@ pub fn Scopes.look_up(self, start: Size, path: NamePath, edit mistakes: List<Mis
     }
 
     entry = @all[scope].names.get(part.text) else {
-      if not @lost_names.has(part.text) { mistakes.push(unknown(path, index, related)) }
+      if not @excused_names.has(part.text) { mistakes.push(unknown(path, index, related)) }
       return none
     }
 

@@ -37,7 +37,7 @@ pub spec fn Scopes.describes(self, tree: Tree) -> Bool {
     and @has_words(tree)
     and @is_nested(@outermost)
     and @has_parameters(tree, @outermost)
-    and @lost_names.size == 0
+    and @excused_names.size == 0
 }
 
 spec fn Scopes.has_only_namespaces(self) -> Bool {

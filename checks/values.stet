@@ -456,7 +456,7 @@ fn Checker.member_named(
 
   if @member_indexes[id].get(name.text) is some(found) { return found }
   declaration = @declarations[id]
-  if not declaration.skipped_words.has(name.text) {
+  if not declaration.excused_member_names.has(name.text) {
     noun = if declaration.kind is some(:record) { "field" } else { "case" }
     message = "{quote(declaration.name.text)} has no {noun} named {quote(name.text)}"
     mistakes.push(Mistake { kind: :bad_value, position: name.position, message })

@@ -262,7 +262,7 @@ fn Parser.member(edit self, id: Size, take preface: Preface) {
     @mistakes.push(syntax_mistake(position, "`{@peek().text}` needs a number before it"))
   }
 
-  name = @declared_name("a name", id)
+  name = @member_name(id)
   var member = Member { number, name, preface, has_doubtful_name: @continues_name(@at) }
   @member_parts(edit member, @tree.declarations[id].kind) catch problem {
     member.is_broken = true
@@ -401,20 +401,27 @@ fn Parser.name(edit self, wanted: Str) -> Name {
   name
 }
 
-// One that has a stray character is reported and kept, so that the rest of its item is checked.
-// Its stem may be what was meant, so uses of that aren't reported. A member has an `owner`, and
-// only that one's values can use it.
-fn Parser.declared_name(edit self, wanted: Str, owner: Size? = none) -> Name {
-  proved require @has(owner)
-
+// Reads the name of a type, a type parameter or an annotation where it's declared. One that has a
+// stray character is reported and kept, so that the rest of its item is checked. Its stem may be
+// what was meant, so uses of that are excused.
+fn Parser.declared_name(edit self, wanted: Str) -> Name {
   name = @word(wanted)
-  if tokens.is_name(name.text) { return name }
-  @mistakes.push(not_a_name(name))
-  stem = tokens.stem(name.text)
-  if owner is some(id) {
-    @tree.declarations[id].skipped_words.add(stem)
-  } else {
-    @tree.lost_names.add(stem)
+  if not tokens.is_name(name.text) {
+    @mistakes.push(not_a_name(name))
+    @tree.excused_names.add(tokens.stem(name.text))
+  }
+
+  name
+}
+
+// Does the same for a field or a case, whose stem is only excused in values of its own type.
+fn Parser.member_name(edit self, id: Size) -> Name {
+  proved require @has(id)
+
+  name = @word("a name")
+  if not tokens.is_name(name.text) {
+    @mistakes.push(not_a_name(name))
+    @tree.declarations[id].excused_member_names.add(tokens.stem(name.text))
   }
 
   name

@@ -194,7 +194,7 @@ test "any run of tokens is read to its end, and a loss is always reported" (piec
   text = pieces.map(piece => piece.text).join(" ")
   var tree = Tree {}
   if read_source(edit tree, text).is_empty() {
-    expect tree.lost_names.is_empty() and not tree.files[0].has_broken_namespace
+    expect tree.excused_names.is_empty() and not tree.files[0].has_broken_namespace
     expect not tree.declarations.any(found => found.has_gaps or found.has_broken_head)
   }
 }

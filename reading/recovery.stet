@@ -44,7 +44,7 @@ fn Parser.ends_unclosed(edit self, start: Size, id: Size) -> Bool {
   if @peek().kind is :end {
     @tree.declarations[id].has_gaps = true
     for nested in @tree.declarations[id + 1..] {
-      if nested.parent == id { @tree.lost_names.add(nested.name.text) }
+      if nested.parent == id { @tree.excused_names.add(nested.name.text) }
     }
   }
 
@@ -190,7 +190,10 @@ fn Parser.lose_word(edit self, is_in_body: Bool = false, may_declare: Bool = tru
     and not @is_keyword(@at - 1)
     and (is_in_body or @text_at(@at + 2) == ":")
   token = @next()
-  if token.kind is :word and may_declare and not is_member_name { @tree.lost_names.add(token.text) }
+  if token.kind is :word and may_declare and not is_member_name {
+    @tree.excused_names.add(token.text)
+  }
+
   if (is_member_number or is_member_name) and @continues_name(@at) { @member_name_at = @at }
 }
 
@@ -203,7 +206,7 @@ fn Parser.pass_token(edit self, owner: Size?, is_in_block: Bool = false) {
   if owner is some(id) {
     @tree.declarations[id].has_gaps = true
     if @is_word(@at) {
-      @tree.declarations[id].skipped_words.add(@tokens.items[@at].text)
+      @tree.declarations[id].excused_member_names.add(@tokens.items[@at].text)
     }
   }
 

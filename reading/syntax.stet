@@ -79,9 +79,12 @@ pub data Declaration {
   reserved_names: List<Name> = [],
   // If so, its kind or its parameters aren't known, so no use of it can be judged.
   has_broken_head: Bool = false,
-  // Whether any of its body was skipped after a syntax mistake, and the words that were.
+  // Whether any of its body may have been lost to a syntax mistake.
   has_gaps: Bool = false,
-  skipped_words: Set<Text> = Set(),
+  // A value isn't told that these are unknown fields or cases, since the author may have meant to
+  // declare them. They're the words that were skipped in the body, and the stems of its members'
+  // bad names.
+  excused_member_names: Set<Text> = Set(),
 }
 
 pub data File {
@@ -91,11 +94,13 @@ pub data File {
 }
 
 // Holds a File for each source, and the declarations of all of them in the order they were written.
-// `lost_names` has the words that skipped text may have been meant to declare.
 pub data Tree {
   files: List<File> = [],
   declarations: List<Declaration> = [],
-  lost_names: Set<Text> = Set(),
+  // These aren't reported as unknown types or annotations, since the author may have meant to
+  // declare them. They're the skipped words that could be declarations, the stems of declared names
+  // that are bad, and the names directly inside a declaration that's never closed.
+  excused_names: Set<Text> = Set(),
 }
 
 // Each declaration is in one of the files, and comes after the one that it's nested in.
@@ -108,7 +113,7 @@ pub spec fn Tree.is_ordered(self) -> Bool {
 
 // The tree has lost nothing to a syntax mistake, and each member has the parts that its kind needs.
 pub spec fn Tree.is_whole(self) -> Bool {
-  @lost_names.size == 0
+  @excused_names.size == 0
     and (every file in @files { not file.has_broken_namespace and file.preface.is_whole() })
     and every declaration in @declarations { declaration.is_whole() }
 }
@@ -117,7 +122,7 @@ pub spec fn Declaration.is_whole(self) -> Bool {
   @kind is some(kind)
     and not @has_broken_head
     and not @has_gaps
-    and @skipped_words.size == 0
+    and @excused_member_names.size == 0
     and @preface.is_whole()
     and (kind is not :annotation or @members.size <= 1)
     and every member in @members { member.is_whole(kind) }

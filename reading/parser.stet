@@ -1,6 +1,6 @@
 // Reads the declarations of a text, by recursive descent. README.md has the grammar.
 
-part lookahead, recovery, broken_annotations, parser_values, prefaces
+part lookahead, recovery, broken_annotations, skipped_tokens, parser_values, prefaces
 
 must only panic explicitly
 
@@ -29,14 +29,14 @@ type Parser {
   unclosed_braces: i128,
   // Where the last skip stopped, if it found no semicolon. It may have passed a closing brace.
   unsure_at: Size? = none,
-  // Where the name of a member that's being skipped goes on, if it does.
-  member_name_at: Size? = none,
+  skipped: List<SkippedToken> = [],
   is_past_namespace: Bool = false,
   // What `measure_brackets` returns, once an annotation's mistake has needed it.
   bracket_sizes: Map<Size, Size>? = none,
 }
   claim @tokens.are_of(@tree.files.size - 1) and @at < @tokens.items.size
   claim @tree.is_ordered()
+  claim every token in @skipped { token.at < @tokens.items.size }
   claim every method {
     identical(@tokens, old @tokens) and @tree.declarations.size >= old @tree.declarations.size
   }
@@ -58,7 +58,7 @@ spec fn Parser.is_at_end(self) -> Bool { @tokens.items[@at].kind is :end }
 spec fn Parser.has_reported(self) -> Bool { @mistakes.size > 0 }
 
 spec fn Parser.reports_losses(self) -> Bool {
-  @has_reported() or (@tree.is_whole() and @unsure_at is none)
+  @has_reported() or (@tree.is_whole() and @unsure_at is none and @skipped.is_empty())
 }
 
 spec fn Parser.has_body(self, id: Size) -> Bool {
@@ -67,6 +67,10 @@ spec fn Parser.has_body(self, id: Size) -> Bool {
 
 spec fn Parser.has(self, id: Size?) -> Bool {
   if id is some(index) { index < @tree.declarations.size } else { true }
+}
+
+spec fn Parser.has_place(self, place: Place) -> Bool {
+  if place is :body(id) { @has(id) } else { true }
 }
 
 // Adds a text's File and declarations to the tree, and returns its mistakes.
@@ -91,6 +95,8 @@ fn Parser.file(edit self) {
   while @peek().kind is not :end {
     if not @eat(";") { @read_or_skip(none) }
   }
+
+  @excuse_skipped_words()
 }
 
 // Reads one item in the body of `owner`, or reports its mistake and skips the rest of it.
@@ -110,7 +116,7 @@ fn Parser.read_or_skip(edit self, owner: Size?) {
     if @mistakes.last() != found { @mistakes.push(found) }
     if @after_annotation(start) is some(next) {
       @at = start
-      while @at < next { @pass_token(owner) }
+      while @at < next { @skip_token(item_place(owner, 0)) }
     } else {
       @skip_item(start, owner)
     }
@@ -139,7 +145,7 @@ fn Parser.top_item(edit self) {
   } else {
     @mistakes.push(@expected(declaration_words))
     if @after_annotation(preface_start) is some(next) {
-      while @at < next { @lose_word() }
+      while @at < next { @skip_token(:stray_text) }
     } else {
       @skip_to_declaration()
     }

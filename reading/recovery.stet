@@ -87,7 +87,7 @@ fn Parser.skip_to_body(edit self, id: Size) -> Bool {
       if @peek().starts_line { return false }
     }
 
-    @lose_word()
+    @skip_token(:stray_text)
   }
 
   if @peek().kind is :end { @unsure_at = @at }
@@ -142,10 +142,15 @@ fn Parser.skip_item(edit self, start: Size, owner: Size?) {
       else => {}
     }
 
-    @pass_token(owner, is_in_block: blocks > 0)
+    @skip_token(item_place(owner, blocks))
   }
 
   if not found_end { @unsure_at = @at }
+}
+
+fn item_place(owner: Size?, open_blocks: Int) -> Place {
+  if owner is some(id) { return :body(id) }
+  if open_blocks > 0 { :outer_item_block } else { :outer_item }
 }
 
 fn Parser.closes_line_of_its_own(self, at: Size) -> Bool {
@@ -159,7 +164,9 @@ fn Parser.skip_namespace(edit self, start: Size) {
 
   @tree.files[@peek().position.source].has_broken_namespace = true
   @at = start + 1
-  while @peek().kind is not :end and not @starts_item(@at) and not @eat(";") { @lose_word() }
+  while @peek().kind is not :end and not @starts_item(@at) and not @eat(";") {
+    @skip_token(:stray_text)
+  }
 }
 
 // Skips a run of text that's outside any declaration, so that all of it is one mistake.
@@ -170,48 +177,11 @@ fn Parser.skip_to_declaration(edit self) {
   while @peek().kind is not :end {
     if @peek().text == "\{" { blocks += 1 }
     if @peek().text == "}" { blocks -= 1 }
-    @lose_word(is_in_body: blocks > 0)
+    @skip_token(if blocks > 0 { :stray_block } else { :stray_text })
     if blocks > 0 and @peek().position.column > 1 { continue }
     if @starts_type_head(@at) { return }
     if @peek().starts_line and (@starts_declaration(@at) or @peek().text is "@" | "namespace") {
       return
     }
   }
-}
-
-// Skips a token that may have been meant to declare a name. The words that follow a member's number
-// on its line are the member's name, which declares none.
-fn Parser.lose_word(edit self, is_in_body: Bool = false, may_declare: Bool = true) {
-  proved require @has_reported()
-  proved require not @is_at_end()
-
-  is_member_name = @member_name_at == @at and not @starts_type_head(@at - 1)
-  is_member_number = @peek().kind is :number
-    and not @is_keyword(@at - 1)
-    and (is_in_body or @text_at(@at + 2) == ":")
-  token = @next()
-  if token.kind is :word and may_declare and not is_member_name {
-    @tree.excused_names.add(token.text)
-  }
-
-  if (is_member_number or is_member_name) and @continues_name(@at) { @member_name_at = @at }
-}
-
-// Skips a token of an item in the body of `owner`, and records what may be lost with it.
-fn Parser.pass_token(edit self, owner: Size?, is_in_block: Bool = false) {
-  proved require @has_reported()
-  proved require @has(owner) and not @is_at_end()
-  claim @at == old @at + 1
-
-  if owner is some(id) {
-    @tree.declarations[id].has_gaps = true
-    if @is_word(@at) {
-      @tree.declarations[id].excused_member_names.add(@tokens.items[@at].text)
-    }
-  }
-
-  @lose_word(
-    is_in_body: is_in_block or owner is not none,
-    may_declare: @is_keyword(@at - 1) or @text_at(@at + 1) == "\{",
-  )
 }

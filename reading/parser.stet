@@ -1,6 +1,6 @@
 // Reads the declarations of a text, by recursive descent. README.md has the grammar.
 
-part lookahead, recovery, broken_annotations, skipped_tokens, parser_values, prefaces
+part lookahead, recovery, broken_items, broken_annotations, skipped_tokens, parser_values, prefaces
 
 must only panic explicitly
 
@@ -116,7 +116,7 @@ fn Parser.read_or_skip(edit self, owner: Size?) {
     if @mistakes.last() != found { @mistakes.push(found) }
     if @after_annotation(start) is some(next) {
       @at = start
-      while @at < next { @skip_token(item_place(owner, 0)) }
+      while @at < next { @skip_token(item_place(owner)) }
     } else {
       @skip_item(start, owner)
     }

@@ -94,69 +94,6 @@ fn Parser.skip_to_body(edit self, id: Size) -> Bool {
   false
 }
 
-// Skips the rest of the item that began at `start`, in the body of `owner`. It looks at the item
-// from its start, to know which braces are open. But it never stops before the mistake, or what was
-// read already would be declared and reported again.
-fn Parser.skip_item(edit self, start: Size, owner: Size?) {
-  proved require @has_reported()
-  proved require start <= @at and @tokens.items[start].kind is not :end and @has(owner)
-  claim @at > start
-
-  resume_at = max(@at, start + 1)
-  var blocks = 0, values = 0, parentheses = 0, is_in_value = false, found_end = false
-  var is_in_preface = @text_at(start) == "@"
-  @at = start
-  while @peek().kind is not :end and (@at < resume_at or not found_end) {
-    starts_next = @starts_item(@at) or (values == 0 and @starts_unnumbered_member(@at))
-    if blocks == 0 and @at >= resume_at and @peek().starts_line and starts_next { break }
-    match @peek().text {
-      "=" => {
-        is_in_value = true
-        is_in_preface = false
-      }
-      "(" => {
-        is_in_value = true
-        parentheses += 1
-      }
-      ")" => {
-        parentheses -= 1
-        if is_in_preface and parentheses <= 0 and values == 0 { is_in_value = false }
-      }
-      "\{" if is_in_value => values += 1
-      "\{" if @at == start and @unclosed_braces > 0 => @unclosed_braces -= 1
-      "\{" => blocks += 1
-      "}" if values > 0 => values -= 1
-      "}" if is_in_value and @unclosed_braces < 0 => @unclosed_braces += 1
-      "}" if blocks == 0 => if @at >= resume_at { break }
-      "}" => {
-        blocks -= 1
-        found_end = blocks == 0
-      }
-      // Inside a value's braces, a semicolon may have been meant as a comma.
-      ";" if values == 0 or @starts_item(@at + 1) or @closes_line_of_its_own(@at + 1) => {
-        @unclosed_braces -= values
-        values = 0
-        is_in_value = false
-        found_end = blocks == 0
-      }
-      else => {}
-    }
-
-    @skip_token(item_place(owner, blocks))
-  }
-
-  if not found_end { @unsure_at = @at }
-}
-
-fn item_place(owner: Size?, open_blocks: Int) -> Place {
-  if owner is some(id) { return :body(id) }
-  if open_blocks > 0 { :outer_item_block } else { :outer_item }
-}
-
-fn Parser.closes_line_of_its_own(self, at: Size) -> Bool {
-  @text_at(at) == "}" and @tokens.items[at].starts_line and @text_at(at + 1) != ";"
-}
-
 fn Parser.skip_namespace(edit self, start: Size) {
   proved require @has_reported()
   proved require start <= @at and @tokens.items[start].kind is not :end

@@ -2,6 +2,21 @@
 
 part of parser
 
+// Skips to what follows the broken annotations at `start`. Returns false, and skips nothing, if the
+// mistake isn't in those or their end can't be found.
+fn Parser.skip_annotations(edit self, start: Size, place: Place) -> Bool {
+  proved require @has_reported() and start <= @at and @has_place(place)
+  claim if result { @at > start } else { @at == old @at }
+
+  next = @after_annotation(start) else return false
+
+  // A broken item is skipped from its start, since the mistake may be anywhere in it. Stray text
+  // comes after annotations that were read in full, whose words only use names and excuse none.
+  if place is not :stray_text { @at = start }
+  while @at < next { @skip_token(place) }
+  true
+}
+
 // If the mistake that was just found is in the annotations at `start`, returns where a declaration,
 // a namespace or another annotation follows it. Returns none if a bracket or a quote isn't closed.
 fn Parser.after_annotation(edit self, start: Size) -> Size? {

@@ -114,12 +114,7 @@ fn Parser.read_or_skip(edit self, owner: Size?) {
     // The last skip may have stopped at the token that it blamed, and that may start no item
     // either.
     if @mistakes.last() != found { @mistakes.push(found) }
-    if @after_annotation(start) is some(next) {
-      @at = start
-      while @at < next { @skip_token(item_place(owner)) }
-    } else {
-      @skip_item(start, owner)
-    }
+    if not @skip_annotations(start, item_place(owner)) { @skip_item(start, owner) }
   }
 }
 
@@ -144,11 +139,7 @@ fn Parser.top_item(edit self) {
     @declaration(none, preface)
   } else {
     @mistakes.push(@expected(declaration_words))
-    if @after_annotation(preface_start) is some(next) {
-      while @at < next { @skip_token(:stray_text) }
-    } else {
-      @skip_to_declaration()
-    }
+    if not @skip_annotations(preface_start, :stray_text) { @skip_to_declaration() }
   }
 }
 

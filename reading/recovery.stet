@@ -1,4 +1,6 @@
-// Finds where to go on after a syntax mistake. These guesses only affect a text that's refused.
+// Finds where to go on after a missing or extra semicolon or brace, a broken head or namespace, or
+// stray text. These guesses only affect a text that's refused, as do those in broken_items.stet and
+// broken_annotations.stet.
 
 part of parser
 
@@ -94,6 +96,8 @@ fn Parser.skip_to_body(edit self, id: Size) -> Bool {
   false
 }
 
+// Skips the broken namespace whose keyword is at `start`. Even the parts of its name that were read
+// are skipped, so that uses of them are excused.
 fn Parser.skip_namespace(edit self, start: Size) {
   proved require @has_reported()
   proved require start <= @at and @tokens.items[start].kind is not :end

@@ -1,6 +1,6 @@
 // Checks written values against their types.
 
-part scalars, values_proofs
+part record_values, scalars, values_proofs
 
 must only panic explicitly
 
@@ -27,8 +27,8 @@ pub type Checker {
       indexes_members(@member_indexes[id], @required[id], declaration.members)
     }
 
-// The first member that has some name. If the name is repeated, a value may mean any of them.
-type Named { index: Size, is_repeated: Bool = false }
+// The first member that has some name. If others have it too, a value may mean any of them.
+type Named { index: Size, is_declared_twice: Bool = false }
 
 // Says what the parameters of the type being checked stand for. Each argument is written in terms
 // of `outer`. Substituting them instead could double a recursive generic type's size at every
@@ -62,7 +62,7 @@ fn index_members(members: [Member]) -> (Map<Str, Named>, List<Size>) {
 
     if member.has_doubtful_name { continue }
     if edit indexes.get(member.name.text) is some(first) {
-      first.is_repeated = true
+      first.is_declared_twice = true
     } else {
       indexes[member.name.text] = Named { index }
       if member.is_required() { required.push(index) }
@@ -300,110 +300,6 @@ fn Checker.map_value(
 // A Value can hold a float, so it can't be a Map's key itself.
 fn key_text(key: Value) -> Text { "{key}" }
 
-fn Checker.record_value(
-  self,
-  literal: Literal,
-  id: DefinitionId,
-  bindings: Bindings,
-  edit mistakes: List<Mistake>,
-) -> Value? {
-  proved require literal.form is not :malformed and @admits_members(id, bindings)
-  proved require @declarations[id].kind is some(:record)
-  decreases (weight(literal), 0, 0)
-  claim mistakes.size >= old mistakes.size
-  claim if result is some(value) { is_indexed(value, member_counts(@declarations)) }
-  claim if @can_judge() and literal.is_whole() and mistakes.is_empty() {
-    result is some(value) and suits(value, :named(id, bindings.meant()), @outlines())
-  }
-
-  record = @declarations[id]
-  :braces(entries) = literal.form else return mismatch(
-    literal,
-    "the fields of {quote(record.name.text)}, in braces",
-    edit mistakes,
-  )
-
-  var fields = List<(Size, Value)>(), seen = Map<Size, Position>(), unknown_count = 0
-  for done, (key, written) in entries {
-    invariant 0 <= unknown_count <= done and every index, _ in seen { index < record.members.size }
-    invariant every field in fields {
-      seen.has(field.0) and is_indexed(field.1, member_counts(@declarations))
-    }
-
-    invariant every i in 0..fields.size {
-      every j in 0..i { fields[j].0 != fields[i].0 }
-    }
-
-    invariant if @can_judge() and literal.is_whole() and mistakes.is_empty() {
-      fields.size == done
-        and unknown_count == 0
-        and (every index, _ in seen {
-          any field in fields { field.0 == index }
-        })
-        and every field in fields {
-          @member_types[id][field.0] is some(held)
-            and suits(field.1, substituted(held, bindings.meant()), @outlines())
-        }
-    }
-
-    Named { index, is_repeated } = @field_named(id, key, edit mistakes) else {
-      unknown_count += 1
-      continue
-    }
-
-    is_first = not seen.has(index)
-    first = seen.get_or_insert(index, key.position)
-    if is_repeated { continue }
-    if not is_first { mistakes.push(repeated(key.position, "this field", first)) }
-    field_type = @member_types[id][index] else continue
-    if @value(written, field_type, bindings, edit mistakes) is some(value) and is_first {
-      fields.push((index, value))
-    }
-  }
-
-  if @required[id].first_where(index => not seen.has(index)) is some(missing) {
-    // A field that's unknown is probably a missing one, misspelled.
-    missing_count =
-      @required[id].size - seen.count((index, _) => record.members[index].is_required())
-    if unknown_count == 0 or missing_count > unknown_count {
-      mistakes.push(lacking(literal, record, record.members[missing].name, missing_count - 1))
-    }
-
-    return none
-  }
-
-  if fields.size != entries.size { return none }
-  fields.sort_by(((index, _)) => index)
-  :record(id, fields)
-}
-
-fn lacking(literal: Literal, record: Declaration, field: Name, other_count: Int) -> Mistake {
-  others = if other_count == 0 {
-    ""
-  } else {
-    " and {other_count.with_noun("other field", "other fields")}"
-  }
-
-  message = "this {quote(record.name.text)} lacks {quote(field.text)}{others}"
-  Mistake { kind: :bad_value, position: literal.position, message, related: [field.position] }
-}
-
-fn Checker.field_named(
-  self,
-  id: DefinitionId,
-  key: Literal,
-  edit mistakes: List<Mistake>,
-) -> Named? {
-  proved require id < @declarations.size
-
-  if key.form is :word(text) {
-    return @member_named(id, Name { text, position: key.position }, edit mistakes)
-  }
-
-  if key.form is not :malformed { _ = mismatch(key, "a field's name", edit mistakes) }
-  none
-}
-
 fn Checker.case_value(
   self,
   literal: Literal,
@@ -427,9 +323,9 @@ fn Checker.case_value(
     edit mistakes,
   )
 
-  Named { index, is_repeated } = try @member_named(id, name, edit mistakes)
+  Named { index, is_declared_twice } = try @member_named(id, name, edit mistakes)
   case = declaration.members[index]
-  if is_repeated or case.is_broken { return none }
+  if is_declared_twice or case.is_broken { return none }
   if (payload is none) != (case.type_name is none) {
     message = "{quote(name.text)} {if payload is none { "needs a value in parentheses" } else { "holds no value" }}"
     mistakes.push(Mistake {

@@ -32,13 +32,47 @@ pub spec fn Checker.can_judge(self) -> Bool {
 
 spec fn indexes_members(indexes: Map<Str, Named>, required: [Size], members: [Member]) -> Bool {
   (every _, entry in indexes {
-    entry.index < members.size and if entry.is_repeated { not has_distinct_names(members) }
+    entry.index < members.size and if entry.is_declared_twice { not has_distinct_names(members) }
   })
     and (every index in required { index < members.size })
     and if has_distinct_names(members) {
       every index, member in members {
         required.has(index) or not member.is_required() or member.has_doubtful_name
       }
+    }
+}
+
+spec fn Checker.are_fields(self, id: Size, keys: Keys) -> Bool {
+  every index, _ in keys.given { index < @declarations[id].members.size }
+}
+
+// Each field that's been kept of a record's value was named by a key, and is only kept once.
+spec fn Checker.are_kept_so_far(self, id: Size, keys: Keys, fields: [(Size, Value)]) -> Bool {
+  keys.unknown_count >= 0
+    and @are_fields(id, keys)
+    and (every field in fields {
+      keys.given.has(field.0) and is_indexed(field.1, member_counts(@declarations))
+    })
+    and every i in 0..fields.size {
+      every j in 0..i { fields[j].0 != fields[i].0 }
+    }
+}
+
+// Each key has given a field, whose value suits its type.
+spec fn Checker.are_good_so_far(
+  self,
+  id: Size,
+  bindings: Bindings,
+  keys: Keys,
+  fields: [(Size, Value)],
+) -> Bool {
+  keys.unknown_count == 0
+    and (every index, _ in keys.given {
+      any field in fields { field.0 == index }
+    })
+    and every field in fields {
+      @member_types[id][field.0] is some(held)
+        and suits(field.1, substituted(held, bindings.meant()), @outlines())
     }
 }
 

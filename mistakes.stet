@@ -28,7 +28,10 @@ pub data Mistake {
   related: List<Position> = [],
 }
 
-// Sets a name off for a message. A long one is cut, since many messages may repeat it.
+// How many bytes of a name a message keeps. A long one is cut, since many messages may repeat it.
+pub const max_name_size = 200
+
+// Sets a name off for a message.
 pub fn quote(name: Str) -> Text {
-  if name.size <= 200 { "`{name}`" } else { "`{name.first_bytes(200)}…`" }
+  if name.size <= max_name_size { "`{name}`" } else { "`{name.first_bytes(max_name_size)}…`" }
 }

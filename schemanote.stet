@@ -17,6 +17,7 @@ import ./checks/types
 import ./checks/values
 import ./comparing/differences
 import ./comparing/pairing
+import ./comparing/wording
 import ./finite_rules
 import ./mistakes
 import ./model
@@ -224,16 +225,44 @@ pub fn Schema.full_name(self, id: DefinitionId) -> Text {
 // Writes a type that's used in the definition `owner`, with full names, as in
 // "list<shop.Page<T>>?". A name that would mean something else there gets a leading dot.
 pub fn Schema.type_text(self, owner: DefinitionId, shown: Type) -> Text {
+  @styled_type_text(owner, shown, :exact)
+}
+
+// An `exact` name reads back as the same type. A message's names are `brief`: a long one is cut,
+// and none has a leading dot.
+internal type NameStyle = exact | brief
+
+internal fn Schema.styled_type_text(
+  self,
+  owner: DefinitionId,
+  shown: Type,
+  style: NameStyle,
+) -> Text {
+  // A caller may pass a type from another parse, but a message's is always one of this schema's.
+  proved require style is :exact
+    or (owner < @definitions.size
+      and rules.is_linked(shown, rules.heads(@definitions), @definitions[owner].parameters.size))
+
   match shown {
     :scalar(scalar) => scalar.name
-    :list(item, none) => "list<{@type_text(owner, item)}>"
-    :list(item, some(length)) => "list<{@type_text(owner, item)}, {length}>"
-    :map(key, value) => "map<{@type_text(owner, key)}, {@type_text(owner, value)}>"
-    :optional(inner) => "{@type_text(owner, inner)}?"
-    :parameter(place) => item_at(item_at(@definitions, owner).parameters, place)
-    :named(id, arguments) if arguments.is_empty() => @name_in(owner, id)
-    :named(id, arguments) =>
-      "{@name_in(owner, id)}<{arguments.map(argument => @type_text(owner, argument)).join(", ")}>"
+    :list(item, none) => "list<{@styled_type_text(owner, item, style)}>"
+    :list(item, some(length)) => "list<{@styled_type_text(owner, item, style)}, {length}>"
+    :map(key, value) =>
+      "map<{@styled_type_text(owner, key, style)}, {@styled_type_text(owner, value, style)}>"
+    :optional(inner) => "{@styled_type_text(owner, inner, style)}?"
+    :parameter(place) => match style {
+      :exact => item_at(item_at(@definitions, owner).parameters, place)
+      :brief => wording.cut(@definitions[owner].parameters[place])
+    }
+    :named(id, arguments) => {
+      name = match style {
+        :exact => @name_in(owner, id)
+        :brief => wording.type_name(self, id)
+      }
+
+      if arguments.is_empty() { return name }
+      "{name}<{arguments.map(argument => @styled_type_text(owner, argument, style)).join(", ")}>"
+    }
   }
 }
 

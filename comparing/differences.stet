@@ -200,7 +200,7 @@ fn held_text(side: Side, member: Member) -> Text {
   proved require side.admits(member)
 
   held = member.held else return "no payload"
-  "`{wording.type_text(side.schema, side.id, held)}`"
+  "`{side.schema.styled_type_text(side.id, held, :brief)}`"
 }
 
 fn Pair.at_type(self, kind: BreakKind, hurts: Hurts, change: Str, number: Int? = none) -> Break {

@@ -3,15 +3,13 @@
 must only panic explicitly
 
 import ../breaks { Rename }
-import ../model { Definition, DefinitionId, Type }
-import ../rules { heads, is_linked }
+import ../mistakes { max_name_size }
+import ../model { Definition, DefinitionId }
 import ../schemanote { Schema }
 import ./reservations { Run }
 
-const max_name_size = 200
-
-// A long full name is cut, since many messages may repeat it. It's the end that's kept, because
-// that's what tells apart the types of one namespace.
+// Writes a full name. Of a long one it's the end that's kept, because that's what tells apart the
+// types of one namespace.
 pub fn type_name(schema: Schema, id: DefinitionId) -> Text {
   proved require id < schema.definitions.size
 
@@ -30,7 +28,7 @@ pub fn type_name(schema: Schema, id: DefinitionId) -> Text {
   cut(name)
 }
 
-fn cut(name: Str) -> Text {
+pub fn cut(name: Str) -> Text {
   if name.size <= max_name_size { name } else { "…{name.last_bytes(max_name_size)}" }
 }
 
@@ -55,24 +53,6 @@ pub fn form(definition: Definition) -> Text {
 }
 
 pub fn rename(shown: Rename) -> Text { "the rename of `{shown.old_name}` to `{shown.new_name}`" }
-
-// Writes a type that's used in the definition `owner`. Unlike Schema.type_text, it cuts long names.
-pub fn type_text(schema: Schema, owner: DefinitionId, shown: Type) -> Text {
-  proved require owner < schema.definitions.size
-    and is_linked(shown, heads(schema.definitions), schema.definitions[owner].parameters.size)
-
-  match shown {
-    :scalar(scalar) => scalar.name
-    :list(item, none) => "list<{type_text(schema, owner, item)}>"
-    :list(item, some(length)) => "list<{type_text(schema, owner, item)}, {length}>"
-    :map(key, item) => "map<{type_text(schema, owner, key)}, {type_text(schema, owner, item)}>"
-    :optional(inner) => "{type_text(schema, owner, inner)}?"
-    :parameter(place) => cut(schema.definitions[owner].parameters[place])
-    :named(id, arguments) if arguments.is_empty() => type_name(schema, id)
-    :named(id, arguments) =>
-      "{type_name(schema, id)}<{arguments.map(each => type_text(schema, owner, each)).join(", ")}>"
-  }
-}
 
 // Writes a run of numbers as a reservation would.
 pub fn numbers(run: Run) -> Text {

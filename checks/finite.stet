@@ -11,7 +11,7 @@ import ../finite_rules
 import ../mistakes { Mistake, quote }
 import ../model { DefinitionId, Position, Type }
 import ../reading/syntax { Declaration }
-import ./solver { OutOfSteps, Solver }
+import ./solver { Holdings, OutOfSteps, Solver }
 import ./types { fit, heads }
 import ./values
 
@@ -95,7 +95,7 @@ fn report_knots(edit solved: Solver, edit mistakes: List<Mistake>) fails OutOfSt
   }
 
   // A group only depends on the groups after it.
-  var groups = split_into_knots(edit solved, all_endless).0.reversed()
+  var groups = split_into_knots(all_endless, solved.holdings(all_endless)).reversed()
   while groups.pop() is some(group) {
     decreases (max(solved.steps_left, 0), groups.size)
     invariant every each in groups { is_group(each, solved) }
@@ -108,7 +108,8 @@ fn report_knots(edit solved: Solver, edit mistakes: List<Mistake>) fails OutOfSt
 
     // What was mended since may have loosened the knot. A large one can shed a type at a time, so
     // splitting it again has to count.
-    (parts, is_through_list) = split_into_knots(edit solved, endless)
+    holdings = solved.holdings(endless)
+    parts = split_into_knots(endless, holdings)
     if parts.size > 1 {
       spec unsplit = solved
       for done, id in endless {
@@ -123,30 +124,22 @@ fn report_knots(edit solved: Solver, edit mistakes: List<Mistake>) fails OutOfSt
       continue
     }
 
-    mistakes.push(knot_mistake(solved, endless.sorted(), is_through_list))
+    // The group is a single knot, so all that the search found is about that knot.
+    mistakes.push(knot_mistake(solved, endless.sorted(), holdings))
     for id in endless { solved.assume_mended(id) }
 
     solved.solve()
   }
 }
 
-// Each knot comes after those that it depends on. Also says whether a list with a length takes
-// part.
-fn split_into_knots(
-  edit solved: Solver,
-  endless: [DefinitionId],
-) -> (List<List<DefinitionId>>, Bool) fails OutOfSteps {
-  proved require solved.is_ready() and is_group(endless, solved)
-  claim solved.is_ready() and identical(solved.declarations, old solved.declarations)
-  claim solved.progress() == (old solved).progress() and solved.steps_left <= old solved.steps_left
-  claim if fails OutOfSteps(stopped) { stopped.id < solved.declarations.size }
-  claim if succeeds {
-    result.0.size > 0 and every knot in result.0 {
-      knot.size > 0 and every id in knot { endless.has(id) }
-    }
+// Each knot comes after those that it depends on. `holdings` is from a search of these
+// declarations.
+fn split_into_knots(endless: [DefinitionId], holdings: Holdings) -> List<List<DefinitionId>> {
+  proved require 0 < endless.size <= holdings.successors.size
+  claim result.size > 0 and every knot in result {
+    knot.size > 0 and every id in knot { endless.has(id) }
   }
 
-  holdings = solved.holdings(endless)
   components = graph.Graph.of_lists(holdings.successors).strongly_connected_components()
   var knots = List.filled(components.count, List<DefinitionId>())
   for node, id in endless {
@@ -160,10 +153,11 @@ fn split_into_knots(
   }
 
   knots.retain(knot => not knot.is_empty())
-  (knots, holdings.is_through_list)
+  knots
 }
 
-fn knot_mistake(solved: Solver, knot: [DefinitionId], is_through_list: Bool) -> Mistake {
+// `holdings` has to be from a search of this knot alone, or another's list could be blamed.
+fn knot_mistake(solved: Solver, knot: [DefinitionId], holdings: Holdings) -> Mistake {
   proved require solved.is_ready() and is_group(knot, solved)
 
   declarations = solved.declarations
@@ -181,7 +175,7 @@ fn knot_mistake(solved: Solver, knot: [DefinitionId], is_through_list: Bool) -> 
     else => "it and {knot.size - 1} other types have to hold each other"
   }
 
-  hint = if is_through_list {
+  hint = if holdings.has_list_with_length {
     "and a list with a length can't be empty"
   } else {
     "with no list or optional between"

@@ -17,13 +17,12 @@ type Search {
   // The instance that each node stands for, and the other way around.
   instances: List<Size>,
   nodes: Map<Size, Size>,
-  successors: List<List<Int>>,
+  found: Holdings,
   due: List<Holding> = [],
   held_slots: Set<Slot> = Set(),
   set_aside: Map<Slot, List<Holding>> = Map(),
-  is_through_list: Bool = false,
 }
-  claim @solver.is_ready() and @successors.size == @instances.size
+  claim @solver.is_ready() and @found.successors.size == @instances.size
   claim every instance in @instances { @solver.has_instance(instance) }
   claim every _, node in @nodes { node < @instances.size }
   claim are_admitted(@due, @instances, @solver)
@@ -42,8 +41,14 @@ spec fn are_admitted(holdings: [Holding], instances: [Size], solver: Solver) -> 
   every holding in holdings { holding.is_admitted(instances, solver) }
 }
 
-// The nodes that each node holds, and whether any is held through a list with a length.
-pub data Holdings { successors: List<List<Int>>, is_through_list: Bool }
+// What one search found.
+pub data Holdings {
+  // The nodes that each node holds.
+  successors: List<List<Int>>,
+  // Whether any node at all holds something through a list with a length. To learn that of one
+  // knot, search from that knot alone.
+  has_list_with_length: Bool = false,
+}
 
 // The first nodes are the endless declarations. The others are instances of generic types, since
 // `Either<A, Z>` holds whatever either of its cases does.
@@ -70,7 +75,7 @@ fn search_from(solver: Solver, endless: [DefinitionId]) -> (Holdings, i128) fail
     steps_left: solver.steps_left,
     instances: endless,
     nodes: Map(),
-    successors: List.filled(endless.size, []),
+    found: Holdings { successors: List.filled(endless.size, []) },
   }
 
   for node, id in endless { search.nodes[id] = node }
@@ -85,8 +90,7 @@ fn search_from(solver: Solver, endless: [DefinitionId]) -> (Holdings, i128) fail
     search.follow(holding)
   }
 
-  found = Holdings { successors: search.successors, is_through_list: search.is_through_list }
-  (found, search.steps_left)
+  (search.found, search.steps_left)
 }
 
 fn waiting_members(solver: Solver, node: Size, instance: Size) -> List<Holding> {
@@ -118,12 +122,12 @@ fn Search.follow(edit self, holding: Holding) fails OutOfSteps {
     @held_slots.add((node, place))
     if @set_aside.swap_remove((node, place)) is some(freed) { @due.append(freed) }
   } else if holding.held is :list(item, some(_)) {
-    @is_through_list = true
+    @found.has_list_with_length = true
     @due.push(Holding { node, held: item })
   } else if holding.held is :named(id, arguments)
       and @instance_of(id, arguments, holder) is some(instance)
       and @node_of(instance) is some(target) {
-    @successors[node].push(target)
+    @found.successors[node].push(target)
     for place, argument in arguments {
       if solver.instances[instance].arguments[place] { continue }
       passed = Holding { node, held: argument }
@@ -149,7 +153,7 @@ fn Search.node_of(edit self, instance: Size) -> Size? {
 
   // If a generic type is endless whatever its arguments, that has to be mended first.
   (node, id) = (@instances.size, solver.instances[instance].id)
-  @successors.push(if @nodes.get(id) is some(own) { [own] } else { [] })
+  @found.successors.push(if @nodes.get(id) is some(own) { [own] } else { [] })
   @instances.push(instance)
   @nodes[instance] = node
   @due.append(waiting_members(solver, node, instance))

@@ -29,14 +29,14 @@ type Parser {
   unclosed_braces: i128,
   // Where the last skip stopped, if it found no semicolon. It may have passed a closing brace.
   unsure_at: Size? = none,
-  skipped: List<SkippedToken> = [],
+  skipped: List<SkippedRun> = [],
   is_past_namespace: Bool = false,
   // What `measure_brackets` returns, once an annotation's mistake has needed it.
   bracket_sizes: Map<Size, Size>? = none,
 }
   claim @tokens.are_of(@tree.files.size - 1) and @at < @tokens.items.size
   claim @tree.is_ordered()
-  claim every token in @skipped { token.at < @tokens.items.size }
+  claim every run in @skipped { run.end < @tokens.items.size }
   claim every method {
     identical(@tokens, old @tokens) and @tree.declarations.size >= old @tree.declarations.size
   }
@@ -82,8 +82,12 @@ pub fn read_source(edit tree: Tree, text: Str) -> List<Mistake> {
   claim tree.is_ordered() and tree.files.size == old tree.files.size + 1
 
   found = tokens.split(tree.files.size, text)
-  unclosed_braces =
-    found.items.count(token => token.text == "\{") - found.items.count(token => token.text == "}")
+  var unclosed_braces: i128 = 0
+  for token in found.items {
+    if token.text == "\{" { unclosed_braces += 1 }
+    if token.text == "}" { unclosed_braces -= 1 }
+  }
+
   tree.files.push(File {})
   var parser = Parser { tokens: found, tree: replace(edit tree, Tree {}), unclosed_braces }
   parser.file()

@@ -16,7 +16,8 @@ type Place =
   // In a broken item in this declaration's body.
   | body(Size)
 
-type SkippedToken { at: Size, place: Place }
+// The tokens from `start` up to `end`, which were all skipped in one kind of place.
+type SkippedRun { start: Size, end: Size, place: Place }
 
 fn Parser.skip_token(edit self, place: Place) {
   proved require @has_reported() and not @is_at_end() and @has_place(place)
@@ -29,7 +30,12 @@ fn Parser.skip_token(edit self, place: Place) {
     }
   }
 
-  @skipped.push(SkippedToken { at: @at, place })
+  if edit @skipped.last() is some(run) and run.end == @at and run.place == place {
+    run.end = @at + 1
+  } else {
+    @skipped.push(SkippedRun { start: @at, end: @at + 1, place })
+  }
+
   @at += 1
 }
 
@@ -38,32 +44,35 @@ fn Parser.skip_token(edit self, place: Place) {
 // into the next, so this goes through all of a text's skipped tokens at once.
 fn Parser.excuse_skipped_words(edit self) {
   var name_goes_on_at: Size? = none
-  for token in @skipped {
-    is_in_member_name = name_goes_on_at == token.at and not @starts_type_head(token.at - 1)
-    if not is_in_member_name and @may_declare_name(token) {
-      @tree.excused_names.add(@tokens.items[token.at].text)
-    }
+  for run in @skipped {
+    for at in run.start..run.end {
+      is_in_member_name = name_goes_on_at == at and not @starts_type_head(at - 1)
+      if not is_in_member_name and @may_declare_name(at, run.place) {
+        @tree.excused_names.add(@tokens.items[at].text)
+      }
 
-    if (is_in_member_name or @is_member_number(token)) and @continues_name(token.at + 1) {
-      name_goes_on_at = token.at + 1
+      if (is_in_member_name or @is_member_number(at, run.place)) and @continues_name(at + 1) {
+        name_goes_on_at = at + 1
+      }
     }
   }
 }
 
 // Stray text could be anything. Most of an item's words only use names, so there a word has to look
 // declared.
-fn Parser.may_declare_name(self, token: SkippedToken) -> Bool {
-  @is_word(token.at) and match token.place {
+fn Parser.may_declare_name(self, at: Size, place: Place) -> Bool {
+  @is_word(at) and match place {
     :stray_text | :stray_block => true
-    :outer_item | :outer_item_block | :body(_) =>
-      @is_keyword(token.at - 1) or @text_at(token.at + 1) == "\{"
+    :outer_item | :outer_item_block | :body(_) => @is_keyword(at - 1) or @text_at(at + 1) == "\{"
   }
 }
 
 // Where no member belongs, a number is only taken for one's if a name and a `:` could follow.
-fn Parser.is_member_number(self, token: SkippedToken) -> Bool {
-  @tokens.items[token.at].kind is :number and not @is_keyword(token.at - 1) and match token.place {
+fn Parser.is_member_number(self, at: Size, place: Place) -> Bool {
+  proved require at < @tokens.items.size
+
+  @tokens.items[at].kind is :number and not @is_keyword(at - 1) and match place {
     :stray_block | :outer_item_block | :body(_) => true
-    :stray_text | :outer_item => @text_at(token.at + 2) == ":"
+    :stray_text | :outer_item => @text_at(at + 2) == ":"
   }
 }

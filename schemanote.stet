@@ -255,13 +255,18 @@ internal fn Schema.styled_type_text(
       :brief => wording.cut(@definitions[owner].parameters[place])
     }
     :named(id, arguments) => {
-      name = match style {
+      var text = match style {
         :exact => @name_in(owner, id)
         :brief => wording.type_name(self, id)
       }
 
-      if arguments.is_empty() { return name }
-      "{name}<{arguments.map(argument => @styled_type_text(owner, argument, style)).join(", ")}>"
+      for at, argument in arguments {
+        text.add(if at == 0 { "<" } else { ", " })
+        text.add(@styled_type_text(owner, argument, style))
+      }
+
+      if not arguments.is_empty() { text.add(">") }
+      text
     }
   }
 }

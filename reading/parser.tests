@@ -1,13 +1,15 @@
+import ../tests/helpers { mistake_line }
+
 fn tree_of(text: Str) -> Tree {
   var tree = Tree {}
   expect read_source(edit tree, text).is_empty()
   tree
 }
 
-fn mistakes_in(text: Str) -> List<Text> {
+// These are only the parser's mistakes, since no name is looked up.
+fn parser_mistakes(text: Str) -> List<Text> {
   var tree = Tree {}
-  read_source(edit tree, text)
-    .map(found => "{found.position.line}:{found.position.column} {found.message}")
+  read_source(edit tree, text).map(mistake_line)
 }
 
 test "declarations are listed in the order they were written, with their parents" {
@@ -37,19 +39,22 @@ test "declarations are listed in the order they were written, with their parents
   expect field_type.arguments.map(argument => argument.is_optional) == [true, false]
 }
 
-expect mistakes_in("record A \{ 1 a i32; }") == ["1:16 expected `:`, but found `i32`"]
-expect mistakes_in("record A \{ 1 a: i32??; }") == ["1:21 expected `;`, but found `?`"]
-expect mistakes_in("record A \{ 1 a: list<>; }") == ["1:22 expected a type, but found `>`"]
+expect parser_mistakes("record A \{ 1 a i32; }") == ["1:16 syntax: expected `:`, but found `i32`"]
+expect parser_mistakes("record A \{ 1 a: i32??; }") == ["1:21 syntax: expected `;`, but found `?`"]
 
-expect mistakes_in("record A \{ 1 a\u{1b}: i32; }")
-  == ["1:15 expected `:`, but found the character U+001B"]
+expect parser_mistakes("record A \{ 1 a: list<>; }")
+  == ["1:22 syntax: expected a type, but found `>`"]
 
-expect mistakes_in(`record A { reserved "a b"; }`) == ["1:21 no field or case could have this name"]
+expect parser_mistakes("record A \{ 1 a\u{1b}: i32; }")
+  == ["1:15 syntax: expected `:`, but found the character U+001B"]
+
+expect parser_mistakes(`record A { reserved "a b"; }`)
+  == ["1:21 syntax: no field or case could have this name"]
 
 test "a member's number is a whole number that fits an Int" {
   number = each("-1", "1.5", "1x", "9223372036854775808", "9".repeat(60))
-  expect mistakes_in("enum A \{ {number} a; }")
-    == ["1:10 expected a whole number from 0 to 9223372036854775807"]
+  expect parser_mistakes("enum A \{ {number} a; }")
+    == ["1:10 syntax: expected a whole number from 0 to 9223372036854775807"]
 }
 
 test "nesting is accepted to 100 levels, and refused beyond" {
@@ -83,19 +88,19 @@ test "each broken item is reported, and the others are still read" {
     enum C \{ 0 x: i32; y; 2 z }
     """
 
-  expect mistakes_in(text) == [
-    "2:7 expected `:`, but found `i32`",
-    "3:15 expected `,` or `>`, but found `;`",
-    "4:11 expected `;` after `i32`",
-    "5:3 `d` needs a number before it",
-    "6:11 expected `;` after `i32`",
-    "7:11 expected `;`, but found `,`",
-    "8:12 expected a whole number from 0 to 9223372036854775807, or a range such as `1 to 5`",
-    "9:3 expected a field's or a case's number, but found `#`",
-    "12:1 expected `record`, `enum`, `variant` or `annotation`, but found `struct`",
-    "12:17 expected a type, but found `;`",
-    "13:13 expected `;`, but found `:`",
-    "13:20 `y` needs a number before it",
+  expect parser_mistakes(text) == [
+    "2:7 syntax: expected `:`, but found `i32`",
+    "3:15 syntax: expected `,` or `>`, but found `;`",
+    "4:11 syntax: expected `;` after `i32`",
+    "5:3 syntax: `d` needs a number before it",
+    "6:11 syntax: expected `;` after `i32`",
+    "7:11 syntax: expected `;`, but found `,`",
+    "8:12 syntax: expected a whole number from 0 to 9223372036854775807, or a range such as `1 to 5`",
+    "9:3 syntax: expected a field's or a case's number, but found `#`",
+    "12:1 syntax: expected `record`, `enum`, `variant` or `annotation`, but found `struct`",
+    "12:17 syntax: expected a type, but found `;`",
+    "13:13 syntax: expected `;`, but found `:`",
+    "13:20 syntax: `y` needs a number before it",
   ]
 
   var tree = Tree {}
@@ -104,11 +109,12 @@ test "each broken item is reported, and the others are still read" {
     == ["abcdefg", "a", "xyz"]
 }
 
-expect mistakes_in("record A \{ 1 from: u8 2 to: u8; }") == ["1:22 expected `;` after `u8`"]
+expect parser_mistakes("record A \{ 1 from: u8 2 to: u8; }")
+  == ["1:22 syntax: expected `;` after `u8`"]
 
 test "a missing brace doesn't nest the rest of the text" {
   text = "record A \{\n  record Inner \{}\nrecord B \{\n}"
-  expect mistakes_in(text) == ["1:8 `A` has no closing `}`"]
+  expect parser_mistakes(text) == ["1:8 syntax: `A` has no closing `}`"]
   var tree = Tree {}
   _ = read_source(edit tree, text)
   expect tree.declarations.map(found => found.parent else -1) == [-1, 0, -1]
@@ -148,7 +154,7 @@ test "one slip is one mistake" {
     "record B \{}\nnamespace a;",
   )
 
-  expect mistakes_in(text).size == 1
+  expect parser_mistakes(text).size == 1
 }
 
 test "a default is read without knowing its type" {
@@ -163,10 +169,10 @@ test "a default is read without knowing its type" {
     and payload.form == :quoted("\n")
 }
 
-expect mistakes_in(`record A { 1 a: B = [1x, "é\q", 1.2.3, 1e999]; }`) == [
-  "1:22 `1x` isn't a number",
-  `1:28 the escapes are \", \\, \n, \r, \t and \u{…} with a character's code in hex`,
-  "1:33 `1.2.3` isn't a number",
+expect parser_mistakes(`record A { 1 a: B = [1x, "é\q", 1.2.3, 1e999]; }`) == [
+  "1:22 syntax: `1x` isn't a number",
+  `1:28 syntax: the escapes are \", \\, \n, \r, \t and \u{…} with a character's code in hex`,
+  "1:33 syntax: `1.2.3` isn't a number",
 ]
 
 table Piece  | text: Str {

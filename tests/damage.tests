@@ -3,7 +3,7 @@
 import random { Rng }
 import schemanote { Position, Schema }
 import ./drawn_schemas
-import ./worlds { pick }
+import ./helpers { pick, sources_of }
 
 const marks = " \n\r\u{0}é😀\u{feff}\"\\/\{}()[]<>;,:.=?@-0"
 const words = `\u{ // -1 1e 0x none D0 m0 P0 list record enum annotation namespace reserved to`
@@ -56,7 +56,7 @@ fn write_out(schema: Schema) {
 }
 
 fn check_texts(texts: [Text]) {
-  schema = schemanote.parse(drawn_schemas.sources_of(texts)) catch refused {
+  schema = schemanote.parse(sources_of(texts)) catch refused {
     found = refused.mistakes
     expect not found.is_empty() and found.map(mistake => mistake.position).is_sorted()
     for at, mistake in found {
@@ -92,7 +92,7 @@ test "damaged texts give a schema that can be walked, or distinct mistakes at re
 
 test "a text that's at every limit of nesting at once is read and written out" {
   deep_type = "{"list<".repeat(99)}u8{">".repeat(99)}"
-  schema = schemanote.parse(drawn_schemas.sources_of([
+  schema = schemanote.parse(sources_of([
     """
       namespace a{".a".repeat(99)};
       variant Nest<T> \{ 1 leaf: T; 2 deeper: Nest<T?>; }

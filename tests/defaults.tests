@@ -1,5 +1,5 @@
 import schemanote { Value }
-import ./helpers { fields_of, kinds_in, mistakes_in, places_in, schema_of }
+import ./helpers { fields_of, kinds_in, mistakes_in, schema_of }
 
 const others = """
   record Point \{ 1 x: i32; 2 y: i32; 3 z: i32 = 0; 4 label: text?; }

@@ -3,7 +3,8 @@
 
 import random { Rng }
 import schemanote { Annotation, Schema, Source, Type }
-import ./worlds { in_angles, pick }
+import ./helpers { pick }
+import ./worlds { in_angles }
 
 type Kind = namespace | parameter | record | variant | enum | annotation
 

@@ -3,10 +3,11 @@
 
 import random { Rng }
 import schemanote {
-  Annotation, Body, Case, Definition, Field, File, NumberRange, Position, Source, Type, Value,
+  Annotation, Body, Case, Definition, Field, File, NumberRange, Position, Type, Value,
 }
 import ./drawn_values
-import ./worlds { Plan, pick }
+import ./helpers { pick, sources_of }
+import ./worlds { Plan }
 
 pub data Drawn {
   texts: List<Text> = [],
@@ -294,10 +295,6 @@ fn Writer.reservations(edit self, id: Size) {
   }
 
   @puts([";"])
-}
-
-pub fn sources_of(texts: [Text]) -> List<Source> {
-  List.filled_by(texts.size, at => Source { name: ["0", "1", "2"][at], text: texts[at] })
 }
 
 test "every part of the model is what the texts say, whatever their layout" (seeds: [u64; 10]) {

@@ -1,8 +1,7 @@
 // Draws mistakes of one kind, and checks that each leaves the mistakes around it as they were.
 
 import random { Rng }
-import ./helpers { mistakes_in, places_in }
-import ./worlds { pick }
+import ./helpers { mistakes_in, pick, places_in }
 
 const scraps = `1 -2.5 x none record namespace "a)" , ; : = . ? < @ # é`
 

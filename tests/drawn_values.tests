@@ -3,8 +3,8 @@
 
 import random { Rng }
 import schemanote { Scalar, Type, Value }
-import ./helpers { fields_of, kinds_in, schema_of }
-import ./worlds { Plan, pick }
+import ./helpers { fields_of, kinds_in, pick, schema_of }
+import ./worlds { Plan }
 
 pub type Written =
   | word(Text)

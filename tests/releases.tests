@@ -2,8 +2,8 @@
 
 import random { Rng }
 import schemanote { Rename, Scalar, Type }
-import ./helpers { kinds_in, rename }
-import ./worlds { Kind, Plan, in_angles, pick }
+import ./helpers { kinds_in, pick, rename }
+import ./worlds { Kind, Plan, in_angles }
 
 // Every number that's used or reserved is below this.
 pub const number_count = 7

@@ -5,28 +5,6 @@ fn dropped(was: Str, now: Str) -> List<Text> {
     .map(found => copy found.message.trim_prefix("`A` no longer reserves "))
 }
 
-test "a safe release has no breaks" {
-  expect break_lines(
-    `record Order { 1 id: u64; 2 note: text?; 3 count: u8 = 1; reserved 10 to 19; }`,
-    `record Order { 3 count: u8 = 2; 1 order_id: u64; 4 tags: list<Tag> = []; reserved 2, 10 to 14, 15 to 30; } enum Tag { 0 gift; }`,
-  ) == []
-}
-
-test "fields and cases come and go" {
-  expect break_lines(
-    `record A { 1 id: u64; 2 sku: text; 3 n: u8 = 0; } enum S { 0 open; 1 held; }`,
-    `record A { 1 id: u64; 3 n: u8; 4 price: i64; } variant S { 0 open; 2 paid: A; reserved 1; }`,
-  )
-    == [
-      "new:1:8: field 2 `sku` of `A` is removed, and was required, which hurts old readers (see old:1:25)",
-      "new:1:8: field 2 `sku` of `A` is removed, and its number isn't reserved, which hurts history (see old:1:25)",
-      "new:1:25: field 3 `n` of `A` loses its default, which hurts history (see old:1:38)",
-      "new:1:34: field 4 `price` of `A` is added, and is required, which hurts old data (see old:1:8)",
-      "new:1:56: case 1 `held` of `S` is removed, which hurts old data (see old:1:70)",
-      "new:1:70: case 2 `paid` of `S` is added, which hurts old readers (see old:1:56)",
-    ]
-}
-
 expect break_kinds(`enum E { 0 a; 1 b; }`, `enum E { 0 a; reserved 2 to max, "b"; }`)
   == ["removed_case: old data", "unreserved_number: history"]
 

@@ -2,6 +2,7 @@
 
 import random { Rng }
 import schemanote { Length, Position, Scalar, Type }
+import ./helpers { pick }
 
 pub type Kind = record | variant | enum
 
@@ -35,8 +36,6 @@ pub fn draw_finite_world(edit rng: Rng) -> List<Plan> {
     if endless_plans(plans).is_empty() { return plans }
   }
 }
-
-pub fn pick<T: Copy + Owned>(edit rng: Rng, choices: [T]) -> T { choices[rng.below(choices.size)] }
 
 pub fn draw_type(
   edit rng: Rng,

@@ -1,7 +1,7 @@
 import random
 import schemanote { Mistake, Source }
-import ./helpers { kinds_in, mistakes_in, schema_of }
-import ./worlds
+import ./helpers { kinds_in, mistakes_in, mistakes_of, schema_of }
+import ./worlds { Plan, endless_plans, world_text }
 
 const generics = """
   record Box<T> \{ 1 value: T; }
@@ -154,96 +154,8 @@ test "a knot that sheds one mistake at a time is reported in full, or stops at m
   expect false
 }
 
-// A world has four declarations, and the one at index n has n % 3 parameters.
-type Which = Int where 0 <= it <= 3
-type Shape = byte | first | second | optional(Which) | named(Which, List<Shape>)
-type Plan { is_record: Bool, head: Shape, others: List<Shape> }
-
-fn Plan.shapes(self) -> List<Shape> { [@head] + @others.first_items(2) }
-
-fn arguments_for(which: Which, given: [Shape]) -> List<Shape> {
-  List.filled_by(which % 3, at => given.get(at) else { :named(0, []) })
-}
-
-fn written(shape: Shape, parameters: Int) -> Text {
-  match shape {
-    :first if parameters > 0 => "P"
-    :second if parameters > 1 => "Q"
-    :first => "D0"
-    :second => "D3"
-    :byte => "u8"
-    :optional(which) => "{written(:named(which, []), parameters)}?"
-    :named(which, _) if which % 3 == 0 => "D{which}"
-    :named(which, given) =>
-      "D{which}<{arguments_for(which, given).map(inner => written(inner, parameters)).join(", ")}>"
-  }
-}
-
-// Gives each declaration a line, and empties those that are `mended`.
-fn world_text(plans: [Plan], mended: [Int]) -> Text {
-  var text = ""
-  for which, plan in plans {
-    is_record = plan.is_record or mended.has(which)
-    text.add(
-      "{if is_record { "record" } else { "variant" }} D{which}{["", "<P>", "<P, Q>"][which % 3]} \{"
-    )
-    for at, shape in plan.shapes() {
-      if not mended.has(which) { text.add(" {at} m{at}: {written(shape, which % 3)};") }
-    }
-
-    text.add(" }\n")
-  }
-
-  text
-}
-
-// `built` has each declaration that a value has been built for, and which of its arguments had one.
-fn can_build(shape: Shape, arguments: [Bool], built: [(Int, List<Bool>)]) -> Bool {
-  match shape {
-    :first => arguments.get(0) else built.has((0, []))
-    :second => arguments.get(1) else built.has((3, []))
-    :byte | :optional(_) => true
-    :named(which, given) => built.has(
-      (which, arguments_for(which, given).map(inner => can_build(inner, arguments, built)))
-    )
-  }
-}
-
-// Tries every declaration with every kind of argument, for more rounds than there are such pairs.
-fn endless_in(plans: [Plan]) -> List<Int> {
-  var built = List<(Int, List<Bool>)>()
-  for _ in 0..9 {
-    for which, plan in plans {
-      for bits in 0..4 {
-        arguments = List.filled_by(which % 3, at => (bits >> at) % 2 == 1)
-        ready = plan.shapes().count(shape => can_build(shape, arguments, built))
-        if ready >= if plan.is_record { plan.shapes().size } else { 1 } {
-          built.push_unique((which, arguments))
-        }
-      }
-    }
-  }
-
-  [0, 1, 2, 3].filter(which => not built.has((which, List.filled(which % 3, true))))
-}
-
-test "just the endless types are refused, and mending those that are named is enough" (
-  plans: [Plan; 4],
-) {
-  endless = endless_in(plans)
-  _ = schema_of(world_text(plans, [])) catch refused {
-    expect refused.mistakes.all(found => found.kind is :no_finite_value)
-    named = refused.mistakes.flat_map(found => found.related.map(position => position.line - 1))
-    expect not named.is_empty() and named.all(which => endless.has(which))
-    expect kinds_in(world_text(plans, named)).is_empty()
-    return
-  }
-
-  expect endless.is_empty()
-}
-
 // Returns the world with just the fields that the mistakes list made finite, as an author would.
-fn mended(plans: [worlds.Plan], mistakes: [Mistake]) -> List<worlds.Plan> {
+fn mended(plans: [Plan], mistakes: [Mistake]) -> List<Plan> {
   var changed = copy plans
   for position in mistakes.flat_map(found => found.related) {
     (id, at) = worlds.member_at(plans, position)
@@ -254,7 +166,7 @@ fn mended(plans: [worlds.Plan], mistakes: [Mistake]) -> List<worlds.Plan> {
 }
 
 // Each field that the mistake lists has to hold each type that it lists.
-fn check_is_one_knot(plans: [worlds.Plan], fields: [(Int, Int)]) {
+fn check_is_one_knot(plans: [Plan], fields: [(Int, Int)]) {
   holdings = worlds.Holdings.new(plans)
   for (id, at) in fields {
     field_type = plans[id].members[at] else panic("a case with no payload is finite")
@@ -263,15 +175,17 @@ fn check_is_one_knot(plans: [worlds.Plan], fields: [(Int, Int)]) {
   }
 }
 
-fn check_knots(plans: [worlds.Plan]) {
-  var mistakes = List<Mistake>()
-  _ = schema_of(worlds.world_text(plans)) catch refused { mistakes = refused.mistakes }
-  expect mistakes.is_empty() == worlds.endless_plans(plans).is_empty()
-  expect worlds.endless_plans(mended(plans, mistakes)).is_empty()
+fn check_knots(plans: [Plan]) {
+  mistakes = mistakes_of([world_text(plans)])
+  endless = endless_plans(plans)
+  expect mistakes.is_empty() == endless.is_empty()
+  all_mended = mended(plans, mistakes)
+  expect endless_plans(all_mended).is_empty() and kinds_in(world_text(all_mended)).is_empty()
   for at, found in mistakes {
     alone = mended(plans, mistakes[..at] + mistakes[at + 1..])
-    still_endless = worlds.endless_plans(alone)
+    still_endless = endless_plans(alone)
     expect found.kind is :no_finite_value and not found.related.is_empty()
+    expect found.related.all(field => endless.has(field.line - 1))
     expect found.related.any(field => still_endless.has(field.line - 1))
     check_is_one_knot(alone, found.related.map(field => worlds.member_at(plans, field)))
   }
@@ -280,4 +194,7 @@ fn check_knots(plans: [worlds.Plan]) {
 test "in any world, the mistakes are enough to mend, and none follows from the others" (seed: u64) {
   var rng = random.new(seed)
   for _ in 0..20 { check_knots(worlds.draw_world(edit rng, 12 + rng.below(9))) }
+  for depth in 3..=5 {
+    check_knots(worlds.draw_world(edit rng, 12 + rng.below(9), depth))
+  }
 }

@@ -11,7 +11,8 @@ pub type Kind = record | variant | enum
 pub data Plan { kind: Kind, parameter_count: Size, members: List<Type?> }
 
 // `named_share` is how many types in twenty name a declaration. Many make endless types likely.
-pub fn draw_world(edit rng: Rng, named_share: Int) -> List<Plan> {
+// `depth` is how deep a type's arguments may nest.
+pub fn draw_world(edit rng: Rng, named_share: Int, depth: Int = 2) -> List<Plan> {
   var plans = List.filled_by(1 + rng.below(7), _ => {
     kind = pick(edit rng, [Kind.record, :record, :record, :variant, :variant, :variant, :enum])
     parameter_count = if kind is :enum { 0 } else { pick(edit rng, [0, 0, 0, 1, 1, 1, 2, 3, 4]) }
@@ -22,7 +23,7 @@ pub fn draw_world(edit rng: Rng, named_share: Int) -> List<Plan> {
     Plan { kind, parameter_count, .. } = plans[id]
     for _ in 0..(if kind is :record { rng.below(4) } else { 1 + rng.below(3) }) {
       is_bare = kind is :enum or (kind is :variant and rng.below(20) >= 10 + named_share / 2)
-      member = draw_type(edit rng, plans, parameter_count, named_share, 2)
+      member = draw_type(edit rng, plans, parameter_count, named_share, depth)
       plans[id].members.push(if is_bare { none } else { member })
     }
   }

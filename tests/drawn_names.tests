@@ -11,27 +11,44 @@ type Kind = namespace | parameter | record | variant | enum | annotation
 // `source` is the text that declares it, and `outer` the index of what it's in.
 type Named { path: List<Text>, kind: Kind, source: Int, outer: Int?, has_parameter: Bool = false }
 
-// An annotation stands on `user`, or on a member of it.
-type Role = member_type | key_type | on_user | on_member
+// A name that isn't a type is an annotation, which stands on `user` or on a member of it.
+table Role      | is_type: Bool {
+  item_type     | true
+  optional_type | true
+  key_type      | true
+  on_user       | false
+  on_member     | false
+}
+
 type Use { user: Int, role: Role, is_absolute: Bool, words: List<Text>, has_argument: Bool }
 
 const words: List<Text> = ["a", "b", "c", "d"]
 
+// The kinds of name to draw from, and the most names to draw.
+type Mix { kinds: List<Kind>, max_count: Int }
+
+const every_kind = Mix {
+  kinds: [:parameter, :parameter, :record, :record, :variant, :enum, :annotation],
+  max_count: 11,
+}
+
+// With so few words, these often hide each other.
+const many_records = Mix { kinds: [:record], max_count: 40 }
+
 // Each text's first entry is its namespace, which may have no words.
-fn draw_names(edit rng: Rng) -> List<Named> {
+fn draw_names(edit rng: Rng, mix: Mix) -> List<Named> {
   var all = List<Named>()
   for source in 0..1 + rng.below(3) {
     path = List.filled_by(rng.below(3), _ => pick(edit rng, words))
     all.push(Named { path, kind: :namespace, source, outer: none })
   }
 
-  for _ in 0..rng.below(12) {
+  for _ in 0..rng.below(mix.max_count + 1) {
     outer = rng.below(all.size)
     path = all[outer].path + [pick(edit rng, words)]
     is_taken = all.any(other => other.path.first_items(path.size) == path)
     if all[outer].kind is :parameter | :annotation or (is_taken and rng.below(30) > 0) { continue }
-    kind =
-      pick(edit rng, [Kind.parameter, :parameter, :record, :record, :variant, :enum, :annotation])
+    kind = pick(edit rng, mix.kinds)
     if kind is :parameter {
       if all[outer].kind is :namespace | :enum or all[outer].has_parameter { continue }
       all[outer].has_parameter = true
@@ -49,7 +66,7 @@ fn draw_use(edit rng: Rng, all: [Named]) -> Use? {
   role = pick(edit rng, Role.all)
   can_write = match all[user].kind {
     :record | :variant => true
-    :enum => role is :on_user | :on_member
+    :enum => not role.is_type
     :annotation => role is not :on_member
     :namespace => role is :on_user and not all[user].path.is_empty()
     :parameter => false
@@ -58,7 +75,11 @@ fn draw_use(edit rng: Rng, all: [Named]) -> Use? {
   target = pick(edit rng, all)
   var used = copy target.path.last_items(1 + rng.below(3))
   if used.is_empty() or rng.below(8) == 0 { used.push(pick(edit rng, words)) }
-  has_argument = target.has_parameter != (rng.below(8) == 0) and role is :member_type | :key_type
+  if rng.below(6) == 0 {
+    used = List.filled_by(1 + rng.below(3), _ => pick(edit rng, words))
+  }
+
+  has_argument = target.has_parameter != (rng.below(8) == 0) and role.is_type
   if not can_write { return none }
   Use { user, role, is_absolute: rng.below(5) == 0, words: used, has_argument }
 }
@@ -70,7 +91,8 @@ fn item_text(all: [Named], at: Int, use: Use) -> Text {
   before = if role is some(:on_user) { "@{name} " } else { "" }
   on_member = if role is some(:on_member) { "@{name} " } else { "" }
   member_type = match role {
-    some(:member_type) => "list<{with_argument}>"
+    some(:item_type) => "list<{with_argument}>"
+    some(:optional_type) => "{with_argument}?"
     some(:key_type) => "map<{with_argument}, u8>"
     else => "u8"
   }
@@ -88,7 +110,7 @@ fn item_text(all: [Named], at: Int, use: Use) -> Text {
     :parameter => ""
     :namespace if path.is_empty() => inside
     :namespace => "{before}namespace {path.join(".")}; {inside}"
-    :annotation if role is some(:member_type | :key_type) => "{head}: {member_type};"
+    :annotation if role?.is_type == true => "{head}: {member_type};"
     :annotation => "{head};"
     :enum => "{head} \{ {on_member}1 x; {inside} }"
     :record | :variant => "{head} \{ {on_member}1 x: {member_type}; {inside} }"
@@ -121,7 +143,7 @@ fn meant(all: [Named], use: Use) -> Named {
   is_own = found.outer == use.user and use.words.size == 1
   if found.kind is :namespace
       or (found.kind is :parameter and not is_own)
-      or (found.kind is :annotation) != (use.role is :on_user | :on_member) {
+      or (found.kind is :annotation) == use.role.is_type {
     fail Refusal { kind: "misused_name" }
   }
 
@@ -141,12 +163,10 @@ fn linked_name(schema: Schema) -> Text {
     }
 
     annotations.append(definition.annotations + on_member)
-    match held {
-      some(:list(:named(target, _), _) | :map(:named(target, _), _)) =>
-        return schema.full_name(target)
-      some(:list(:parameter(place), _)) =>
-        return "{schema.full_name(id)}.{definition.parameters[place]}"
-      else => {}
+    some(:list(used, _) | :optional(used) | :map(used, _)) = held else continue
+    if used is :named(target, _) { return schema.full_name(target) }
+    if used is :parameter(place) {
+      return "{schema.full_name(id)}.{definition.parameters[place]}"
     }
   }
 
@@ -173,8 +193,8 @@ fn check_reads_back(all: [Named], use: Use, schema: Schema) {
 }
 
 // Returns the kind of the mistake, or else "accepted".
-fn check_drawn_use(edit rng: Rng) -> Text? {
-  all = draw_names(edit rng)
+fn check_drawn_use(edit rng: Rng, mix: Mix) -> Text? {
+  all = draw_names(edit rng, mix)
   use = try draw_use(edit rng, all)
   texts = texts_of(all, use)
   has_clash = all.any(
@@ -190,13 +210,14 @@ fn check_drawn_use(edit rng: Rng) -> Text? {
   }
 
   expect not has_clash and linked_name(schema) == meant(all, use).path.join(".")
-  if use.role is :member_type | :key_type { check_reads_back(all, use, schema) }
+  if use.role.is_type { check_reads_back(all, use, schema) }
   for named in all {
     full_name = named.path.join(".")
     expect schema.find(full_name).map(id => schema.full_name(id))
       == if named.kind is :namespace | :parameter { none } else { full_name }
   }
 
+  for id in 0..schema.definitions.size { expect schema.find(schema.full_name(id)) == id }
   "accepted"
 }
 
@@ -204,12 +225,13 @@ test "a type, a key or an annotation is what a search of every text's full names
   seed: u64,
 ) {
   var rng = random.new(seed)
-  for _ in 0..100 { _ = check_drawn_use(edit rng) }
+  for _ in 0..150 { _ = check_drawn_use(edit rng, every_kind) }
+  for _ in 0..20 { _ = check_drawn_use(edit rng, many_records) }
 }
 
 test "the drawn uses end in every way that they can" {
   var rng = random.new(1)
-  endings = List.filled_by(3_000, _ => check_drawn_use(edit rng) else "")
+  endings = List.filled_by(3_000, _ => check_drawn_use(edit rng, every_kind) else "")
   for ending in [
     "accepted", "duplicate_name", "unknown_name", "misused_name", "type_arguments", "map_key",
   ] {

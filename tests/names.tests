@@ -146,54 +146,3 @@ test "a broken namespace doesn't make its names unknown, or repeated" {
 
   expect false
 }
-
-// With so few names, paths often hide each other.
-type Word = a | b | c
-type Path { first: Word, second: Word?, third: Word? }
-
-fn Path.words(self) -> List<Text> {
-  [some(@first), @second, @third].filter_map(word => some(copy (try word).name))
-}
-
-// Writes a record for the path `prefix` and each of `paths` below it, with a field in `user`.
-fn records(paths: [List<Text>], prefix: [Text], user: [Text], field: Str) -> Text {
-  var text = if prefix == user { copy field } else { "" }
-  for word in Word.all {
-    inner = prefix + [copy word.name]
-    if paths.has(inner) {
-      text.add("record {word.name} \{ {records(paths, inner, user, field)} }")
-    }
-  }
-
-  text
-}
-
-test "a name means what a search of full names finds" (
-  declared: List<Path>,
-  user: Path,
-  used: Path,
-  is_absolute: Bool,
-) {
-  var paths = List<List<Text>>()
-  for path in declared + [user] {
-    for size in 1..=path.words().size { paths.push(path.words()[..size]) }
-  }
-
-  // The meaning comes from the longest prefix of the user's name that has the first word.
-  var scope = if is_absolute { [] } else { user.words() }
-  while not scope.is_empty() and not paths.has(scope + [used.words()[0]]) { _ = scope.pop() }
-  meant = scope + used.words()
-
-  field = "1 x: {if is_absolute { "." } else { "" }}{used.words().join(".")}?;"
-  text = records(paths, [], user.words(), field)
-  if not paths.has(meant) {
-    expect kinds_in(text) == ["unknown_name"]
-    return
-  }
-
-  schema = schema_of(text)
-  :optional(:named(id, _)) =
-    fields_of(schema, user.words().join("."))[0].field_type else panic("it's named")
-  expect schema.full_name(id) == meant.join(".")
-  for other in 0..schema.definitions.size { expect schema.find(schema.full_name(other)) == other }
-}

@@ -1,10 +1,11 @@
 #!/bin/sh
-# Runs README.md's release check, with the package's own name in its import. slow/readme.sh passes
-# `added`, to run it unchanged in a new project.
+# Runs README.md's two programs, with the package's own name in their imports. slow/readme.sh passes
+# `added`, to run them unchanged in a new project, by README.md's own commands.
 set -eu
 
 package=$PWD
-if [ "${1-}" = added ]; then
+mode=${1-}
+if [ "$mode" = added ]; then
   work=$(mktemp -d)
 else
   mkdir -p tmp
@@ -12,13 +13,36 @@ else
 fi
 trap 'rm -rf "$work"' EXIT
 
-# Prints the nth block of code under the heading.
+# Prints the nth block of code under a heading.
 block() {
-  awk -v wanted="$1" '
-    /^## / { here = ($0 == "## Checking a release") }
+  awk -v heading="## $1" -v wanted="$2" '
+    /^## / { here = ($0 == heading) }
     here && /^```/ { fences++; next }
     here && fences == 2 * wanted - 1
   ' "$package/README.md"
+}
+
+first_program() { block 'A first program' "$1"; }
+release_check() { block 'Checking a release' "$1"; }
+
+# Saves its input as the project's program.
+save_program() {
+  if [ "$mode" = added ]; then cat; else sed 's|^import vendor/|import |'; fi >src/main.stet
+}
+
+# Runs some of README.md's commands, and checks their exit code and their output. Inside the
+# package, `stet needs` would edit the package's own limits, so it's left out.
+expect_run() {
+  commands=$1
+  if [ "$mode" != added ]; then commands=$(echo "$1" | grep -v '^stet needs'); fi
+  code=0
+  sh -ec "$commands" >output || code=$?
+  sed '/^package.stet:/d' output >printed # `stet needs` says what it changed.
+  if [ "$code" != "$2" ] || [ -z "$3" ] || [ "$(cat printed)" != "$3" ]; then
+    echo "$commands exited with $code and printed:"
+    cat output
+    exit 1
+  fi
 }
 
 # Checks the exit code and the output for a new version.
@@ -59,20 +83,28 @@ expect_refusal() {
 }
 
 cd "$work"
-if [ "${1-}" = added ]; then
-  stet new . tool empty --name release_check
-  stet add "$package" vendor/schemanote
-  block 1 >src/main.stet
-  stet needs --fix
+if [ "$mode" = added ]; then
+  ln -s "$package" schemanote
+  eval "$(first_program 1)"
+else
+  mkdir src
+fi
+
+first_program 2 | save_program
+expect_run "$(first_program 3)" 0 "$(first_program 4)"
+
+release_check 1 | save_program
+expect_run "$(release_check 2)" 1 "$(release_check 3)"
+
+if [ "$mode" = added ]; then
   stet build src/main.stet -o check
 else
-  block 1 | sed 's|^import vendor/|import |' >main.stet
-  stet build main.stet --dev -o check
+  stet build src/main.stet --dev -o check
 fi
 
 echo 'record A { 1 id: u32; 2 note: text?; }' >old.schema
-expect 'record A { 1 id: u64; }' 1 "$(block 2)"
-expect 'record A { 1 id: u64; reserved 2; }' 0 "$(block 2 | head -n 1)"
+expect 'record A { 1 id: u64; }' 1 "$(release_check 3)"
+expect 'record A { 1 id: u64; reserved 2; }' 0 "$(release_check 3 | head -n 1)"
 expect 'record A { 1 id: u32; reserved 2; }' 0 ''
 expect '' 1 'old.schema:1:8: the new version has no type for `A`, which hurts old data'
 expect 'record A { 1 id: u33; }' 1 ''

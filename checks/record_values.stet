@@ -68,8 +68,9 @@ fn Checker.field_of_key(
     return none
   }
 
-  is_given_twice = keys.given.has(index)
-  first = keys.given.get_or_insert(index, key.position)
+  given_count = keys.given.size
+  first = copy keys.given.get_or_insert(index, key.position)
+  is_given_twice = keys.given.size == given_count
   if is_declared_twice { return none }
   if is_given_twice { mistakes.push(repeated(key.position, "this field", first)) }
   KeyField { index, is_given_twice }
